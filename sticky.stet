@@ -6,15 +6,55 @@
 pub module
 
 import ./sections { depths_of }
+import ./stacking { Band, Pile, band_of, pile_up }
 
 pub type Section = sections.Section
 pub type Problem = sections.Problem
 
+// A header or footer to draw over the scrolled content.
+pub data Pin {
+  section: Size,   // The section's position in the list that was given.
+  top: Int,        // Where to draw it, measured from the top of the viewport.
+  visible: Size,   // Less than its height while it slides under an outer pin or off the viewport.
+  is_stuck: Bool,  // False while it's still at its own place in the document.
+}
+
+// What's pinned to one edge of the viewport.
+pub data Stack {
+  pins: List<Pin> = [],  // Outermost first. Draw them in reverse, so that outer ones cover inner.
+  height: Size = 0,      // How much of the viewport the pins cover.
+}
+
+pub data Layout { headers: Stack }
+
 // A document's sections, checked and ready for any viewport and offset.
-pub type Outline { pub readonly sections: List<Section> }
+pub type Outline { pub readonly sections: List<Section>, headers: List<Band> }
 
 // The sections may be in any order, since their extents say how they nest.
 pub fn Outline.new(take sections: List<Section>) -> Outline fails Problem {
   _ = depths_of(sections)
-  Outline { sections }
+  var headers = List<Band>()
+  for id, section in sections {
+    if band_of(id, section) is some(band) { headers.push(band) }
+  }
+
+  headers.sort_by_int(band => band.start)
+  Outline { sections, headers }
+}
+
+// Returns what's pinned when the top of the viewport is at offset, which may be beyond either end
+// of the document.
+pub fn Outline.layout(self, offset: Int) -> Layout {
+  Layout { headers: stack_of(pile_up(@headers, offset), offset) }
+}
+
+fn stack_of(pile: Pile, offset: Int) -> Stack {
+  pins = pile.placed.map(placed => Pin {
+    section: placed.band.section,
+    top: placed.position - offset,
+    visible: placed.visible,
+    is_stuck: placed.position != placed.band.start,
+  })
+
+  Stack { pins, height: pile.line - offset }
 }
