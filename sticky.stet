@@ -6,10 +6,20 @@
 pub module
 
 import ./sections { depths_of }
-import ./stacking { Band, Pile, band_of, pile_up }
+import ./stacking { Band, Pile, arrange, band_of }
 
 pub type Section = sections.Section
 pub type Problem = sections.Problem
+
+pub type Percent = Int where 0 <= it <= 100
+
+// The cap is how much of the height may be covered by what's pinned.
+pub data Viewport { height: Size, cap: Size } where cap <= height
+
+// Caps what's pinned at a share of the height, rounded down.
+pub fn Viewport.new(height: Size, percent: Percent) -> Viewport {
+  Viewport { height, cap: height * percent / 100 }
+}
 
 // A header or footer to draw over the scrolled content.
 pub data Pin {
@@ -22,7 +32,8 @@ pub data Pin {
 // What's pinned to one edge of the viewport.
 pub data Stack {
   pins: List<Pin> = [],  // Outermost first. Draw them in reverse, so that outer ones cover inner.
-  height: Size = 0,      // How much of the viewport the pins cover.
+  height: Size = 0,  // How much of the viewport the pins cover.
+  yielded: List<Size> = [],  // The sections that would have a pin here if there were room.
 }
 
 pub data Layout { headers: Stack }
@@ -32,10 +43,10 @@ pub type Outline { pub readonly sections: List<Section>, headers: List<Band> }
 
 // The sections may be in any order, since their extents say how they nest.
 pub fn Outline.new(take sections: List<Section>) -> Outline fails Problem {
-  _ = depths_of(sections)
+  depths = depths_of(sections)
   var headers = List<Band>()
   for id, section in sections {
-    if band_of(id, section) is some(band) { headers.push(band) }
+    if band_of(id, section, depths[id]) is some(band) { headers.push(band) }
   }
 
   headers.sort_by_int(band => band.start)
@@ -44,8 +55,8 @@ pub fn Outline.new(take sections: List<Section>) -> Outline fails Problem {
 
 // Returns what's pinned when the top of the viewport is at offset, which may be beyond either end
 // of the document.
-pub fn Outline.layout(self, offset: Int) -> Layout {
-  Layout { headers: stack_of(pile_up(@headers, offset), offset) }
+pub fn Outline.layout(self, offset: Int, viewport: Viewport) -> Layout {
+  Layout { headers: stack_of(arrange(@headers, offset, viewport.cap), offset) }
 }
 
 fn stack_of(pile: Pile, offset: Int) -> Stack {
@@ -56,5 +67,5 @@ fn stack_of(pile: Pile, offset: Int) -> Stack {
     is_stuck: placed.position != placed.band.start,
   })
 
-  Stack { pins, height: pile.line - offset }
+  Stack { pins, height: pile.line - offset, yielded: pile.yielded.map(band => band.section) }
 }

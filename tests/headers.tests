@@ -1,5 +1,7 @@
-import sticky { Outline, Pin, Section, Stack }
+import sticky { Outline, Pin, Section, Stack, Viewport }
 import ./documents { Step, document, has_body, height_of, is_inside }
+
+const roomy = Viewport { height: 10_000, cap: 10_000 }
 
 // A chapter with two parts, and then another chapter.
 fn book() -> Outline {
@@ -11,7 +13,7 @@ fn book() -> Outline {
   ])
 }
 
-fn headers_at(offset: Int) -> Stack { book().layout(offset).headers }
+fn headers_at(offset: Int) -> Stack { book().layout(offset, roomy).headers }
 
 fn stuck(section: Size, top: Int, visible: Size) -> Pin {
   Pin { section, top, visible, is_stuck: true }
@@ -45,7 +47,7 @@ test "a section with no header or no body pins nothing" {
     Section { start: 0, end: 10, header: 10 },
   ])
 
-  expect outline.layout(each(0, 5, 20)).headers == Stack {}
+  expect outline.layout(each(0, 5, 20), roomy).headers == Stack {}
 }
 
 // This is the rule of CSS's `position: sticky`, with `top` set to the height of the outer headers.
@@ -67,6 +69,6 @@ test "with room to spare, each header is where CSS would put it" (steps: List<St
       }
     }
 
-    expect outline.layout(offset).headers.pins.map(pin => (pin.section, pin.top)) == expected
+    expect outline.layout(offset, roomy).headers.pins.map(pin => (pin.section, pin.top)) == expected
   }
 }

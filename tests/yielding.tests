@@ -1,0 +1,66 @@
+import sticky { Outline, Section, Stack, Viewport }
+
+// Three sections, each inside the one before.
+fn nest(priorities: [Int], heights: [Size] = [20, 20, 20]) -> Outline {
+  Outline.new(List<Section>.filled_by(3, id => Section {
+    start: 100 * id,
+    end: 1000 - 100 * id,
+    header: heights[id],
+    priority: priorities[id],
+  }))
+}
+
+fn headers(outline: Outline, offset: Int, cap: Size) -> Stack {
+  outline.layout(offset, Viewport { height: 200, cap }).headers
+}
+
+fn pinned(outline: Outline, offset: Int, cap: Size) -> List<Size> {
+  headers(outline, offset, cap).pins.map(pin => pin.section)
+}
+
+test "the cap is a share of the viewport, rounded down" {
+  expect Viewport(599, 25).cap == 149
+  expect Viewport(600, 0).cap == 0
+  expect Viewport(1 << 56, 100).cap == 1 << 56
+}
+
+test "at equal priority, the innermost yields first" {
+  outline = nest([0, 0, 0])
+  expect pinned(outline, 500, cap: 60) == [0, 1, 2]
+  expect pinned(outline, 500, cap: 59) == [0, 1]
+  expect pinned(outline, 500, cap: 20) == [0]
+  expect headers(outline, 500, cap: 0) == Stack { yielded: [0, 1, 2] }
+}
+
+test "the lowest priority yields first, and the rest close up" {
+  stack = headers(nest([Int.max_value(), Int.min_value(), 0]), 500, cap: 50)
+  expect stack.pins.map(pin => (pin.section, pin.top)) == [(0, 0), (2, 20)]
+  expect stack.yielded == [1] and stack.height == 40
+}
+
+test "a short header doesn't stay in place of a taller one that outranks it" {
+  expect pinned(nest([3, 2, 1], heights: [20, 40, 5]), 500, cap: 50) == [0]
+  expect pinned(nest([1, 2, 1], heights: [20, 60, 5]), 500, cap: 50) == []
+}
+
+test "a header that has yielded doesn't flash back as its section ends" {
+  expect pinned(nest([0, 0, 0]), each(730..770), cap: 50) == [0, 1]
+}
+
+test "a header slides all the way out before the one that yielded to it returns" {
+  outline = nest([0, 1, 2])
+  expect headers(outline, 779, cap: 40).pins.map(pin => (pin.section, pin.visible))
+    == [(1, 20), (2, 1)]
+  expect pinned(outline, 780, cap: 40) == [0, 1]
+}
+
+test "a header that has yielded doesn't flash back between two adjacent sections" {
+  outline = Outline.new([
+    Section { start: 0, end: 900, header: 20 },
+    Section { start: 100, end: 300, header: 20, priority: 1 },
+    Section { start: 300, end: 500, header: 20, priority: 1 },
+  ])
+
+  offset = each(250..350)
+  expect pinned(outline, offset, cap: 20) == [if offset < 300 { 1 } else { 2 }]
+}
