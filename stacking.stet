@@ -1,11 +1,16 @@
-// Stacks headers against the top of the viewport, and decides which of them yield.
+// Stacks headers and footers against the edges of the viewport, and decides which of them yield.
+//
+// A footer is a header in a document that's upside down. So positions on the bottom side are
+// negated, and the same code serves both.
 
 import ./sections { Section }
+
+pub type Side = top | bottom
 
 // A lower rank yields first. It's the section's priority, and then how far out the section is.
 pub type Rank = (Int, Int)
 
-// A header, and the stretch of the document that it may be moved along.
+// A header or footer, and the stretch of the document that it may be moved along.
 pub data Band { section: Size, start: Int, limit: Int, height: Size, rank: Rank }
 
 // A band in a pile. It's drawn at position, and only its last `visible` units show.
@@ -22,40 +27,54 @@ pub data Pile {
   reserved: Int = 0,
 }
 
+// An edge of the viewport, and the bands that might reach it, in order of start.
+pub data Edge { position: Int, bands: [Band] }
+
 // Returns none if there's nothing to pin, or no body to pin it over.
-pub fn band_of(id: Size, section: Section, depth: Size) -> Band? {
-  if section.header == 0 or section.body_start() >= section.body_end() { return none }
-  rank = (section.priority, -depth)
-  Band {
-    section: id,
-    start: section.start,
-    limit: section.body_end(),
-    height: section.header,
-    rank,
+pub fn band_of(side: Side, id: Size, section: Section, depth: Size) -> Band? {
+  (start, limit, height) = match side {
+    :top => (Int(section.start), section.body_end(), section.header)
+    :bottom => (-section.end, -section.body_start(), section.footer)
   }
+
+  if height == 0 or start + height >= limit { return none }
+  Band { section: id, start, limit, height, rank: (section.priority, -depth) }
 }
 
-// Lets in one rank at a time, from the highest, and stops at the first that doesn't fit.
-pub fn arrange(bands: [Band], edge: Int, cap: Size) -> Pile {
-  var pile = pile_up(bands, edge, none)
-  while pile.yielded.max_by(band => band.rank) is some(next) {
-    // It has to fit beside the bands that are there now, or it would cut short one's sliding away.
-    if pile.reserved + next.height > cap { break }
-
-    // It also has to fit beside the ones that the taller pile reaches.
-    taller = pile_up(bands, edge, next.rank)
-    if taller.reserved > cap { break }
-    pile = taller
+// Lets in one band at a time, from the highest rank, and stops at the first that doesn't fit. A
+// header goes in before a footer of the same rank.
+pub fn arrange(top: Edge, bottom: Edge, cap: Size) -> (Pile, Pile) {
+  var headers = pile_up(top, none), footers = pile_up(bottom, none)
+  loop {
+    header = headers.yielded.max_by(band => band.rank)
+    footer = footers.yielded.max_by(band => band.rank)
+    if footer is some(next) and not (header is some(rival) and rival.rank >= next.rank) {
+      footers = let_in(next, footers, bottom, room: cap - headers.reserved) else break
+    } else if header is some(next) {
+      headers = let_in(next, headers, top, room: cap - footers.reserved) else break
+    } else {
+      break
+    }
   }
 
-  pile
+  (headers, footers)
+}
+
+// Returns the pile with next in it, or none if that would take more than room.
+fn let_in(next: Band, pile: Pile, edge: Edge, room: Int) -> Pile? {
+  // It has to fit beside the bands that are there now, or it would cut short one's sliding away.
+  if pile.reserved + next.height > room { return none }
+
+  // It also has to fit beside the ones that the taller pile reaches.
+  taller = pile_up(edge, next.rank)
+  if taller.reserved <= room { taller } else { none }
 }
 
 // Places each band whose section is passing under the ones before it, if its rank is at least
-// lowest. The bands are in order of start.
-fn pile_up(bands: [Band], edge: Int, lowest: Rank?) -> Pile {
-  var pile = Pile { line: edge }
-  for band in bands {
+// lowest.
+fn pile_up(edge: Edge, lowest: Rank?) -> Pile {
+  var pile = Pile { line: edge.position }
+  for band in edge.bands {
     if band.start > pile.line { break }
     if band.limit <= pile.line { continue }
     if not (lowest is some(rank) and band.rank >= rank) {

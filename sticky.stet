@@ -6,7 +6,10 @@
 pub module
 
 import ./sections { depths_of }
-import ./stacking { Band, Pile, arrange, band_of }
+import ./stacking { Band, Edge, Pile, Side, arrange, band_of }
+
+// No section or viewport is larger than this, since their sizes are of type Size.
+const max_size = 1 << 56
 
 pub type Section = sections.Section
 pub type Problem = sections.Problem
@@ -36,36 +39,54 @@ pub data Stack {
   yielded: List<Size> = [],  // The sections that would have a pin here if there were room.
 }
 
-pub data Layout { headers: Stack }
+pub data Layout { headers: Stack = Stack {}, footers: Stack = Stack {} }
 
 // A document's sections, checked and ready for any viewport and offset.
-pub type Outline { pub readonly sections: List<Section>, headers: List<Band> }
+pub type Outline { pub readonly sections: List<Section>, headers: List<Band>, footers: List<Band> }
 
 // The sections may be in any order, since their extents say how they nest.
 pub fn Outline.new(take sections: List<Section>) -> Outline fails Problem {
   depths = depths_of(sections)
-  var headers = List<Band>()
-  for id, section in sections {
-    if band_of(id, section, depths[id]) is some(band) { headers.push(band) }
-  }
-
-  headers.sort_by_int(band => band.start)
-  Outline { sections, headers }
+  headers = bands_on(:top, sections, depths)
+  footers = bands_on(:bottom, sections, depths)
+  Outline { sections, headers, footers }
 }
 
 // Returns what's pinned when the top of the viewport is at offset, which may be beyond either end
 // of the document.
 pub fn Outline.layout(self, offset: Int, viewport: Viewport) -> Layout {
-  Layout { headers: stack_of(arrange(@headers, offset, viewport.cap), offset) }
+  if offset < -max_size or offset > max_size { return Layout {} }  // No section is in view.
+
+  top = Edge { position: offset, bands: @headers }
+  bottom = Edge { position: -(offset + viewport.height), bands: @footers }
+  (headers, footers) = arrange(top, bottom, viewport.cap)
+  Layout {
+    headers: stack_of(headers, top, :top, offset),
+    footers: stack_of(footers, bottom, :bottom, offset),
+  }
 }
 
-fn stack_of(pile: Pile, offset: Int) -> Stack {
+fn bands_on(side: Side, sections: [Section], depths: [Size]) -> List<Band> {
+  var bands = List<Band>()
+  for id, section in sections {
+    if band_of(side, id, section, depths[id]) is some(band) { bands.push(band) }
+  }
+
+  bands.sort_by_int(band => band.start)
+  bands
+}
+
+fn stack_of(pile: Pile, edge: Edge, side: Side, offset: Int) -> Stack {
   pins = pile.placed.map(placed => Pin {
     section: placed.band.section,
-    top: placed.position - offset,
+    top: match side {
+      :top => placed.position - offset
+      :bottom => -(placed.position + placed.band.height) - offset
+    },
     visible: placed.visible,
     is_stuck: placed.position != placed.band.start,
   })
 
-  Stack { pins, height: pile.line - offset, yielded: pile.yielded.map(band => band.section) }
+  yielded = pile.yielded.map(band => band.section)
+  Stack { pins, height: pile.line - edge.position, yielded }
 }
