@@ -25,6 +25,9 @@ pub data Pile {
   // The placed bands' full heights. Counting just what's visible would let a band that has yielded
   // flash back into view as it slides away.
   reserved: Int = 0,
+
+  // If the pile reached a band that there was no room for, this is how far past its start it got.
+  overshoot: Size? = none,
 }
 
 // An edge of the viewport, and the bands that might reach it, in order of start.
@@ -44,8 +47,8 @@ pub fn band_of(side: Side, id: Size, section: Section, depth: Size) -> Band? {
 // Lets in one band at a time, from the highest rank, and stops at the first that doesn't fit. A
 // header goes in before a footer of the same rank.
 pub fn arrange(top: Edge, bottom: Edge, cap: Size) -> (Pile, Pile) {
-  var headers = pile_up(top, none), footers = pile_up(bottom, none)
-  loop {
+  var headers = pile_up(top, none, cap), footers = pile_up(bottom, none, cap)
+  while headers.overshoot is none and footers.overshoot is none {
     header = headers.yielded.max_by(band => band.rank)
     footer = footers.yielded.max_by(band => band.rank)
     if footer is some(next) and not (header is some(rival) and rival.rank >= next.rank) {
@@ -61,29 +64,36 @@ pub fn arrange(top: Edge, bottom: Edge, cap: Size) -> (Pile, Pile) {
 }
 
 // Returns the pile with next in it, or none if that would take more than room.
-fn let_in(next: Band, pile: Pile, edge: Edge, room: Int) -> Pile? {
+fn let_in(next: Band, pile: Pile, edge: Edge, room: Size) -> Pile? {
   // It has to fit beside the bands that are there now, or it would cut short one's sliding away.
   if pile.reserved + next.height > room { return none }
 
-  // It also has to fit beside the ones that the taller pile reaches.
-  taller = pile_up(edge, next.rank)
-  if taller.reserved <= room { taller } else { none }
+  taller = pile_up(edge, next, room)
+  overshoot = taller.overshoot else return taller
+
+  // The taller pile would cover a band that outranks next and needs its room. That band pushes
+  // next out as it comes up, so the pile ends just where it starts.
+  if overshoot < next.height { pile_up(edge, next, room, push: overshoot) } else { none }
 }
 
-// Places each band whose section is passing under the ones before it, if its rank is at least
-// lowest.
-fn pile_up(edge: Edge, lowest: Rank?) -> Pile {
+// Places each band whose section is passing under the ones before it, if it ranks with lowest or
+// above, until one doesn't fit in room. Lowest itself is moved back by push.
+fn pile_up(edge: Edge, lowest: Band?, room: Size, push: Size = 0) -> Pile {
   var pile = Pile { line: edge.position }
   for band in edge.bands {
     if band.start > pile.line { break }
     if band.limit <= pile.line { continue }
-    if not (lowest is some(rank) and band.rank >= rank) {
+    if not (lowest is some(last) and band.rank >= last.rank) {
       pile.yielded.push(band)
       continue
     }
 
-    // The end of its section pushes a band back, under the one before it.
-    position = min(pile.line, band.limit - band.height)
+    if pile.reserved + band.height > room {
+      pile.overshoot = pile.line - band.start
+      break
+    }
+
+    position = band.nearest_position(if lowest == band { pile.line - push } else { pile.line })
     pile.placed.push(Placed { band, position, visible: position + band.height - pile.line })
     pile.line = position + band.height
     pile.reserved += band.height
@@ -94,3 +104,6 @@ fn pile_up(edge: Edge, lowest: Rank?) -> Pile {
 
   pile
 }
+
+// A band stays in its section, so the section's end pushes it back, under the one before it.
+fn Band.nearest_position(self, wanted: Int) -> Int { wanted.clamp(@start, @limit - @height) }

@@ -64,3 +64,20 @@ test "a header that has yielded doesn't flash back between two adjacent sections
   offset = each(250..350)
   expect pinned(outline, offset, cap: 20) == [if offset < 300 { 1 } else { 2 }]
 }
+
+test "an arriving header pushes out the one that yields to it" {
+  outline = nest([1, 0, 2])
+  hidden = each(0..20)
+  stack = headers(outline, 160 + hidden, cap: 40)
+  expect stack.pins.map(pin => (pin.section, pin.top, pin.visible))
+    == [(0, 0, 20), (1, 20 - hidden, 20 - hidden)]
+  expect pinned(outline, 180, cap: 40) == [0, 2]
+}
+
+test "a tall header pushes out several, lowest priority first" {
+  outline = nest([0, 1, 2], heights: [20, 20, 40])
+  expect headers(outline, 165, cap: 40).pins.map(pin => (pin.section, pin.top))
+    == [(0, -5), (1, 15)]
+  expect headers(outline, 185, cap: 40).pins.map(pin => (pin.section, pin.top)) == [(1, -5)]
+  expect pinned(outline, 200, cap: 40) == [2]
+}

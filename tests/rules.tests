@@ -1,0 +1,89 @@
+// Tries the rules in NOTES.md at every offset of generated documents.
+
+import sticky { Outline, Section, Stack, Viewport }
+import ./documents { Step, document, has_body, height_of, is_inside }
+
+type Room = Int where 0 <= it <= 12
+
+test "pins stay in their sections, and under the cap" (steps: List<Step>, cap: Room, rest: Room) {
+  sections = document(steps)
+  outline = Outline.new(sections)
+  viewport = Viewport { height: cap + rest, cap }
+  for offset in -viewport.height..=height_of(sections) {
+    layout = outline.layout(offset, viewport)
+    var top = 0, bottom = viewport.height
+    for pin in layout.headers.pins {
+      section = sections[pin.section]
+      expect section.start <= offset + pin.top <= section.end - section.footer - section.header
+      expect pin.is_stuck == (offset + pin.top != section.start)
+      expect 0 < pin.visible <= section.header
+      top += pin.visible
+      expect pin.top + section.header == top
+    }
+
+    for pin in layout.footers.pins {
+      section = sections[pin.section]
+      expect section.start + section.header <= offset + pin.top <= section.end - section.footer
+      expect 0 < pin.visible <= section.footer
+      bottom -= pin.visible
+      expect pin.top == bottom
+    }
+
+    expect layout.headers.height == top and layout.footers.height == viewport.height - bottom
+    expect layout.headers.height + layout.footers.height <= cap
+  }
+}
+
+test "the stack is the sections that I'm inside" (steps: List<Step>, cap: Room, rest: Room) {
+  sections = document(steps)
+  outline = Outline.new(sections)
+  for offset in 0..=height_of(sections) {
+    stack = outline.layout(offset, Viewport { height: cap + rest, cap }).headers
+    row = offset + stack.height
+    listed = stack.pins.map(pin => pin.section) + stack.yielded
+    for id, section in sections {
+      if section.header == 0 or not has_body(section) {
+        expect not listed.has(id)
+      } else if section.start < row < section.end - section.footer {
+        expect listed.count(it => it == id) == 1
+      } else if listed.has(id) {
+        expect row == section.start or row == section.end - section.footer
+      }
+    }
+
+    for at in 1..stack.pins.size {
+      expect is_inside(sections[stack.pins[at].section], sections[stack.pins[at - 1].section])
+    }
+  }
+}
+
+// Lists each section's priority, with the height of the header or footer that it has in the stack.
+fn entries(sections: [Section], ids: [Size], height: fn(Section) -> Size) -> List<(Int, Size)> {
+  ids.map(id => (sections[id].priority, height(sections[id])))
+}
+
+fn pinned(stack: Stack) -> List<Size> { stack.pins.map(pin => pin.section) }
+
+test "only the lowest priorities yield, and only for lack of room" (steps: List<Step>, cap: Room) {
+  sections = document(steps)
+  outline = Outline.new(sections)
+  for offset in -15..=height_of(sections) {
+    layout = outline.layout(offset, Viewport { height: 15, cap })
+    kept = entries(sections, pinned(layout.headers), it => it.header)
+      + entries(sections, pinned(layout.footers), it => it.footer)
+    yielded = entries(sections, layout.headers.yielded, it => it.header)
+      + entries(sections, layout.footers.yielded, it => it.footer)
+    highest = yielded.map(it => it.0).max() else continue
+    expect kept.all(it => it.0 >= highest)
+
+    // A header or footer that's touching a stack from outside needs room too.
+    top = offset + layout.headers.height
+    bottom = offset + 15 - layout.footers.height
+    arriving = sections
+        .filter(it => it.start == top and it.priority >= highest)
+        .sum(it => it.header)
+      + sections.filter(it => it.end == bottom and it.priority >= highest).sum(it => it.footer)
+    needed = kept.sum(it => it.1) + arriving
+    expect yielded.any(it => it.0 == highest and needed + it.1 > cap)
+  }
+}
