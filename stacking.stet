@@ -107,3 +107,17 @@ fn pile_up(edge: Edge, lowest: Band?, room: Size, push: Size = 0) -> Pile {
 
 // A band stays in its section, so the section's end pushes it back, under the one before it.
 fn Band.nearest_position(self, wanted: Int) -> Int { wanted.clamp(@start, @limit - @height) }
+
+// Returns each height that a pile which ends at row could have, if nothing in it is sliding. They
+// are tallest first, and the last is 0. A band that row cuts through counts only as far as row.
+pub fn heights_above(row: Size, bands: [Band], cap: Size) -> List<Size> {
+  around = bands.filter(band => band.start < row < band.limit).sorted_by(band => band.rank)
+  var heights: List<Size> = [0], total = 0
+  for band in reverse around {
+    total += min(band.height, row - band.start)
+    if total > cap { break }
+    heights.push(total)
+  }
+
+  heights.reversed()
+}

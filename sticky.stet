@@ -6,7 +6,7 @@
 pub module
 
 import ./sections { depths_of }
-import ./stacking { Band, Edge, Pile, Side, arrange, band_of }
+import ./stacking { Band, Edge, Pile, Side, arrange, band_of, heights_above }
 
 // No section or viewport is larger than this, since their sizes are of type Size.
 const max_size = 1 << 56
@@ -64,6 +64,44 @@ pub fn Outline.layout(self, offset: Int, viewport: Viewport) -> Layout {
     headers: stack_of(headers, top, :top, offset),
     footers: stack_of(footers, bottom, :bottom, offset),
   }
+}
+
+// Returns the offset that brings row, a position in the document, just below the headers. If row
+// is part of a header, that header will have just joined the stack, and is still at its own place.
+//
+// Where a header that had yielded returns and the stack grows over row at once, it returns the
+// offset just before that. Pass max_offset if the view can't scroll beyond some offset. Either
+// way, row is then lower in the viewport, and is never behind a header.
+pub fn Outline.offset_for(self, row: Size, viewport: Viewport, max_offset: Size = max_size) -> Int {
+  // The stack's height depends on the offset, so try each that it could have. The tallest comes
+  // first, since it shows the most.
+  for height in heights_above(row, @headers, viewport.cap) {
+    offset = row - height
+    if offset > max_offset { continue }
+    headers = @layout(offset, viewport).headers
+    if headers.stuck_height() <= height <= headers.height { return offset }
+  }
+
+  // No stack is tall enough to hide row at low. At high it's hidden, or can't be scrolled to.
+  var low = min(row - viewport.cap, max_offset), high = min(row, max_offset) + 1
+  while high - low > 1 {
+    middle = low + (high - low) / 2
+    is_hidden = middle + @layout(middle, viewport).headers.stuck_height() > row
+    if is_hidden { high = middle } else { low = middle }
+  }
+
+  low
+}
+
+// How far the stack hides the content. A pin that's still at its own place hides nothing.
+fn Stack.stuck_height(self) -> Int {
+  var height = 0, stuck = 0
+  for pin in @pins {
+    height += pin.visible
+    if pin.is_stuck { stuck = height }
+  }
+
+  stuck
 }
 
 fn bands_on(side: Side, sections: [Section], depths: [Size]) -> List<Band> {
