@@ -31,7 +31,7 @@ pub data Pile {
 }
 
 // An edge of the viewport, and the bands that might reach it, in order of start.
-pub data Edge { position: Int, bands: [Band] }
+pub data Edge { position: Int, bands: List<Band> }
 
 // Returns none if there's nothing to pin, or no body to pin it over.
 pub fn band_of(side: Side, id: Size, section: Section, depth: Size) -> Band? {

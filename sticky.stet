@@ -5,6 +5,7 @@
 
 pub module
 
+import ./index { Index }
 import ./sections { depths_of }
 import ./stacking { Band, Edge, Pile, Side, arrange, band_of, heights_above }
 
@@ -42,13 +43,13 @@ pub data Stack {
 pub data Layout { headers: Stack = Stack {}, footers: Stack = Stack {} }
 
 // A document's sections, checked and ready for any viewport and offset.
-pub type Outline { pub readonly sections: List<Section>, headers: List<Band>, footers: List<Band> }
+pub type Outline { pub readonly sections: List<Section>, headers: Index, footers: Index }
 
 // The sections may be in any order, since their extents say how they nest.
 pub fn Outline.new(take sections: List<Section>) -> Outline fails Problem {
   depths = depths_of(sections)
-  headers = bands_on(:top, sections, depths)
-  footers = bands_on(:bottom, sections, depths)
+  headers = Index(bands_on(:top, sections, depths))
+  footers = Index(bands_on(:bottom, sections, depths))
   Outline { sections, headers, footers }
 }
 
@@ -57,8 +58,8 @@ pub fn Outline.new(take sections: List<Section>) -> Outline fails Problem {
 pub fn Outline.layout(self, offset: Int, viewport: Viewport) -> Layout {
   if offset < -max_size or offset > max_size { return Layout {} }  // No section is in view.
 
-  top = Edge { position: offset, bands: @headers }
-  bottom = Edge { position: -(offset + viewport.height), bands: @footers }
+  top = edge_at(offset, @headers, viewport.cap)
+  bottom = edge_at(-(offset + viewport.height), @footers, viewport.cap)
   (headers, footers) = arrange(top, bottom, viewport.cap)
   Layout {
     headers: stack_of(headers, top, :top, offset),
@@ -75,7 +76,7 @@ pub fn Outline.layout(self, offset: Int, viewport: Viewport) -> Layout {
 pub fn Outline.offset_for(self, row: Size, viewport: Viewport, max_offset: Size = max_size) -> Int {
   // The stack's height depends on the offset, so try each that it could have. The tallest comes
   // first, since it shows the most.
-  for height in heights_above(row, @headers, viewport.cap) {
+  for height in heights_above(row, @headers.touching(row, row), viewport.cap) {
     offset = row - height
     if offset > max_offset { continue }
     headers = @layout(offset, viewport).headers
@@ -110,8 +111,12 @@ fn bands_on(side: Side, sections: [Section], depths: [Size]) -> List<Band> {
     if band_of(side, id, section, depths[id]) is some(band) { bands.push(band) }
   }
 
-  bands.sort_by_int(band => band.start)
   bands
+}
+
+// A pile is no taller than the cap, so it can't reach a band that starts beyond that.
+fn edge_at(position: Int, index: Index, cap: Size) -> Edge {
+  Edge { position, bands: index.touching(position, position + cap) }
 }
 
 fn stack_of(pile: Pile, edge: Edge, side: Side, offset: Int) -> Stack {

@@ -72,3 +72,17 @@ test "with room to spare, each header is where CSS would put it" (steps: List<St
     expect outline.layout(offset, roomy).headers.pins.map(pin => (pin.section, pin.top)) == expected
   }
 }
+
+test "a long document costs no more to scroll than a short one" {
+  count = 200_000
+  parts = List<Section>.filled_by(count, id => {
+    Section { start: 30 + 100 * id, end: 130 + 100 * id, header: 20 }
+  })
+
+  // Looking at every section for each of these offsets would run far past the test's time limit.
+  outline = Outline.new(parts + [Section { start: 0, end: 30 + 100 * count, header: 30 }])
+  for id in 0..count {
+    pins = outline.layout(100 * id + 50, Viewport(400, 25)).headers.pins
+    expect pins == [stuck(count, 0, 30), stuck(id, 30, 20)]
+  }
+}

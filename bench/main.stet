@@ -1,0 +1,58 @@
+// Times the package on a long outline and on a deep one.
+
+import sticky { Outline, Section, Viewport }
+
+const viewport = Viewport(1080, 40)
+
+// Adds a section with ten parts on each of its levels, and returns where it ends.
+fn add_tree(edit sections: List<Section>, start: Size, levels: Size) -> Size {
+  var end = start + 60
+  if levels > 0 {
+    for _ in 0..10 { end = add_tree(edit sections, end, levels - 1) }
+  }
+
+  sections.push(Section { start, end: end + 20, header: 20, footer: 20 })
+  end + 20
+}
+
+// Inner sections outrank outer ones, so every level that fits moves the ones already there.
+fn chain(depth: Size) -> List<Section> {
+  List<Section>.filled_by(depth, id => {
+    Section { start: 60 * id, end: 60 * (2 * depth - id), header: 20, footer: 20, priority: id }
+  })
+}
+
+fn measure(name: Str, take sections: List<Section>, calls: Size) {
+  height = sections.map(section => section.end).max() else 0
+  started = Clock.monotonic()
+  outline = Outline.new(sections)
+  built = Clock.monotonic()
+
+  var pins = 0
+  for call in 0..calls {
+    pins += outline.layout(height * call / calls, viewport).headers.pins.size
+  }
+
+  laid_out = Clock.monotonic()
+
+  var gaps = 0
+  for call in 0..calls {
+    row = height * call / calls
+    gaps += row - outline.offset_for(row, viewport)
+  }
+
+  jumped = Clock.monotonic()
+  Console.print(
+    "{name}: {outline.sections.size.with_commas()} sections, built in {built - started}"
+  )
+  Console.print("  layout {(laid_out - built) / calls}, with {pins / calls} headers on average")
+  Console.print("  offset_for {(jumped - laid_out) / calls}, {gaps / calls} down on average")
+}
+
+fn main() {
+  var long = List<Section>()
+  _ = add_tree(edit long, 0, levels: 6)
+  measure("long", long, calls: 100_000)
+  measure("deep", chain(1000), calls: 1000)
+  measure("very deep", chain(100_000), calls: 20)
+}
