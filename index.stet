@@ -4,9 +4,11 @@ import ./stacking { Band }
 
 // The bands are in order of start. For each one, outlasting holds the nearest one before it that
 // has a later limit, or -1 if there's none.
-pub type Index { bands: List<Band>, outlasting: List<Int> }
+pub type Index { pub readonly bands: List<Band>, outlasting: List<Int> }
 
 pub fn Index.new(take bands: List<Band>) -> Index {
+  claim every band in result.bands { (old bands).has(band) }
+
   bands.sort_by_int(band => band.start)
   var outlasting = List<Int>()
   for at, band in bands {
@@ -20,8 +22,12 @@ pub fn Index.new(take bands: List<Band>) -> Index {
 
 // Returns the bands that cover some position in first..=last, in order of start.
 pub fn Index.touching(self, first: Int, last: Int) -> List<Band> {
+  claim every band in result { @bands.has(band) }
+
   var found = List<Band>(), at = @bands.partition_point(band => band.start <= last) - 1
   while at >= 0 {
+    invariant every band in found { @bands.has(band) }
+
     if @bands[at].limit > first {
       found.push(@bands[at])
       at -= 1

@@ -12,6 +12,7 @@ pub type Rank = (Int, Int)
 
 // A header or footer, and the stretch of the document that it may be moved along.
 pub data Band { section: Size, start: Int, limit: Int, height: Size, rank: Rank }
+  where 0 < height and start + height < limit
 
 // A band in a pile. It's drawn at position, and only its last `visible` units show.
 pub data Placed { band: Band, position: Int, visible: Size }
@@ -47,8 +48,18 @@ pub fn band_of(side: Side, id: Size, section: Section, depth: Size) -> Band? {
 // Lets in one band at a time, from the highest rank, and stops at the first that doesn't fit. A
 // header goes in before a footer of the same rank.
 pub fn arrange(top: Edge, bottom: Edge, cap: Size) -> (Pile, Pile) {
+  claim is_sound(result.0, top) and is_sound(result.1, bottom)
+  claim result.0.reserved + result.1.reserved <= cap
+  claim yields_to(result.0, result.0) and yields_to(result.0, result.1)
+  claim yields_to(result.1, result.0) and yields_to(result.1, result.1)
+
   var headers = pile_up(top, none, cap), footers = pile_up(bottom, none, cap)
   while headers.overshoot is none and footers.overshoot is none {
+    invariant is_sound(headers, top) and is_sound(footers, bottom)
+    invariant headers.reserved + footers.reserved <= cap
+    invariant yields_to(headers, headers) and yields_to(headers, footers)
+    invariant yields_to(footers, headers) and yields_to(footers, footers)
+
     header = headers.yielded.max_by(band => band.rank)
     footer = footers.yielded.max_by(band => band.rank)
     if footer is some(next) and not (header is some(rival) and rival.rank >= next.rank) {
@@ -65,6 +76,10 @@ pub fn arrange(top: Edge, bottom: Edge, cap: Size) -> (Pile, Pile) {
 
 // Returns the pile with next in it, or none if that would take more than room.
 fn let_in(next: Band, pile: Pile, edge: Edge, room: Size) -> Pile? {
+  claim if result is some(taller) {
+    is_sound(taller, edge) and taller.reserved <= room and is_split_at(taller, next.rank.0)
+  }
+
   // It has to fit beside the bands that are there now, or it would cut short one's sliding away.
   if pile.reserved + next.height > room { return none }
 
@@ -79,8 +94,23 @@ fn let_in(next: Band, pile: Pile, edge: Edge, room: Size) -> Pile? {
 // Places each band whose section is passing under the ones before it, if it ranks with lowest or
 // above, until one doesn't fit in room. Lowest itself is moved back by push.
 fn pile_up(edge: Edge, lowest: Band?, room: Size, push: Size = 0) -> Pile {
+  require if lowest is some(last) { push < last.height }
+  claim is_sound(result, edge) and result.reserved <= room
+  claim if lowest is some(last) {
+    is_split_at(result, last.rank.0)
+  } else {
+    result.placed.is_empty() and result.reserved == 0
+  }
+
   var pile = Pile { line: edge.position }
   for band in edge.bands {
+    invariant is_sound(pile, edge) and pile.reserved <= room
+    invariant if lowest is some(last) {
+      is_split_at(pile, last.rank.0)
+    } else {
+      pile.placed.is_empty() and pile.reserved == 0
+    }
+
     if band.start > pile.line { break }
     if band.limit <= pile.line { continue }
     if not (lowest is some(last) and band.rank >= last.rank) {
@@ -120,4 +150,27 @@ pub fn heights_above(row: Size, bands: [Band], cap: Size) -> List<Size> {
   }
 
   heights.reversed()
+}
+
+// Each placed band is in its own section, and ends between the edge and the pile's line.
+pub spec fn is_sound(pile: Pile, edge: Edge) -> Bool {
+  0 <= pile.line - edge.position <= pile.reserved
+    and (every band in pile.yielded { edge.bands.has(band) })
+    and every placed in pile.placed {
+      edge.bands.has(placed.band)
+        and placed.band.start <= placed.position <= placed.band.limit - placed.band.height
+        and edge.position < placed.position + placed.band.height <= pile.line
+    }
+}
+
+// Nothing that has yielded in one pile has a higher priority than something placed in the other.
+pub spec fn yields_to(one: Pile, other: Pile) -> Bool {
+  every band in one.yielded {
+    every placed in other.placed { band.rank.0 <= placed.band.rank.0 }
+  }
+}
+
+spec fn is_split_at(pile: Pile, priority: Int) -> Bool {
+  (every band in pile.yielded { band.rank.0 <= priority })
+    and every placed in pile.placed { placed.band.rank.0 >= priority }
 }

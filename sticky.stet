@@ -44,9 +44,13 @@ pub data Layout { headers: Stack = Stack {}, footers: Stack = Stack {} }
 
 // A document's sections, checked and ready for any viewport and offset.
 pub type Outline { pub readonly sections: List<Section>, headers: Index, footers: Index }
+  claim every band in @headers.bands { is_from(band, :top, @sections) }
+  claim every band in @footers.bands { is_from(band, :bottom, @sections) }
 
 // The sections may be in any order, since their extents say how they nest.
 pub fn Outline.new(take sections: List<Section>) -> Outline fails Problem {
+  claim if succeeds { result.sections == old sections }
+
   depths = depths_of(sections)
   headers = Index(bands_on(:top, sections, depths))
   footers = Index(bands_on(:bottom, sections, depths))
@@ -56,6 +60,32 @@ pub fn Outline.new(take sections: List<Section>) -> Outline fails Problem {
 // Returns what's pinned when the top of the viewport is at offset, which may be beyond either end
 // of the document.
 pub fn Outline.layout(self, offset: Int, viewport: Viewport) -> Layout {
+  // A pin never leaves its own section, or covers that section's other end.
+  claim every pin in result.headers.pins {
+    @sections.get(pin.section) is some(section)
+      and section.start <= offset + pin.top <= section.end - section.footer - section.header
+  }
+
+  claim every pin in result.footers.pins {
+    @sections.get(pin.section) is some(section)
+      and section.start + section.header <= offset + pin.top <= section.end - section.footer
+  }
+
+  // The stacks together never exceed the cap, and no pin reaches beyond its stack.
+  claim result.headers.height + result.footers.height <= viewport.cap
+  claim every pin in result.headers.pins {
+    0 < pin.top + @sections[pin.section].header <= result.headers.height
+  }
+
+  claim every pin in result.footers.pins { 0 < viewport.height - pin.top <= result.footers.height }
+
+  // Nothing yields while something of a lower priority stays, at either edge.
+  claim every id in result.headers.yielded + result.footers.yielded {
+    every pin in result.headers.pins + result.footers.pins {
+      @sections[id].priority <= @sections[pin.section].priority
+    }
+  }
+
   if offset < -max_size or offset > max_size { return Layout {} }  // No section is in view.
 
   top = edge_at(offset, @headers, viewport.cap)
@@ -106,8 +136,12 @@ fn Stack.stuck_height(self) -> Int {
 }
 
 fn bands_on(side: Side, sections: [Section], depths: [Size]) -> List<Band> {
+  claim every band in result { is_from(band, side, sections) }
+
   var bands = List<Band>()
   for id, section in sections {
+    invariant every band in bands { is_from(band, side, sections) }
+
     if band_of(side, id, section, depths[id]) is some(band) { bands.push(band) }
   }
 
@@ -132,4 +166,16 @@ fn stack_of(pile: Pile, edge: Edge, side: Side, offset: Int) -> Stack {
 
   yielded = pile.yielded.map(band => band.section)
   Stack { pins, height: pile.line - edge.position, yielded }
+}
+
+spec fn is_from(band: Band, side: Side, sections: [Section]) -> Bool {
+  section = sections.get(band.section) else return false
+  band.rank.0 == section.priority and match side {
+    :top => band.height == section.header
+      and band.start == section.start
+      and band.limit == section.end - section.footer
+    :bottom => band.height == section.footer
+      and band.start == -section.end
+      and band.limit == -(section.start + section.header)
+  }
 }

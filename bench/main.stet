@@ -5,6 +5,7 @@ import sticky { Outline, Section, Viewport }
 const viewport = Viewport(1080, 40)
 
 // Adds a section with ten parts on each of its levels, and returns where it ends.
+// allow(may-not-terminate): levels falls by one with each call, and main starts it at 6.
 fn add_tree(edit sections: List<Section>, start: Size, levels: Size) -> Size {
   var end = start + 60
   if levels > 0 {
