@@ -5,6 +5,8 @@ import ./stacking { Band }
 // The bands are in order of start. For each one, outlasting holds the nearest one before it that
 // has a later limit, or -1 if there's none.
 pub type Index { pub readonly bands: List<Band>, outlasting: List<Int> }
+  claim @outlasting.size == @bands.size
+  claim every at, before in @outlasting { -1 <= before < at }
 
 pub fn Index.new(take bands: List<Band>) -> Index {
   claim every band in result.bands { (old bands).has(band) }
@@ -12,6 +14,8 @@ pub fn Index.new(take bands: List<Band>) -> Index {
   bands.sort_by_int(band => band.start)
   var outlasting = List<Int>()
   for at, band in bands {
+    invariant outlasting.size == at and every i, link in outlasting { -1 <= link < i }
+
     var before = at - 1
     while before >= 0 and bands[before].limit <= band.limit { before = outlasting[before] }
     outlasting.push(before)

@@ -5,13 +5,16 @@
 
 import ./sections { Section }
 
+// The range has room for an edge of the largest viewport, at any offset that shows a section.
+pub type Position = Int where -(1 << 57) <= it <= 1 << 57
+
 pub type Side = top | bottom
 
 // A lower rank yields first. It's the section's priority, and then how far out the section is.
 pub type Rank = (Int, Int)
 
 // A header or footer, and the stretch of the document that it may be moved along.
-pub data Band { section: Size, start: Int, limit: Int, height: Size, rank: Rank }
+pub data Band { section: Size, start: Position, limit: Position, height: Size, rank: Rank }
   where 0 < height and start + height < limit
 
 // A band in a pile. It's drawn at position, and only its last `visible` units show.
@@ -32,7 +35,7 @@ pub data Pile {
 }
 
 // An edge of the viewport, and the bands that might reach it, in order of start.
-pub data Edge { position: Int, bands: List<Band> }
+pub data Edge { position: Position, bands: List<Band> }
 
 // Returns none if there's nothing to pin, or no body to pin it over.
 pub fn band_of(side: Side, id: Size, section: Section, depth: Size) -> Band? {
@@ -59,13 +62,18 @@ pub fn arrange(top: Edge, bottom: Edge, cap: Size) -> (Pile, Pile) {
     invariant headers.reserved + footers.reserved <= cap
     invariant yields_to(headers, headers) and yields_to(headers, footers)
     invariant yields_to(footers, headers) and yields_to(footers, footers)
+    decreases left_out(headers, top.bands) + left_out(footers, bottom.bands)
 
     header = headers.yielded.max_by(band => band.rank)
     footer = footers.yielded.max_by(band => band.rank)
     if footer is some(next) and not (header is some(rival) and rival.rank >= next.rank) {
+      spec before = footers
       footers = let_in(next, footers, bottom, room: cap - headers.reserved) else break
+      proof fewer_are_left_out(before, footers, next, bottom.bands)
     } else if header is some(next) {
+      spec before = headers
       headers = let_in(next, headers, top, room: cap - footers.reserved) else break
+      proof fewer_are_left_out(before, headers, next, top.bands)
     } else {
       break
     }
@@ -77,7 +85,7 @@ pub fn arrange(top: Edge, bottom: Edge, cap: Size) -> (Pile, Pile) {
 // Returns the pile with next in it, or none if that would take more than room.
 fn let_in(next: Band, pile: Pile, edge: Edge, room: Size) -> Pile? {
   claim if result is some(taller) {
-    is_sound(taller, edge) and taller.reserved <= room and is_split_at(taller, next.rank.0)
+    is_sound(taller, edge) and taller.reserved <= room and is_split_at(taller, next.rank)
   }
 
   // It has to fit beside the bands that are there now, or it would cut short one's sliding away.
@@ -97,7 +105,7 @@ fn pile_up(edge: Edge, lowest: Band?, room: Size, push: Size = 0) -> Pile {
   require if lowest is some(last) { push < last.height }
   claim is_sound(result, edge) and result.reserved <= room
   claim if lowest is some(last) {
-    is_split_at(result, last.rank.0)
+    is_split_at(result, last.rank)
   } else {
     result.placed.is_empty() and result.reserved == 0
   }
@@ -106,7 +114,7 @@ fn pile_up(edge: Edge, lowest: Band?, room: Size, push: Size = 0) -> Pile {
   for band in edge.bands {
     invariant is_sound(pile, edge) and pile.reserved <= room
     invariant if lowest is some(last) {
-      is_split_at(pile, last.rank.0)
+      is_split_at(pile, last.rank)
     } else {
       pile.placed.is_empty() and pile.reserved == 0
     }
@@ -170,7 +178,21 @@ pub spec fn yields_to(one: Pile, other: Pile) -> Bool {
   }
 }
 
-spec fn is_split_at(pile: Pile, priority: Int) -> Bool {
-  (every band in pile.yielded { band.rank.0 <= priority })
-    and every placed in pile.placed { placed.band.rank.0 >= priority }
+spec fn is_split_at(pile: Pile, rank: Rank) -> Bool {
+  (every band in pile.yielded { band.rank < rank })
+    and every placed in pile.placed { placed.band.rank >= rank }
+}
+
+// Counts the bands whose rank hasn't been let in yet, which is why `arrange` ends.
+spec fn left_out(pile: Pile, bands: [Band]) -> Int {
+  bands.count(band => any other in pile.yielded { band.rank <= other.rank })
+}
+
+proof fn fewer_are_left_out(before: Pile, after: Pile, next: Band, bands: [Band]) {
+  require before.yielded.has(next), every band in after.yielded { band.rank < next.rank }
+  claim left_out(after, bands) + Int(bands.has(next)) <= left_out(before, bands)
+
+  if bands.size > 0 {
+    fewer_are_left_out(before, after, next, bands[..bands.size - 1])
+  }
 }

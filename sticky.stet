@@ -7,7 +7,7 @@ pub module
 
 import ./index { Index }
 import ./sections { depths_of }
-import ./stacking { Band, Edge, Pile, Side, arrange, band_of, heights_above }
+import ./stacking { Band, Edge, Pile, Position, Side, arrange, band_of, heights_above }
 
 // No section or viewport is larger than this, since their sizes are of type Size.
 const max_size = 1 << 56
@@ -60,10 +60,14 @@ pub fn Outline.new(take sections: List<Section>) -> Outline fails Problem {
 // Returns what's pinned when the top of the viewport is at offset, which may be beyond either end
 // of the document.
 pub fn Outline.layout(self, offset: Int, viewport: Viewport) -> Layout {
+  claim never panics
+  claim terminates
+
   // A pin never leaves its own section, or covers that section's other end.
   claim every pin in result.headers.pins {
     @sections.get(pin.section) is some(section)
       and section.start <= offset + pin.top <= section.end - section.footer - section.header
+      and pin.is_stuck == (offset + pin.top != section.start)
   }
 
   claim every pin in result.footers.pins {
@@ -104,35 +108,50 @@ pub fn Outline.layout(self, offset: Int, viewport: Viewport) -> Layout {
 // offset just before that. Pass max_offset if the view can't scroll beyond some offset. Either
 // way, row is then lower in the viewport, and is never behind a header.
 pub fn Outline.offset_for(self, row: Size, viewport: Viewport, max_offset: Size = max_size) -> Int {
+  spec stack = @layout(result, viewport).headers
+
+  // The row isn't above the viewport, or behind a header that has left its own place.
+  claim result <= row and result <= max_offset
+  claim every pin in stack.pins {
+    section = @sections[pin.section]
+    result + pin.top == section.start or result + pin.top + section.header <= row
+  }
+
+  // There's no gap above the row, unless scrolling any further is ruled out or would hide it.
+  claim row <= result + stack.height
+    or result == max_offset
+    or @is_behind(row, @layout(result + 1, viewport).headers, result + 1)
+
   // The stack's height depends on the offset, so try each that it could have. The tallest comes
   // first, since it shows the most.
   for height in heights_above(row, @headers.touching(row, row), viewport.cap) {
     offset = row - height
     if offset > max_offset { continue }
     headers = @layout(offset, viewport).headers
-    if headers.stuck_height() <= height <= headers.height { return offset }
+    if height <= headers.height and not @hides(row, headers, offset) { return offset }
   }
 
   // No stack is tall enough to hide row at low. At high it's hidden, or can't be scrolled to.
   var low = min(row - viewport.cap, max_offset), high = min(row, max_offset) + 1
   while high - low > 1 {
+    invariant low < high <= min(row, max_offset) + 1
+    invariant not @is_behind(row, @layout(low, viewport).headers, low)
+    invariant high == min(row, max_offset) + 1
+      or @is_behind(row, @layout(high, viewport).headers, high)
+
     middle = low + (high - low) / 2
-    is_hidden = middle + @layout(middle, viewport).headers.stuck_height() > row
+    is_hidden = @hides(row, @layout(middle, viewport).headers, middle)
     if is_hidden { high = middle } else { low = middle }
   }
 
   low
 }
 
-// How far the stack hides the content. A pin that's still at its own place hides nothing.
-fn Stack.stuck_height(self) -> Int {
-  var height = 0, stuck = 0
-  for pin in @pins {
-    height += pin.visible
-    if pin.is_stuck { stuck = height }
-  }
+// Whether the headers reach below row. A pin that's still at its own place hides nothing.
+fn Outline.hides(self, row: Int, headers: Stack, offset: Int) -> Bool {
+  claim result == @is_behind(row, headers, offset)
 
-  stuck
+  headers.pins.any(pin => pin.is_stuck and row < offset + pin.top + @sections[pin.section].header)
 }
 
 fn bands_on(side: Side, sections: [Section], depths: [Size]) -> List<Band> {
@@ -149,7 +168,7 @@ fn bands_on(side: Side, sections: [Section], depths: [Size]) -> List<Band> {
 }
 
 // A pile is no taller than the cap, so it can't reach a band that starts beyond that.
-fn edge_at(position: Int, index: Index, cap: Size) -> Edge {
+fn edge_at(position: Position, index: Index, cap: Size) -> Edge {
   Edge { position, bands: index.touching(position, position + cap) }
 }
 
@@ -177,5 +196,14 @@ spec fn is_from(band: Band, side: Side, sections: [Section]) -> Bool {
     :bottom => band.height == section.footer
       and band.start == -section.end
       and band.limit == -(section.start + section.header)
+  }
+}
+
+// Whether a header that has left its own place reaches below row.
+spec fn Outline.is_behind(self, row: Int, headers: Stack, offset: Int) -> Bool {
+  any pin in headers.pins {
+    pin.is_stuck
+      and @sections.get(pin.section) is some(section)
+      and row < offset + pin.top + section.header
   }
 }
