@@ -5,19 +5,27 @@ import ./stacking { Band }
 // The bands are in order of start. For each one, outlasting holds the nearest one before it that
 // has a later limit, or -1 if there's none.
 pub type Index { pub readonly bands: List<Band>, outlasting: List<Int> }
+  claim every at in 0..@bands.size {
+    every before in 0..at { @bands[before].start <= @bands[at].start }
+  }
   claim @outlasting.size == @bands.size
-  claim every at, before in @outlasting { -1 <= before < at }
+    and every at, link in @outlasting { can_skip(@bands, at, link) }
 
 pub fn Index.new(take bands: List<Band>) -> Index {
-  claim every band in result.bands { (old bands).has(band) }
+  claim is_permutation(result.bands, old bands)
 
   bands.sort_by_int(band => band.start)
   var outlasting = List<Int>()
   for at, band in bands {
-    invariant outlasting.size == at and every i, link in outlasting { -1 <= link < i }
+    invariant outlasting.size == at and every i, link in outlasting { can_skip(bands, i, link) }
 
     var before = at - 1
-    while before >= 0 and bands[before].limit <= band.limit { before = outlasting[before] }
+    while before >= 0 and bands[before].limit <= band.limit {
+      invariant can_skip(bands, at, before)
+
+      before = outlasting[before]
+    }
+
     outlasting.push(before)
   }
 
@@ -26,11 +34,24 @@ pub fn Index.new(take bands: List<Band>) -> Index {
 
 // Returns the bands that cover some position in first..=last, in order of start.
 pub fn Index.touching(self, first: Int, last: Int) -> List<Band> {
-  claim every band in result { @bands.has(band) }
+  claim every band in result {
+    @bands.has(band) and band.start <= last and first < band.limit
+  }
+
+  claim every band in @bands {
+    if band.start <= last and first < band.limit { result.has(band) }
+  }
 
   var found = List<Band>(), at = @bands.partition_point(band => band.start <= last) - 1
   while at >= 0 {
-    invariant every band in found { @bands.has(band) }
+    invariant -1 <= at < @bands.size and every i in 0..at + 1 { @bands[i].start <= last }
+    invariant every band in found {
+      @bands.has(band) and band.start <= last and first < band.limit
+    }
+
+    invariant every i, band in @bands {
+      if i > at and band.start <= last and first < band.limit { found.has(band) }
+    }
 
     if @bands[at].limit > first {
       found.push(@bands[at])
@@ -42,4 +63,9 @@ pub fn Index.touching(self, first: Int, last: Int) -> List<Band> {
 
   found.reverse()
   found
+}
+
+// No band between link and at has a later limit than the one at `at`.
+spec fn can_skip(bands: [Band], at: Int, link: Int) -> Bool {
+  -1 <= link < at < bands.size and every i in link + 1..at { bands[i].limit <= bands[at].limit }
 }

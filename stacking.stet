@@ -15,7 +15,7 @@ pub type Rank = (Int, Int)
 
 // A header or footer, and the stretch of the document that it may be moved along.
 pub data Band { section: Size, start: Position, limit: Position, height: Size, rank: Rank }
-  where 0 < height and start + height < limit
+  where 0 < height and height < limit - start <= 1 << 56
 
 // A band in a pile. It's drawn at position, and only its last `visible` units show.
 pub data Placed { band: Band, position: Int, visible: Size }
@@ -28,7 +28,7 @@ pub data Pile {
 
   // The placed bands' full heights. Counting just what's visible would let a band that has yielded
   // flash back into view as it slides away.
-  reserved: Int = 0,
+  reserved: Size = 0,
 
   // If the pile reached a band that there was no room for, this is how far past its start it got.
   overshoot: Size? = none,

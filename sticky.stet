@@ -5,6 +5,8 @@
 
 pub module
 
+must only panic explicitly
+
 import ./index { Index }
 import ./sections { depths_of }
 import ./stacking { Band, Edge, Pile, Position, Side, arrange, band_of, heights_above }
@@ -49,6 +51,7 @@ pub type Outline { pub readonly sections: List<Section>, headers: Index, footers
 
 // The sections may be in any order, since their extents say how they nest.
 pub fn Outline.new(take sections: List<Section>) -> Outline fails Problem {
+  claim terminates
   claim if succeeds { result.sections == old sections }
 
   depths = depths_of(sections)
@@ -108,6 +111,9 @@ pub fn Outline.layout(self, offset: Int, viewport: Viewport) -> Layout {
 // offset just before that. Pass max_offset if the view can't scroll beyond some offset. Either
 // way, row is then lower in the viewport, and is never behind a header.
 pub fn Outline.offset_for(self, row: Size, viewport: Viewport, max_offset: Size = max_size) -> Int {
+  claim never panics
+  claim terminates
+
   spec stack = @layout(result, viewport).headers
 
   // The row isn't above the viewport, or behind a header that has left its own place.
@@ -149,12 +155,17 @@ pub fn Outline.offset_for(self, row: Size, viewport: Viewport, max_offset: Size 
 
 // Whether the headers reach below row. A pin that's still at its own place hides nothing.
 fn Outline.hides(self, row: Int, headers: Stack, offset: Int) -> Bool {
+  proved require every pin in headers.pins {
+    @sections.get(pin.section) is some(section) and section.start <= offset + pin.top <= section.end
+  }
+
   claim result == @is_behind(row, headers, offset)
 
   headers.pins.any(pin => pin.is_stuck and row < offset + pin.top + @sections[pin.section].header)
 }
 
 fn bands_on(side: Side, sections: [Section], depths: [Size]) -> List<Band> {
+  require depths.size == sections.size
   claim every band in result { is_from(band, side, sections) }
 
   var bands = List<Band>()
