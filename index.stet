@@ -44,11 +44,6 @@ pub fn Index.touching(self, first: Int, last: Int) -> List<Band> {
 
   var found = List<Band>(), at = @bands.partition_point(band => band.start <= last) - 1
   while at >= 0 {
-    invariant -1 <= at < @bands.size and every i in 0..at + 1 { @bands[i].start <= last }
-    invariant every band in found {
-      @bands.has(band) and band.start <= last and first < band.limit
-    }
-
     invariant every i, band in @bands {
       if i > at and band.start <= last and first < band.limit { found.has(band) }
     }

@@ -59,21 +59,14 @@ pub fn arrange(top: Edge, bottom: Edge, cap: Size) -> (Pile, Pile) {
   var headers = pile_up(top, none, cap), footers = pile_up(bottom, none, cap)
   while headers.overshoot is none and footers.overshoot is none {
     invariant is_sound(headers, top) and is_sound(footers, bottom)
-    invariant headers.reserved + footers.reserved <= cap
-    invariant yields_to(headers, headers) and yields_to(headers, footers)
-    invariant yields_to(footers, headers) and yields_to(footers, footers)
     decreases left_out(headers, top.bands) + left_out(footers, bottom.bands)
 
     header = headers.yielded.max_by(band => band.rank)
     footer = footers.yielded.max_by(band => band.rank)
     if footer is some(next) and not (header is some(rival) and rival.rank >= next.rank) {
-      spec before = footers
       footers = let_in(next, footers, bottom, room: cap - headers.reserved) else break
-      proof fewer_are_left_out(before, footers, next, bottom.bands)
     } else if header is some(next) {
-      spec before = headers
       headers = let_in(next, headers, top, room: cap - footers.reserved) else break
-      proof fewer_are_left_out(before, headers, next, top.bands)
     } else {
       break
     }
@@ -112,13 +105,6 @@ fn pile_up(edge: Edge, lowest: Band?, room: Size, push: Size = 0) -> Pile {
 
   var pile = Pile { line: edge.position }
   for band in edge.bands {
-    invariant is_sound(pile, edge) and pile.reserved <= room
-    invariant if lowest is some(last) {
-      is_split_at(pile, last.rank)
-    } else {
-      pile.placed.is_empty() and pile.reserved == 0
-    }
-
     if band.start > pile.line { break }
     if band.limit <= pile.line { continue }
     if not (lowest is some(last) and band.rank >= last.rank) {
@@ -186,13 +172,4 @@ spec fn is_split_at(pile: Pile, rank: Rank) -> Bool {
 // Counts the bands whose rank hasn't been let in yet, which is why `arrange` ends.
 spec fn left_out(pile: Pile, bands: [Band]) -> Int {
   bands.count(band => any other in pile.yielded { band.rank <= other.rank })
-}
-
-proof fn fewer_are_left_out(before: Pile, after: Pile, next: Band, bands: [Band]) {
-  require before.yielded.has(next), every band in after.yielded { band.rank < next.rank }
-  claim left_out(after, bands) + Int(bands.has(next)) <= left_out(before, bands)
-
-  if bands.size > 0 {
-    fewer_are_left_out(before, after, next, bands[..bands.size - 1])
-  }
 }

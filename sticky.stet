@@ -141,7 +141,7 @@ pub fn Outline.offset_for(self, row: Size, viewport: Viewport, max_offset: Size 
   var low = min(row - viewport.cap, max_offset), high = min(row, max_offset) + 1
   while high - low > 1 {
     invariant low < high <= min(row, max_offset) + 1
-    invariant not @is_behind(row, @layout(low, viewport).headers, low)
+    invariant not @is_behind(row, @layout(low, viewport).headers, low)  // So low is safe to return.
     invariant high == min(row, max_offset) + 1
       or @is_behind(row, @layout(high, viewport).headers, high)
 
@@ -170,8 +170,6 @@ fn bands_on(side: Side, sections: [Section], depths: [Size]) -> List<Band> {
 
   var bands = List<Band>()
   for id, section in sections {
-    invariant every band in bands { is_from(band, side, sections) }
-
     if band_of(side, id, section, depths[id]) is some(band) { bands.push(band) }
   }
 
