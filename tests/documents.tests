@@ -4,15 +4,21 @@ import sticky { Section }
 
 pub type Height = Int where 0 <= it <= 4
 pub type Priority = Int where -1 <= it <= 1
+pub type Room = Int where 0 <= it <= 12
 
-pub type Step = open(Height, Height, Priority) | text(Height) | close
+// Sections are listed in order of place, and from the top down where that's the same.
+pub type Place = Int where 0 <= it <= 7
 
-// Writes a document from the top down, as an author would, so any steps make a valid one.
+pub type Step = open(Height, Height, Priority, Place) | text(Height) | close
+
+// Writes a document from the top down, as an author would, so any steps make a valid one. Then it
+// shuffles the sections.
 pub fn document(steps: [Step]) -> List<Section> {
-  var sections = List<Section>(), open = List<Size>(), row = 0
+  var sections = List<Section>(), places = List<Place>(), open = List<Size>(), row = 0
   for step in steps + List<Step>.filled(steps.size, :close) {
     match step {
-      :open(header, footer, priority) => {
+      :open(header, footer, priority, place) => {
+        places.push(place)
         open.push(sections.size)
         sections.push(Section { start: row, end: row, header, footer, priority })
         row += header
@@ -25,7 +31,8 @@ pub fn document(steps: [Step]) -> List<Section> {
     }
   }
 
-  sections
+  ids = List<Size>.filled_by(sections.size, id => id)
+  ids.sorted_by(id => places[id]).map(id => sections[id])
 }
 
 pub fn height_of(sections: [Section]) -> Size { sections.map(section => section.end).max() else 0 }

@@ -69,6 +69,7 @@ test "with room to spare, each header is where CSS would put it" (steps: List<St
       }
     }
 
+    expected.sort_by(((id, _)) => sections[id].start)
     expect outline.layout(offset, roomy).headers.pins.map(pin => (pin.section, pin.top)) == expected
   }
 }

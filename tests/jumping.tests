@@ -1,5 +1,5 @@
 import sticky { Outline, Section, Stack, Viewport }
-import ./documents { Step, document, height_of }
+import ./documents { Room, Step, document, height_of }
 
 const viewport = Viewport { height: 200, cap: 50 }
 
@@ -37,8 +37,6 @@ test "the offset stops where the view does" {
   expect chapter().offset_for(400, viewport, max_offset: 700) == 350
   expect chapter().offset_for(150, viewport, max_offset: 0) == 0
 }
-
-type Room = Int where 0 <= it <= 12
 
 // Whether a header that has left its own place is drawn over a row, or anywhere below it.
 fn hides(sections: [Section], stack: Stack, offset: Int, row: Int) -> Bool {

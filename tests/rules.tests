@@ -1,9 +1,7 @@
 // Tries the rules in NOTES.md at every offset of generated documents.
 
 import sticky { Outline, Section, Stack, Viewport }
-import ./documents { Step, document, has_body, height_of, is_inside }
-
-type Room = Int where 0 <= it <= 12
+import ./documents { Room, Step, document, has_body, height_of, is_inside }
 
 test "pins stay in their sections, and under the cap" (steps: List<Step>, cap: Room, rest: Room) {
   sections = document(steps)
