@@ -1,6 +1,6 @@
 // Builds documents for the tests that take generated input.
 
-import sticky { Section }
+import sticky { Outline, Pin, Section, Stack, Viewport }
 
 pub type Height = Int where 0 <= it <= 4
 pub type Priority = Int where -1 <= it <= 1
@@ -43,4 +43,44 @@ pub fn has_body(section: Section) -> Bool {
 
 pub fn is_inside(inner: Section, outer: Section) -> Bool {
   outer.start + outer.header <= inner.start and inner.end <= outer.end - outer.footer
+}
+
+// One edge of the viewport, turned so that it's the top. A rule about headers can then be tried on
+// footers too, while the two share a cap.
+pub data View { sections: List<Section>, offset: Int, stack: Stack }
+
+fn top_view(outline: Outline, offset: Int, viewport: Viewport) -> View {
+  View { sections: outline.sections, offset, stack: outline.layout(offset, viewport).headers }
+}
+
+// Turns the document upside down, and has offset count from what's then its top.
+fn bottom_view(outline: Outline, offset: Int, viewport: Viewport) -> View {
+  total = height_of(outline.sections)
+  sections = outline.sections.map(it => {
+    Section {
+      ..it,
+      start: total - it.end,
+      end: total - it.start,
+      header: it.footer,
+      footer: it.header,
+    }
+  })
+
+  footers = outline.layout(total - offset - viewport.height, viewport).footers
+  pins = footers.pins.map(pin => {
+    Pin { ..pin, top: viewport.height - pin.top - sections[pin.section].header }
+  })
+
+  View { sections, offset, stack: Stack { ..footers, pins } }
+}
+
+pub type Side = top | bottom
+
+// Returns what one edge shows at each offset, from just before the document to just after it.
+pub fn scroll_through(sections: [Section], side: Side, viewport: Viewport) -> List<View> {
+  outline = Outline.new(sections)
+  List<View>.filled_by(height_of(sections) + 2, at => match side {
+    :top => top_view(outline, at - 1, viewport)
+    :bottom => bottom_view(outline, at - 1, viewport)
+  })
 }

@@ -1,7 +1,9 @@
 // Tries the rules in NOTES.md at every offset of generated documents.
 
 import sticky { Outline, Section, Stack, Viewport }
-import ./documents { Room, Step, document, has_body, height_of, is_inside }
+import ./documents {
+  Room, Side, Step, View, document, has_body, height_of, is_inside, scroll_through,
+}
 
 test "pins stay in their sections, and under the cap" (steps: List<Step>, cap: Room, rest: Room) {
   sections = document(steps)
@@ -22,6 +24,7 @@ test "pins stay in their sections, and under the cap" (steps: List<Step>, cap: R
     for pin in layout.footers.pins {
       section = sections[pin.section]
       expect section.start + section.header <= offset + pin.top <= section.end - section.footer
+      expect pin.is_stuck == (offset + pin.top != section.end - section.footer)
       expect 0 < pin.visible <= section.footer
       bottom -= pin.visible
       expect pin.top == bottom
@@ -32,25 +35,29 @@ test "pins stay in their sections, and under the cap" (steps: List<Step>, cap: R
   }
 }
 
-test "the stack is the sections that I'm inside" (steps: List<Step>, cap: Room, rest: Room) {
-  sections = document(steps)
-  outline = Outline.new(sections)
-  for offset in 0..=height_of(sections) {
-    stack = outline.layout(offset, Viewport { height: cap + rest, cap }).headers
-    row = offset + stack.height
-    listed = stack.pins.map(pin => pin.section) + stack.yielded
-    for id, section in sections {
-      if section.header == 0 or not has_body(section) {
-        expect not listed.has(id)
-      } else if section.start < row < section.end - section.footer {
-        expect listed.count(it => it == id) == 1
-      } else if listed.has(id) {
-        expect row == section.start or row == section.end - section.footer
-      }
+fn expect_enclosing_sections(view: View) {
+  View { sections, offset, stack } = view
+  row = offset + stack.height
+  listed = pinned(stack) + stack.yielded
+  for id, section in sections {
+    if section.header == 0 or not has_body(section) {
+      expect not listed.has(id)
+    } else if section.start < row < section.end - section.footer {
+      expect listed.count(it => it == id) == 1
+    } else if listed.has(id) {
+      expect row == section.start or row == section.end - section.footer
     }
+  }
 
-    for at in 1..stack.pins.size {
-      expect is_inside(sections[stack.pins[at].section], sections[stack.pins[at - 1].section])
+  for at in 1..stack.pins.size {
+    expect is_inside(sections[stack.pins[at].section], sections[stack.pins[at - 1].section])
+  }
+}
+
+test "each stack is the sections that I'm inside" (steps: List<Step>, cap: Room, rest: Room) {
+  for side in Side.all {
+    for view in scroll_through(document(steps), side, Viewport { height: cap + rest, cap }) {
+      expect_enclosing_sections(view)
     }
   }
 }
