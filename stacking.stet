@@ -30,8 +30,7 @@ pub data Pile {
   // flash back into view as it slides away.
   reserved: Size = 0,
 
-  // If the pile reached a band that there was no room for, this is how far past its start it got.
-  overshoot: Size? = none,
+  is_blocked: Bool = false,  // Whether it ends at a band that there was no room for.
 }
 
 // An edge of the viewport, and the bands that might reach it, in order of start.
@@ -57,7 +56,7 @@ pub fn arrange(top: Edge, bottom: Edge, cap: Size) -> (Pile, Pile) {
   claim yields_to(result.1, result.0) and yields_to(result.1, result.1)
 
   var headers = pile_up(top, none, cap), footers = pile_up(bottom, none, cap)
-  while headers.overshoot is none and footers.overshoot is none {
+  while not headers.is_blocked and not footers.is_blocked {
     invariant is_sound(headers, top) and is_sound(footers, bottom)
     decreases left_out(headers, top.bands) + left_out(footers, bottom.bands)
 
@@ -83,13 +82,36 @@ fn let_in(next: Band, pile: Pile, edge: Edge, room: Size) -> Pile? {
 
   // It has to fit beside the bands that are there now, or it would cut short one's sliding away.
   if pile.reserved + next.height > room { return none }
+  pile_up(edge, next, room, push: push_on(next, pile, edge, room))
+}
 
-  taller = pile_up(edge, next, room)
-  overshoot = taller.overshoot else return taller
+// A band that outranks next and needs its room pushes next out as it comes up, so that the pile
+// ends just where that band starts. Returns how far next has been pushed.
+//
+// The band may be so short that next would cover all of it, so piling them up wouldn't find it.
+fn push_on(next: Band, pile: Pile, edge: Edge, room: Size) -> Size {
+  claim result < next.height
 
-  // The taller pile would cover a band that outranks next and needs its room. That band pushes
-  // next out as it comes up, so the pile ends just where it starts.
-  if overshoot < next.height { pile_up(edge, next, room, push: overshoot) } else { none }
+  for band in edge.bands[edge.bands.partition_point(band => band.start < pile.line)..] {
+    if band.rank <= next.rank { continue }
+
+    above = height_around(band.start, edge.bands, next.rank)
+    overlap = edge.position + above - band.start
+    if overlap < 0 or band.start >= next.limit { break }
+    if overlap < next.height and above + band.height > room { return overlap }
+  }
+
+  0
+}
+
+// Adds up the bands around row that have at least this rank.
+fn height_around(row: Int, bands: [Band], rank: Rank) -> Int {
+  var total = 0
+  for band in bands {
+    if band.rank >= rank and band.start < row < band.limit { total += band.height }
+  }
+
+  total
 }
 
 // Places each band whose section is passing under the ones before it, if it ranks with lowest or
@@ -113,7 +135,7 @@ fn pile_up(edge: Edge, lowest: Band?, room: Size, push: Size = 0) -> Pile {
     }
 
     if pile.reserved + band.height > room {
-      pile.overshoot = pile.line - band.start
+      pile.is_blocked = true
       break
     }
 

@@ -1,6 +1,6 @@
 // Builds documents for the tests that take generated input.
 
-import sticky { Outline, Pin, Section, Stack, Viewport }
+import sticky { Layout, Outline, Pin, Section, Stack, Viewport }
 
 pub type Height = Int where 0 <= it <= 4
 pub type Priority = Int where -1 <= it <= 1
@@ -47,10 +47,26 @@ pub fn is_inside(inner: Section, outer: Section) -> Bool {
 
 // One edge of the viewport, turned so that it's the top. A rule about headers can then be tried on
 // footers too, while the two share a cap.
-pub data View { sections: List<Section>, offset: Int, stack: Stack }
+pub data View { sections: List<Section>, offset: Int, stack: Stack, opposite: Claimants }
+
+// The sections that want room at an edge.
+pub data Claimants { pinned: List<Size>, yielded: List<Size>, touching: List<Section> }
+
+pub fn pinned(stack: Stack) -> List<Size> { stack.pins.map(pin => pin.section) }
+
+fn claimants(stack: Stack, take touching: List<Section>) -> Claimants {
+  Claimants { pinned: pinned(stack), yielded: stack.yielded, touching }
+}
 
 fn top_view(outline: Outline, offset: Int, viewport: Viewport) -> View {
-  View { sections: outline.sections, offset, stack: outline.layout(offset, viewport).headers }
+  Layout { headers, footers } = outline.layout(offset, viewport)
+  touching = outline.sections.filter(it => it.end == offset + viewport.height - footers.height)
+  View {
+    sections: outline.sections,
+    offset,
+    stack: headers,
+    opposite: claimants(footers, touching),
+  }
 }
 
 // Turns the document upside down, and has offset count from what's then its top.
@@ -66,12 +82,19 @@ fn bottom_view(outline: Outline, offset: Int, viewport: Viewport) -> View {
     }
   })
 
-  footers = outline.layout(total - offset - viewport.height, viewport).footers
+  upright_offset = total - offset - viewport.height
+  Layout { headers, footers } = outline.layout(upright_offset, viewport)
+  touching = outline.sections.filter(it => it.start == upright_offset + headers.height)
   pins = footers.pins.map(pin => {
     Pin { ..pin, top: viewport.height - pin.top - sections[pin.section].header }
   })
 
-  View { sections, offset, stack: Stack { ..footers, pins } }
+  View {
+    sections,
+    offset,
+    stack: Stack { ..footers, pins },
+    opposite: claimants(headers, touching),
+  }
 }
 
 pub type Side = top | bottom

@@ -1,8 +1,8 @@
 // Tries the rules in NOTES.md at every offset of generated documents.
 
-import sticky { Outline, Section, Stack, Viewport }
+import sticky { Outline, Section, Viewport }
 import ./documents {
-  Room, Side, Step, View, document, has_body, height_of, is_inside, scroll_through,
+  Room, Side, Step, View, document, has_body, height_of, is_inside, pinned, scroll_through,
 }
 
 test "pins stay in their sections, and under the cap" (steps: List<Step>, cap: Room, rest: Room) {
@@ -36,7 +36,7 @@ test "pins stay in their sections, and under the cap" (steps: List<Step>, cap: R
 }
 
 fn expect_enclosing_sections(view: View) {
-  View { sections, offset, stack } = view
+  View { sections, offset, stack, opposite: _ } = view
   row = offset + stack.height
   listed = pinned(stack) + stack.yielded
   for id, section in sections {
@@ -66,8 +66,6 @@ test "each stack is the sections that I'm inside" (steps: List<Step>, cap: Room,
 fn entries(sections: [Section], ids: [Size], height: fn(Section) -> Size) -> List<(Int, Size)> {
   ids.map(id => (sections[id].priority, height(sections[id])))
 }
-
-fn pinned(stack: Stack) -> List<Size> { stack.pins.map(pin => pin.section) }
 
 test "only the lowest priorities yield, and only for lack of room" (steps: List<Step>, cap: Room) {
   sections = document(steps)

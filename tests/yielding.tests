@@ -81,3 +81,26 @@ test "a tall header pushes out several, lowest priority first" {
   expect headers(outline, 185, cap: 40).pins.map(pin => (pin.section, pin.top)) == [(1, -5)]
   expect pinned(outline, 200, cap: 40) == [2]
 }
+
+test "a header that's being pushed out doesn't snap back over a short section" {
+  outline = Outline.new([
+    Section { start: 0, end: 900, header: 60 },
+    Section { start: 200, end: 230, header: 20, priority: 1 },
+  ])
+
+  hidden = each(0..60)
+  expect headers(outline, 140 + hidden, cap: 70).pins.map(pin => (pin.section, pin.visible))
+    == [(0, 60 - hidden)]
+}
+
+test "nor does it when the short section is inside one that fits" {
+  outline = Outline.new([
+    Section { start: 0, end: 900, header: 60 },
+    Section { start: 200, end: 230, header: 10, priority: 1 },
+    Section { start: 210, end: 230, header: 10, priority: 1 },
+  ])
+
+  hidden = each(0..60)
+  expect headers(outline, 140 + hidden, cap: 70).pins.map(pin => (pin.section, pin.visible))
+    == [(0, 60 - hidden), (1, 10)]
+}
