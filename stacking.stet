@@ -156,7 +156,7 @@ fn Band.nearest_position(self, wanted: Int) -> Int { wanted.clamp(@start, @limit
 
 // Returns each height that a pile which ends at row could have, if nothing in it is sliding. They
 // are tallest first, and the last is 0. A band that row cuts through counts only as far as row.
-pub fn heights_above(row: Size, bands: [Band], cap: Size) -> List<Size> {
+pub fn heights_above(row: Position, bands: [Band], cap: Size) -> List<Size> {
   around = bands.filter(band => band.start < row < band.limit).sorted_by(band => band.rank)
   var heights: List<Size> = [0], total = 0
   for band in reverse around {
@@ -166,6 +166,27 @@ pub fn heights_above(row: Size, bands: [Band], cap: Size) -> List<Size> {
   }
 
   heights.reversed()
+}
+
+// Returns each position of an edge at which a pile could just have reached a band, or just be done
+// with one. From one of these to the next, a pile has the same bands.
+pub fn turning_points(bands: [Band], cap: Size) -> List<Int> {
+  // For each band that's still open, its limit, and the best ranked of it and those around it.
+  // Keeping only as many as the cap could hold stops the work growing as the square of the depth.
+  var open = List<(Position, List<Band>)>(), points = List<Int>()
+  for band in bands {
+    while open.last() is some((limit, _)) and limit <= band.start { _ = open.pop() }
+
+    var around = if open.last() is some((_, best)) { copy best } else { List<Band>() }
+    heights = heights_above(band.start, around, cap)
+    for height in heights { points.extend([band.start - height, band.limit - height]) }
+
+    around.push(band)
+    around.sort_by(it => it.rank)
+    open.push((band.limit, copy around.last_items(heights.size + 1)))
+  }
+
+  points
 }
 
 // Each placed band is in its own section, and ends between the edge and the pile's line.

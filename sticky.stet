@@ -9,7 +9,9 @@ must only panic explicitly
 
 import ./index { Index }
 import ./sections { depths_of }
-import ./stacking { Band, Edge, Pile, Position, Side, arrange, band_of, heights_above }
+import ./stacking {
+  Band, Edge, Pile, Position, Side, arrange, band_of, heights_above, turning_points,
+}
 
 // No section or viewport is larger than this, since their sizes are of type Size.
 const max_size = 1 << 56
@@ -132,9 +134,7 @@ pub fn Outline.offset_for(self, row: Size, viewport: Viewport, max_offset: Size 
   // first, since it shows the most.
   for height in heights_above(row, @headers.touching(row, row), viewport.cap) {
     offset = row - height
-    if offset > max_offset { continue }
-    headers = @layout(offset, viewport).headers
-    if height <= headers.height and not @hides(row, headers, offset) { return offset }
+    if offset <= max_offset and @lands(row, offset, viewport) { return offset }
   }
 
   // No stack is tall enough to hide row at low. At high it's hidden, or can't be scrolled to.
@@ -150,7 +150,38 @@ pub fn Outline.offset_for(self, row: Size, viewport: Viewport, max_offset: Size 
     if is_hidden { high = middle } else { low = middle }
   }
 
-  low
+  if @lands(row, low, viewport) { return low }
+  @offset_while_sliding(row, viewport, max_offset) else low
+}
+
+// Looks for an offset that brings row up to a stack in which a header is sliding away. A footer can
+// take that header's room partway, so this tries the last offset before each change at either edge.
+fn Outline.offset_while_sliding(self, row: Size, viewport: Viewport, max_offset: Size) -> Int? {
+  // A header is pushed only by the end of its section's body, or by another header.
+  near = @headers.touching(row - 1, row)
+  if not near.any(band => row == band.limit or row < band.start + band.height) { return none }
+
+  cap = viewport.cap
+  bottom = -(row + viewport.height)
+  at_top = turning_points(@headers.touching(row - cap, row + cap), cap).map(point => point - 1)
+  at_bottom = turning_points(@footers.touching(bottom - 1, bottom + 2 * cap), cap)
+    .map(point => -point - viewport.height)
+
+  var offsets =
+    (at_top + at_bottom + [max_offset]).filter(it => row - cap <= it <= min(row, max_offset))
+  offsets.sort()
+  offsets.dedup()
+  for offset in offsets {
+    if @lands(row, offset, viewport) { return offset }
+  }
+
+  none
+}
+
+// Whether the headers come down to row at this offset, without hiding it.
+fn Outline.lands(self, row: Int, offset: Int, viewport: Viewport) -> Bool {
+  headers = @layout(offset, viewport).headers
+  row <= offset + headers.height and not @hides(row, headers, offset)
 }
 
 // Whether the headers reach below row. A pin that's still at its own place hides nothing.

@@ -46,27 +46,80 @@ fn hides(sections: [Section], stack: Stack, offset: Int, row: Int) -> Bool {
   })
 }
 
-test "a row lands exactly if any offset lets it" (steps: List<Step>, cap: Room, rest: Room) {
-  sections = document(steps)
+// Jumps to every row, and compares each result with a search of all the offsets up to max_offset.
+fn expect_best_offsets(sections: [Section], view: Viewport, max_offset: Size = 1 << 56) {
   outline = Outline.new(sections)
-  view = Viewport { height: cap + rest, cap }
   stacks = List<Stack>.filled_by(height_of(sections) + 2, at => outline.layout(at, view).headers)
   for row in 0..=height_of(sections) {
-    found = outline.offset_for(row, view)
-    expect 0 <= found <= row and not hides(sections, stacks[found], found, row)
+    found = outline.offset_for(row, view, max_offset)
+    last = min(row, max_offset)
+    expect 0 <= found <= last and not hides(sections, stacks[found], found, row)
     if row <= found + stacks[found].height { continue }
 
-    // There's a gap, so one more step has to hide the row, and no stack at rest may end at it.
-    expect found == row or hides(sections, stacks[found + 1], found + 1, row)
-    for offset, stack in stacks {
-      is_at_rest = stack.pins.all(pin => {
-        section = sections[pin.section]
-        pin.visible == section.header and row < section.end - section.footer
-      })
-
-      expect not (is_at_rest and offset + stack.height == row)
+    // There's a gap, so one more step has to hide the row, and no offset may do better.
+    expect found == last or hides(sections, stacks[found + 1], found + 1, row)
+    for offset in 0..=last {
+      expect offset + stacks[offset].height < row or hides(sections, stacks[offset], offset, row)
     }
   }
+}
+
+test "a row lands exactly if any offset lets it" (steps: List<Step>, cap: Room, rest: Room) {
+  expect_best_offsets(document(steps), Viewport { height: cap + rest, cap })
+}
+
+test "a row lands exactly if any offset within a limit lets it" (
+  steps: List<Step>,
+  cap: Room,
+  limit: u8,
+) {
+  sections = document(steps)
+  expect_best_offsets(sections, Viewport { height: 12, cap }, limit % (height_of(sections) + 1))
+}
+
+// Generated documents seldom reach the next three cases.
+test "a row lands below a header that's about to slide, though a footer then takes its room" {
+  sections = [
+    Section { start: 0, end: 11, header: 1, footer: 4 },
+    Section { start: 1, end: 6, header: 3, footer: 1, priority: 2 },
+    Section { start: 11, end: 21, header: 2, footer: 4, priority: 3 },
+  ]
+
+  expect Outline.new(sections).offset_for(5, Viewport { height: 11, cap: 5 }) == 2
+  expect_best_offsets(sections, Viewport { height: 11, cap: 5 }, max_offset: each(0..=5))
+}
+
+test "a row lands below a sliding header that has room only between two footers" {
+  sections = [
+    Section { start: 0, end: 26, header: 2, footer: 2 },
+    Section { start: 2, end: 13, header: 4, footer: 4, priority: 2 },
+    Section { start: 15, end: 24, header: 0, footer: 1, priority: 1 },
+    Section { start: 15, end: 23, header: 0, footer: 4, priority: 3 },
+  ]
+
+  expect Outline.new(sections).offset_for(9, Viewport { height: 10, cap: 7 }) == 5
+  expect_best_offsets(sections, Viewport { height: 10, cap: 7 }, max_offset: each(2..=9))
+}
+
+test "a row lands in a header that has room only once it's being pushed" {
+  sections = [
+    Section { start: 18, end: 29, header: 4, priority: 1 },
+    Section { start: 22, end: 29, header: 1, footer: 1, priority: 3 },
+    Section { start: 29, end: 52, header: 1, footer: 4, priority: 3 },
+  ]
+
+  expect Outline.new(sections).offset_for(21, Viewport { height: 11, cap: 4 }, 20) == 19
+  expect_best_offsets(sections, Viewport { height: 11, cap: 4 }, max_offset: each(17..=21))
+}
+
+test "a jump to where very many sections end together doesn't take their square" {
+  depth = 30_000
+  end = 20 * depth + 100
+  nested = List<Section>.filled_by(depth, id => Section { start: 20 * id, end, header: 20 })
+
+  // The header that all of these yield to is too tall to pin, so no stack ends at their last row.
+  blocker = Section { start: 20 * depth, end: end - 1, header: 60, priority: 1 }
+  expect Outline.new(nested + [blocker]).offset_for(end - 1, viewport) == end - 2
 }
 
 test "with room to spare, every row lands exactly" (steps: List<Step>) {
