@@ -31,14 +31,51 @@ pub fn Section.body_end(self) -> Int { @end - @footer }
 // Returns how many sections are around each one. Sections that don't nest are refused, since a row
 // would then be pinned twice, or under the header of a section that it isn't part of.
 pub fn depths_of(sections: [Section]) -> List<Size> fails Problem {
+  claim if succeeds { do_nest(sections) and are_depths(result, sections) }
+  claim if fails :too_short(id) { sections.get(id) is some(section) and not has_room(section) }
+  claim if fails :overlap(a, b) {
+    a != b
+      and a < sections.size
+      and b < sections.size
+      and not are_compatible(sections[a], sections[b])
+  }
+
   if sections.find_where(it => it.body_start() > it.body_end()) is some(id) { fail :too_short(id) }
 
   var depths = List<Size>.filled(sections.size, 0), around = List<Size>()
-  for id in outermost_first(sections) {
+  ids = outermost_first(sections)
+  for at, id in ids {
+    invariant depths.size == sections.size
+    invariant every depth, open in around {
+      ids[..at].has(open) and depths[open] == depth and sections[open].start < sections[open].end
+    }
+
+    invariant every inner in 0..around.size {
+      every outer in 0..inner { encloses(sections[around[outer]], sections[around[inner]]) }
+    }
+
+    // A section that's no longer open is over before any of the rest start.
+    invariant every done in 0..at {
+      sections[ids[done]].start == sections[ids[done]].end
+        or around.get(depths[ids[done]]) == ids[done]
+        or every rest in at..ids.size { sections[ids[done]].end <= sections[ids[rest]].start }
+    }
+
+    invariant every second in 0..at {
+      every first in 0..second { are_ranked(ids[first], ids[second], sections, depths) }
+    }
+
     section = sections[id]
     if section.start == section.end { continue }  // It covers nothing, so it overlaps nothing.
 
-    while around.last() is some(last) and sections[last].end <= section.start { _ = around.pop() }
+    spec before = around
+    while around.last() is some(last) and sections[last].end <= section.start {
+      invariant around.size <= before.size and around == before[..around.size]
+      invariant every i in around.size..before.size { sections[before[i]].end <= section.start }
+
+      _ = around.pop()
+    }
+
     if around.last() is some(parent) and not is_in_body(section, sections[parent]) {
       fail :overlap(parent, id)
     }
@@ -56,6 +93,14 @@ fn is_in_body(inner: Section, outer: Section) -> Bool {
 
 // Of two sections with the same extent, only one with no header or footer can hold the other.
 fn outermost_first(sections: [Section]) -> List<Size> {
+  claim every id in result { id < sections.size }
+  claim every id in 0..sections.size { result.has(id) }
+  claim every j in 0..result.size {
+    every i in 0..j {
+      result[i] != result[j] and comes_first(sections[result[i]], sections[result[j]])
+    }
+  }
+
   var ids = List<Size>.filled_by(sections.size, id => id)
   ids.sort_by(id => {
     section = sections[id]
@@ -63,4 +108,44 @@ fn outermost_first(sections: [Section]) -> List<Size> {
   })
 
   ids
+}
+
+// Each section has room for its header and footer, and any two are apart or one is in the other.
+pub spec fn do_nest(sections: [Section]) -> Bool {
+  (every section in sections { has_room(section) }) and every i, a in sections {
+    every j, b in sections { i == j or are_compatible(a, b) }
+  }
+}
+
+// A section is deeper than any that's around it.
+pub spec fn are_depths(depths: [Size], sections: [Section]) -> Bool {
+  depths.size == sections.size and every i in 0..sections.size {
+    every j in 0..sections.size {
+      i == j or are_ranked(i, j, sections, depths) or are_ranked(j, i, sections, depths)
+    }
+  }
+}
+
+spec fn are_ranked(outer: Int, inner: Int, sections: [Section], depths: [Size]) -> Bool {
+  a = sections.get(outer) else return false
+  b = sections.get(inner) else return false
+  are_apart(a, b) or (encloses(a, b) and (depths.get(outer) else 0) < (depths.get(inner) else 0))
+}
+
+spec fn has_room(section: Section) -> Bool {
+  section.header + section.footer <= section.end - section.start
+}
+
+spec fn are_compatible(a: Section, b: Section) -> Bool {
+  are_apart(a, b) or encloses(a, b) or encloses(b, a)
+}
+
+spec fn are_apart(a: Section, b: Section) -> Bool { max(a.start, b.start) >= min(a.end, b.end) }
+
+spec fn encloses(outer: Section, inner: Section) -> Bool {
+  outer.start + outer.header <= inner.start and inner.end + outer.footer <= outer.end
+}
+
+spec fn comes_first(a: Section, b: Section) -> Bool {
+  (a.start, -a.end, a.header + a.footer) <= (b.start, -b.end, b.header + b.footer)
 }

@@ -8,7 +8,7 @@ pub module
 must only panic explicitly
 
 import ./index { Index }
-import ./sections { depths_of }
+import ./sections { depths_of, do_nest }
 import ./stacking {
   Band, Edge, Pile, Position, Side, arrange, band_of, heights_above, turning_points,
 }
@@ -54,6 +54,7 @@ pub type Outline { pub readonly sections: List<Section>, headers: Index, footers
 // The sections may be in any order, since their extents say how they nest.
 pub fn Outline.new(take sections: List<Section>) -> Outline fails Problem {
   claim terminates
+  claim succeeds == do_nest(old sections)
   claim if succeeds { result.sections == old sections }
 
   depths = depths_of(sections)
