@@ -1,6 +1,6 @@
 // Finds the bands near a position without looking at the rest of the document.
 
-import ./stacking { Band }
+import ./stacking { Band, are_nested, can_nest, precedes }
 
 // The bands are in order of start. For each one, outlasting holds the nearest one before it that
 // has a later limit, or -1 if there's none.
@@ -13,6 +13,7 @@ pub type Index { pub readonly bands: List<Band>, outlasting: List<Int> }
 
 pub fn Index.new(take bands: List<Band>) -> Index {
   claim is_permutation(result.bands, old bands)
+  claim if can_nest(old bands) { are_nested(result.bands) }
 
   bands.sort_by_int(band => band.start)
   var outlasting = List<Int>()
@@ -42,10 +43,21 @@ pub fn Index.touching(self, first: Int, last: Int) -> List<Band> {
     if band.start <= last and first < band.limit { result.has(band) }
   }
 
+  claim if are_nested(@bands) { are_nested(result) }
+
   var found = List<Band>(), at = @bands.partition_point(band => band.start <= last) - 1
   while at >= 0 {
     invariant every i, band in @bands {
       if i > at and band.start <= last and first < band.limit { found.has(band) }
+    }
+
+    invariant if are_nested(@bands) {
+      (every j in 0..found.size {
+        every i in 0..j { precedes(found[j], found[i]) }
+      })
+        and every band in found {
+          every i in 0..=at { precedes(@bands[i], band) }
+        }
     }
 
     if @bands[at].limit > first {

@@ -50,6 +50,7 @@ pub fn band_of(side: Side, id: Size, section: Section, depth: Size) -> Band? {
 // Lets in one band at a time, from the highest rank, and stops at the first that doesn't fit. A
 // header goes in before a footer of the same rank.
 pub fn arrange(top: Edge, bottom: Edge, cap: Size) -> (Pile, Pile) {
+  proved require are_nested(top.bands) and are_nested(bottom.bands)
   claim is_sound(result.0, top) and is_sound(result.1, bottom)
   claim result.0.reserved + result.1.reserved <= cap
   claim yields_to(result.0, result.0) and yields_to(result.0, result.1)
@@ -76,6 +77,7 @@ pub fn arrange(top: Edge, bottom: Edge, cap: Size) -> (Pile, Pile) {
 
 // Returns the pile with next in it, or none if that would take more than room.
 fn let_in(next: Band, pile: Pile, edge: Edge, room: Size) -> Pile? {
+  proved require are_nested(edge.bands)
   claim if result is some(taller) {
     is_sound(taller, edge) and taller.reserved <= room and is_split_at(taller, next.rank)
   }
@@ -90,6 +92,7 @@ fn let_in(next: Band, pile: Pile, edge: Edge, room: Size) -> Pile? {
 //
 // The band may be so short that next would cover all of it, so piling them up wouldn't find it.
 fn push_on(next: Band, pile: Pile, edge: Edge, room: Size) -> Size {
+  proved require are_nested(edge.bands)
   claim result < next.height
 
   for band in edge.bands[edge.bands.partition_point(band => band.start < pile.line)..] {
@@ -106,8 +109,17 @@ fn push_on(next: Band, pile: Pile, edge: Edge, room: Size) -> Size {
 
 // Adds up the bands around row that have at least this rank.
 fn height_around(row: Int, bands: [Band], rank: Rank) -> Int {
+  proved require are_nested(bands)
+  claim 0 <= result <= 1 << 59
+
   var total = 0
-  for band in bands {
+  for at, band in bands {
+    // Nested bands don't overlap, so they can't add up to more than the document.
+    invariant 0 <= total <= 1 << 59
+    invariant every i in at..bands.size {
+      bands[i].start >= row or total <= bands[i].start + (1 << 57)
+    }
+
     if band.rank >= rank and band.start < row < band.limit { total += band.height }
   }
 
@@ -187,6 +199,24 @@ pub fn turning_points(bands: [Band], cap: Size) -> List<Int> {
   }
 
   points
+}
+
+// The bands are in order of start, and each is past or inside any that comes before it.
+pub spec fn are_nested(bands: [Band]) -> Bool {
+  every j in 0..bands.size {
+    every i in 0..j { precedes(bands[i], bands[j]) }
+  }
+}
+
+// The bands would be nested if they were sorted.
+pub spec fn can_nest(bands: [Band]) -> Bool {
+  every j in 0..bands.size {
+    every i in 0..j { precedes(bands[i], bands[j]) or precedes(bands[j], bands[i]) }
+  }
+}
+
+pub spec fn precedes(a: Band, b: Band) -> Bool {
+  a.limit <= b.start or (a.start + a.height <= b.start and b.limit <= a.limit and a.rank != b.rank)
 }
 
 // Each placed band is in its own section, and ends between the edge and the pile's line.

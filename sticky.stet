@@ -8,9 +8,10 @@ pub module
 must only panic explicitly
 
 import ./index { Index }
-import ./sections { depths_of, do_nest }
+import ./sections { are_depths, depths_of, do_nest }
 import ./stacking {
-  Band, Edge, Pile, Position, Side, arrange, band_of, heights_above, turning_points,
+  Band, Edge, Pile, Position, Side, are_nested, arrange, can_nest, band_of, heights_above,
+  turning_points,
 }
 
 // No section or viewport is larger than this, since their sizes are of type Size.
@@ -50,6 +51,7 @@ pub data Layout { headers: Stack = Stack {}, footers: Stack = Stack {} }
 pub type Outline { pub readonly sections: List<Section>, headers: Index, footers: Index }
   claim every band in @headers.bands { is_from(band, :top, @sections) }
   claim every band in @footers.bands { is_from(band, :bottom, @sections) }
+  claim are_nested(@headers.bands) and are_nested(@footers.bands)
 
 // The sections may be in any order, since their extents say how they nest.
 pub fn Outline.new(take sections: List<Section>) -> Outline fails Problem {
@@ -158,6 +160,10 @@ pub fn Outline.offset_for(self, row: Size, viewport: Viewport, max_offset: Size 
 // Looks for an offset that brings row up to a stack in which a header is sliding away. A footer can
 // take that header's room partway, so this tries the last offset before each change at either edge.
 fn Outline.offset_while_sliding(self, row: Size, viewport: Viewport, max_offset: Size) -> Int? {
+  claim if result is some(offset) {
+    offset <= min(row, max_offset) and @lands(row, offset, viewport)
+  }
+
   // A header is pushed only by the end of its section's body, or by another header.
   near = @headers.touching(row - 1, row)
   if not near.any(band => row == band.limit or row < band.start + band.height) { return none }
@@ -199,9 +205,13 @@ fn Outline.hides(self, row: Int, headers: Stack, offset: Int) -> Bool {
 fn bands_on(side: Side, sections: [Section], depths: [Size]) -> List<Band> {
   require depths.size == sections.size
   claim every band in result { is_from(band, side, sections) }
+  claim if are_depths(depths, sections) { can_nest(result) }
 
   var bands = List<Band>()
   for id, section in sections {
+    invariant every band in bands { band.section < id and band.rank.1 == -depths[band.section] }
+    invariant if are_depths(depths, sections) { can_nest(bands) }
+
     if band_of(side, id, section, depths[id]) is some(band) { bands.push(band) }
   }
 
