@@ -3,6 +3,8 @@
 // A footer is a header in a document that's upside down. So positions on the bottom side are
 // negated, and the same code serves both.
 
+part proofs/stacking
+
 import ./sections { Section }
 
 // The range has room for an edge of the largest viewport, at any offset that shows a section.
@@ -31,6 +33,8 @@ pub data Pile {
   reserved: Size = 0,
 
   is_blocked: Bool = false,  // Whether it ends at a band that there was no room for.
+
+  lowest: ProofOnly<Band?>,  // The last band to be let in.
 }
 
 // An edge of the viewport, and the bands that might reach it, in order of start.
@@ -52,6 +56,8 @@ pub fn band_of(side: Side, id: Size, section: Section, depth: Size) -> Band? {
 pub fn arrange(top: Edge, bottom: Edge, cap: Size) -> (Pile, Pile) {
   proved require are_nested(top.bands) and are_nested(bottom.bands)
   claim is_sound(result.0, top) and is_sound(result.1, bottom)
+  claim is_complete(result.0, top) and is_complete(result.1, bottom)
+  claim is_chain(result.0) and is_chain(result.1)
   claim result.0.reserved + result.1.reserved <= cap
   claim yields_to(result.0, result.0) and yields_to(result.0, result.1)
   claim yields_to(result.1, result.0) and yields_to(result.1, result.1)
@@ -59,6 +65,10 @@ pub fn arrange(top: Edge, bottom: Edge, cap: Size) -> (Pile, Pile) {
   var headers = pile_up(top, none, cap), footers = pile_up(bottom, none, cap)
   while not headers.is_blocked and not footers.is_blocked {
     invariant is_sound(headers, top) and is_sound(footers, bottom)
+    invariant is_complete(headers, top) and is_complete(footers, bottom)
+    invariant is_chain(headers) and is_chain(footers)
+    invariant headers.is_blocked or is_unhindered(headers, top)
+    invariant footers.is_blocked or is_unhindered(footers, bottom)
     decreases left_out(headers, top.bands) + left_out(footers, bottom.bands)
 
     header = headers.yielded.max_by(band => band.rank)
@@ -77,14 +87,39 @@ pub fn arrange(top: Edge, bottom: Edge, cap: Size) -> (Pile, Pile) {
 
 // Returns the pile with next in it, or none if that would take more than room.
 fn let_in(next: Band, pile: Pile, edge: Edge, room: Size) -> Pile? {
-  proved require are_nested(edge.bands)
+  proved require are_nested(edge.bands) and is_unhindered(pile, edge) and is_next(next, pile, edge)
+  claim (result is none) == (pile.reserved + next.height > room)
   claim if result is some(taller) {
     is_sound(taller, edge) and taller.reserved <= room and is_split_at(taller, next.rank)
   }
 
+  claim if result is some(taller) { is_complete(taller, edge) and is_chain(taller) }
+  claim if result is some(taller) {
+    if taller.is_blocked {
+      any band in edge.bands {
+        band.start == taller.line
+          and band.rank >= next.rank
+          and taller.reserved + band.height > room
+      }
+    } else {
+      is_unhindered(taller, edge)
+    }
+  }
+
   // It has to fit beside the bands that are there now, or it would cut short one's sliding away.
   if pile.reserved + next.height > room { return none }
-  pile_up(edge, next, room, push: push_on(next, pile, edge, room))
+
+  push = push_on(next, pile, edge, room)
+  proof all_are_spaced(edge.bands, next)
+  taller = pile_up(edge, next, room, push)
+  prove every at in 0..edge.bands.size {
+    if stops_at(at, taller, edge, next, room, push) { edge.bands[at].start == taller.line }
+  } by {
+    only_an_arrival_blocks(at, next, pile, edge, room)
+  }
+
+  prove taller.is_blocked or push == 0
+  taller
 }
 
 // A band that outranks next and needs its room pushes next out as it comes up, so that the pile
@@ -92,35 +127,52 @@ fn let_in(next: Band, pile: Pile, edge: Edge, room: Size) -> Pile? {
 //
 // The band may be so short that next would cover all of it, so piling them up wouldn't find it.
 fn push_on(next: Band, pile: Pile, edge: Edge, room: Size) -> Size {
-  proved require are_nested(edge.bands)
+  proved require are_nested(edge.bands) and is_next(next, pile, edge)
   claim result < next.height
+  claim result == 0 or any at in 0..edge.bands.size {
+    can_evict(at, next, edge, room) and overlap_of(at, next, edge) == result
+  }
 
-  for band in edge.bands[edge.bands.partition_point(band => band.start < pile.line)..] {
+  claim every at, band in edge.bands {
+    if band.start >= pile.line and can_evict(at, next, edge, room) {
+      overlap_of(at, next, edge) <= result
+    }
+  }
+
+  proof all_are_spaced(edge.bands, next)
+
+  for at in edge.bands.partition_point(band => band.start < pile.line)..edge.bands.size {
+    invariant every i in 0..at {
+      edge.bands[i].start < pile.line or not can_evict(i, next, edge, room)
+    }
+
+    band = edge.bands[at]
     if band.rank <= next.rank { continue }
 
-    above = height_around(band.start, edge.bands, next.rank)
-    overlap = edge.position + above - band.start
+    outer = height_around(at, edge.bands, next)
+    overlap = edge.position + outer - band.start
     if overlap < 0 or band.start >= next.limit { break }
-    if overlap < next.height and above + band.height > room { return overlap }
+    if overlap < next.height and outer + band.height > room { return overlap }
   }
 
   0
 }
 
-// Adds up the bands around row that have at least this rank.
-fn height_around(row: Int, bands: [Band], rank: Rank) -> Int {
+// Adds up the bands around the one at `at` that rank with lowest or above.
+fn height_around(at: Size, bands: [Band], lowest: Band) -> Int {
+  require at < bands.size
   proved require are_nested(bands)
-  claim 0 <= result <= 1 << 59
+  claim result == above(at, bands, lowest) and result <= 1 << 58
 
+  row = bands[at].start
   var total = 0
-  for at, band in bands {
-    // Nested bands don't overlap, so they can't add up to more than the document.
-    invariant 0 <= total <= 1 << 59
-    invariant every i in at..bands.size {
-      bands[i].start >= row or total <= bands[i].start + (1 << 57)
-    }
+  for i, band in bands[..at] {
+    invariant total == height_past(row, bands[..i], lowest)
 
-    if band.rank >= rank and band.start < row < band.limit { total += band.height }
+    // Nested bands don't overlap, so they can't add up to more than the document.
+    invariant every j in i..=at { bands[j].limit <= row or total <= bands[j].start + (1 << 57) }
+
+    if band.rank >= lowest.rank and row < band.limit { total += band.height }
   }
 
   total
@@ -130,6 +182,7 @@ fn height_around(row: Int, bands: [Band], rank: Rank) -> Int {
 // above, until one doesn't fit in room. Lowest itself is moved back by push.
 fn pile_up(edge: Edge, lowest: Band?, room: Size, push: Size = 0) -> Pile {
   require if lowest is some(last) { push < last.height }
+  proved require are_nested(edge.bands) and can_push(edge, lowest, push)
   claim is_sound(result, edge) and result.reserved <= room
   claim if lowest is some(last) {
     is_split_at(result, last.rank)
@@ -137,8 +190,44 @@ fn pile_up(edge: Edge, lowest: Band?, room: Size, push: Size = 0) -> Pile {
     result.placed.is_empty() and result.reserved == 0
   }
 
-  var pile = Pile { line: edge.position }
-  for band in edge.bands {
+  claim is_chain(result) and result.lowest == lowest
+  claim if result.is_blocked {
+    any at in 0..edge.bands.size { stops_at(at, result, edge, lowest, room, push) }
+  } else {
+    is_complete(result, edge)
+      and every at in 0..edge.bands.size { is_settled(at, result, edge, lowest, push) }
+  }
+
+  proof all_are_spaced(edge.bands, lowest)
+
+  var pile = Pile { line: edge.position, lowest: proof_only(lowest) }
+  for at, band in edge.bands {
+    invariant not pile.is_blocked
+    invariant pile.reserved == height_past(pile.line, edge.bands[..at], lowest)
+    invariant pile.line == edge.position + pile.reserved - push_before(at, edge, lowest, push)
+    invariant push_before(at, edge, lowest, push) == 0
+      or (lowest is some(last) and pile.line < last.limit)
+    invariant every i in 0..at {
+      edge.bands[i].start <= slot(i, edge, lowest, push) and is_settled(i, pile, edge, lowest, push)
+    }
+
+    invariant every i in 0..at { isnt_missed(edge.bands[i], pile) }
+    invariant every it in pile.yielded {
+      edge.bands[..at].has(it) and it.start <= pile.line < it.limit
+    }
+
+    invariant every it in pile.placed {
+      edge.bands[..at].has(it.band) and it.band.start <= pile.line < it.band.limit
+    }
+
+    proof fewer_are_past(
+      min(band.start, pile.line),
+      max(band.start, pile.line),
+      edge.bands[..at],
+      lowest,
+    )
+    prove above(at, edge.bands, lowest) == height_past(band.start, edge.bands[..at], lowest)
+
     if band.start > pile.line { break }
     if band.limit <= pile.line { continue }
     if not (lowest is some(last) and band.rank >= last.rank) {
@@ -152,6 +241,7 @@ fn pile_up(edge: Edge, lowest: Band?, room: Size, push: Size = 0) -> Pile {
     }
 
     position = band.nearest_position(if lowest == band { pile.line - push } else { pile.line })
+    proof fewer_are_past(pile.line, position + band.height, edge.bands[..at], lowest)
     pile.placed.push(Placed { band, position, visible: position + band.height - pile.line })
     pile.line = position + band.height
     pile.reserved += band.height
@@ -227,6 +317,27 @@ pub spec fn is_sound(pile: Pile, edge: Edge) -> Bool {
       edge.bands.has(placed.band)
         and placed.band.start <= placed.position <= placed.band.limit - placed.band.height
         and edge.position < placed.position + placed.band.height <= pile.line
+    }
+}
+
+// Each band that the pile's line cuts through is placed or has yielded.
+pub spec fn is_complete(pile: Pile, edge: Edge) -> Bool {
+  every band in edge.bands { isnt_missed(band, pile) }
+}
+
+spec fn isnt_missed(band: Band, pile: Pile) -> Bool {
+  not (band.start < pile.line < band.limit)
+    or pile.yielded.has(band)
+    or any placed in pile.placed { placed.band == band }
+}
+
+// Each band that's placed or has yielded is at the pile's line, and none is over before another
+// starts.
+pub spec fn is_chain(pile: Pile) -> Bool {
+  (every it in pile.placed { it.band.start <= pile.line <= it.band.limit })
+    and every band in pile.yielded {
+      band.start <= pile.line <= band.limit
+        and every other in pile.yielded { other.start < band.limit }
     }
 }
 

@@ -51,6 +51,8 @@ pub data Layout { headers: Stack = Stack {}, footers: Stack = Stack {} }
 pub type Outline { pub readonly sections: List<Section>, headers: Index, footers: Index }
   claim every band in @headers.bands { is_from(band, :top, @sections) }
   claim every band in @footers.bands { is_from(band, :bottom, @sections) }
+  claim has_every_band(@headers.bands, :top, @sections)
+  claim has_every_band(@footers.bands, :bottom, @sections)
   claim are_nested(@headers.bands) and are_nested(@footers.bands)
 
 // The sections may be in any order, since their extents say how they nest.
@@ -90,6 +92,35 @@ pub fn Outline.layout(self, offset: Int, viewport: Viewport) -> Layout {
   }
 
   claim every pin in result.footers.pins { 0 < viewport.height - pin.top <= result.footers.height }
+
+  // The reader is inside a section if the content that shows next to the stack is. Each such
+  // section has a pin or has yielded. No other has, except one that starts or ends just there.
+  spec top_row = offset + result.headers.height
+  spec bottom_row = offset + viewport.height - result.footers.height
+
+  claim every id, section in @sections {
+    if has_header(section) and section.start < top_row < section.end - section.footer {
+      lists(result.headers, id)
+    }
+  }
+
+  claim every id, section in @sections {
+    if has_footer(section) and section.start + section.header < bottom_row < section.end {
+      lists(result.footers, id)
+    }
+  }
+
+  claim every id, section in @sections {
+    if lists(result.headers, id) {
+      has_header(section) and section.start <= top_row <= section.end - section.footer
+    }
+  }
+
+  claim every id, section in @sections {
+    if lists(result.footers, id) {
+      has_footer(section) and section.start + section.header <= bottom_row <= section.end
+    }
+  }
 
   // Nothing yields while something of a lower priority stays, at either edge.
   claim every id in result.headers.yielded + result.footers.yielded {
@@ -205,11 +236,13 @@ fn Outline.hides(self, row: Int, headers: Stack, offset: Int) -> Bool {
 fn bands_on(side: Side, sections: [Section], depths: [Size]) -> List<Band> {
   require depths.size == sections.size
   claim every band in result { is_from(band, side, sections) }
+  claim has_every_band(result, side, sections)
   claim if are_depths(depths, sections) { can_nest(result) }
 
   var bands = List<Band>()
   for id, section in sections {
     invariant every band in bands { band.section < id and band.rank.1 == -depths[band.section] }
+    invariant has_every_band(bands, side, sections[..id])
     invariant if are_depths(depths, sections) { can_nest(bands) }
 
     if band_of(side, id, section, depths[id]) is some(band) { bands.push(band) }
@@ -236,6 +269,27 @@ fn stack_of(pile: Pile, edge: Edge, side: Side, offset: Int) -> Stack {
 
   yielded = pile.yielded.map(band => band.section)
   Stack { pins, height: pile.line - edge.position, yielded }
+}
+
+// A section with no body has nothing to pin its header or footer over.
+spec fn has_header(section: Section) -> Bool { section.header > 0 and has_body(section) }
+
+spec fn has_footer(section: Section) -> Bool { section.footer > 0 and has_body(section) }
+
+spec fn has_body(section: Section) -> Bool {
+  section.header + section.footer < section.end - section.start
+}
+
+spec fn lists(stack: Stack, id: Int) -> Bool {
+  (any pin in stack.pins { pin.section == id }) or any other in stack.yielded { other == id }
+}
+
+spec fn has_every_band(bands: [Band], side: Side, sections: [Section]) -> Bool {
+  every id, section in sections {
+    if (side == :top and has_header(section)) or (side == :bottom and has_footer(section)) {
+      any band in bands { band.section == id }
+    }
+  }
 }
 
 spec fn is_from(band: Band, side: Side, sections: [Section]) -> Bool {

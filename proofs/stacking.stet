@@ -1,0 +1,243 @@
+// Shows that a pile misses nothing.
+//
+// A band's slot is where the pile would have got to on coming to it, which is the edge plus the
+// bands around it that are let in. A band wants a place just when its slot is in its stretch. Slots
+// depend only on the bands, so they let a proof compare one pile with another.
+
+part of stacking
+
+spec fn is_let_in(band: Band, lowest: Band?) -> Bool {
+  lowest is some(last) and band.rank >= last.rank
+}
+
+// Adds up the bands that are let in, and aren't over at row.
+spec fn height_past(row: Int, bands: [Band], lowest: Band?) -> Int {
+  claim result >= 0
+
+  bands.sum(band => if is_let_in(band, lowest) and row < band.limit { band.height } else { 0 })
+}
+
+// Adds up the bands that are let in around the one at `at`.
+spec fn above(at: Int, bands: [Band], lowest: Band?) -> Int {
+  opaque
+
+  claim result >= 0
+
+  band = bands.get(at) else return 0
+  height_past(band.start, bands[..at], lowest)
+}
+
+spec fn slot(at: Int, edge: Edge, lowest: Band?, push: Int) -> Int {
+  edge.position + above(at, edge.bands, lowest) - push_before(at, edge, lowest, push)
+}
+
+spec fn push_before(at: Int, edge: Edge, lowest: Band?, push: Int) -> Int {
+  if any i in 0..min(at, edge.bands.size) { lowest == edge.bands[i] } { push } else { 0 }
+}
+
+// Lowest is in the pile, and can be pushed this far without leaving its section.
+spec fn can_push(edge: Edge, lowest: Band?, push: Int) -> Bool {
+  push == 0 or any at, band in edge.bands {
+    lowest == band
+      and band.start + push <= edge.position + above(at, edge.bands, lowest) < band.limit
+  }
+}
+
+// If the band at `at` wants a place, the pile has room reserved for it, or lists it as yielded.
+spec fn is_settled(at: Int, pile: Pile, edge: Edge, lowest: Band?, push: Int) -> Bool {
+  band = edge.bands.get(at) else return false
+  line = slot(at, edge, lowest, push)
+  if line < band.start { return pile.line <= band.start }
+  if line >= band.limit { return true }
+  if is_let_in(band, lowest) {
+    return above(at, edge.bands, lowest) + band.height <= pile.reserved
+  }
+
+  pile.yielded.has(band) and above(at, edge.bands, lowest) <= pile.reserved
+}
+
+// The pile came to the band at `at`, and had no room for it.
+spec fn stops_at(at: Int, pile: Pile, edge: Edge, lowest: Band?, room: Int, push: Int) -> Bool {
+  band = edge.bands.get(at) else return false
+  is_let_in(band, lowest)
+    and band.start <= pile.line < band.limit
+    and pile.line == slot(at, edge, lowest, push)
+    and pile.reserved == above(at, edge.bands, lowest)
+    and pile.reserved + band.height > room
+    and (push_before(at, edge, lowest, push) == 0
+      or (lowest is some(last) and band.start < last.limit))
+    and every other in edge.bands { other.start >= band.start or isnt_missed(other, pile) }
+}
+
+// The bands around a later band fit between an earlier one and it. So slots rise more slowly than
+// starts do.
+spec fn are_spaced(first: Int, second: Int, bands: [Band], lowest: Band?) -> Bool {
+  a = bands.get(first) else return false
+  b = bands.get(second) else return false
+  rise = above(second, bands, lowest) - above(first, bands, lowest)
+  if a.limit <= b.start { return rise <= b.start - a.limit }
+  rise <= b.start - a.start and rise >= if is_let_in(a, lowest) { a.height } else { 0 }
+}
+
+proof fn all_are_spaced(bands: [Band], lowest: Band?) {
+  require are_nested(bands)
+  claim every second in 0..bands.size {
+    every first in 0..second { are_spaced(first, second, bands, lowest) }
+  } by {
+    two_are_spaced(first, second, bands, lowest)
+  }
+}
+
+proof fn two_are_spaced(first: Int, second: Int, bands: [Band], lowest: Band?) {
+  require are_nested(bands), 0 <= first < second < bands.size
+  claim are_spaced(first, second, bands, lowest)
+
+  a = bands[first]
+  b = bands[second]
+  fewer_are_past(a.start, b.start, bands[..first], lowest)
+  fit_between(if a.limit <= b.start { a.limit } else { a.start }, first, second, bands, lowest)
+  more_bands_are_taller(b.start, first + 1, second, bands, lowest)
+}
+
+// The bands from first on that are around the one at second don't overlap, and start at row or
+// later.
+proof fn fit_between(row: Int, first: Int, second: Int, bands: [Band], lowest: Band?) {
+  require are_nested(bands), 0 <= first <= second < bands.size, row <= bands[second].start
+  require every i in first..second {
+    bands[i].limit <= bands[second].start or row <= bands[i].start
+  }
+
+  decreases second - first
+  claim height_past(bands[second].start, bands[..second], lowest)
+    <= height_past(bands[second].start, bands[..first], lowest) + bands[second].start - row
+
+  if first < second {
+    band = bands[first]
+    next_row = if band.limit > bands[second].start { band.start + band.height } else { row }
+    fit_between(next_row, first + 1, second, bands, lowest)
+  }
+}
+
+proof fn fewer_are_past(row: Int, later: Int, bands: [Band], lowest: Band?) {
+  require row <= later
+  claim height_past(later, bands, lowest) <= height_past(row, bands, lowest)
+  claim if every band in bands { not (row < band.limit <= later) } {
+    height_past(later, bands, lowest) == height_past(row, bands, lowest)
+  }
+}
+
+proof fn more_bands_are_taller(row: Int, few: Int, many: Int, bands: [Band], lowest: Band?) {
+  require 0 <= few <= many <= bands.size
+  claim height_past(row, bands[..few], lowest) <= height_past(row, bands[..many], lowest)
+}
+
+// Nothing in the pile is being pushed by an arriving band, and it has all the bands that it should.
+spec fn is_unhindered(pile: Pile, edge: Edge) -> Bool {
+  (every at in 0..edge.bands.size { is_settled(at, pile, edge, pile.lowest, 0) })
+    and every band in pile.yielded { not is_let_in(band, pile.lowest) }
+}
+
+// Next has the highest rank of those that have yielded.
+spec fn is_next(next: Band, pile: Pile, edge: Edge) -> Bool {
+  edge.bands.has(next)
+    and pile.yielded.has(next)
+    and next.start <= pile.line
+    and every band in pile.yielded { band == next or band.rank < next.rank }
+}
+
+// How far the pile would reach into the band at `at` if next were let in, and not pushed.
+spec fn overlap_of(at: Int, next: Band, edge: Edge) -> Int {
+  band = edge.bands.get(at) else return 0
+  edge.position + above(at, edge.bands, next) - band.start
+}
+
+// The band at `at` is inside next, needs its room, and would still be on its way up without it.
+spec fn can_evict(at: Int, next: Band, edge: Edge, room: Int) -> Bool {
+  band = edge.bands.get(at) else return false
+  next.start < band.start < next.limit
+    and band.rank > next.rank
+    and above(at, edge.bands, next) + band.height > room
+    and overlap_of(at, next, edge) < next.height
+}
+
+// What's around the band at `at` once next is let in, apart from next itself.
+spec fn above_but_for(next: Band, at: Int, bands: [Band]) -> Int {
+  band = bands.get(at) else return 0
+  above(at, bands, next) - if next.start < band.start < next.limit { next.height } else { 0 }
+}
+
+// Letting next in can only add to what's around a band. It adds more than next itself only if some
+// other band comes in with it.
+proof fn next_adds_itself(next: Band, count: Int, row: Int, bands: [Band], lowest: Band?) {
+  require are_nested(bands), 0 <= count <= bands.size, not is_let_in(next, lowest)
+  decreases count
+
+  spec own = if row < next.limit and any i in 0..count { bands[i] == next } {
+    next.height
+  } else {
+    0
+  }
+
+  claim height_past(row, bands[..count], next) >= height_past(row, bands[..count], lowest) + own
+  claim height_past(row, bands[..count], next) == height_past(row, bands[..count], lowest) + own
+    or any i in 0..count {
+      row < bands[i].limit
+        and bands[i] != next
+        and is_let_in(bands[i], next)
+        and not is_let_in(bands[i], lowest)
+    }
+
+  if count > 0 { next_adds_itself(next, count - 1, row, bands, lowest) }
+}
+
+// If a band would want a place even without next, then the pile has already dealt with it.
+proof fn is_known_already(at: Int, next: Band, pile: Pile, edge: Edge) {
+  require are_nested(edge.bands), is_unhindered(pile, edge), is_next(next, pile, edge)
+  require 0 <= at < edge.bands.size
+  decreases at
+
+  spec bands = edge.bands
+  spec without = above_but_for(next, at, bands)
+
+  claim without >= above(at, bands, pile.lowest)
+  claim if bands[at].start <= edge.position + without < bands[at].limit {
+    without == above(at, bands, pile.lowest)
+  }
+
+  all_are_spaced(bands, next)
+  next_adds_itself(next, at, bands[at].start, bands, pile.lowest)
+  prove above(at, bands, next) == height_past(bands[at].start, bands[..at], next)
+  prove above(at, bands, pile.lowest) == height_past(bands[at].start, bands[..at], pile.lowest)
+  prove (any i in 0..at { bands[i] == next }) == (next.start < bands[at].start)
+
+  // Another band that came in around it would have been listed as yielded, and would outrank next.
+  if bands[at].start <= edge.position + without < bands[at].limit {
+    prove every i in 0..at {
+      if bands[at].start < bands[i].limit and bands[i] != next and is_let_in(bands[i], next) {
+        is_let_in(bands[i], pile.lowest)
+      }
+    } by {
+      is_known_already(i, next, pile, edge)
+      prove bands[i].start <= edge.position + above_but_for(next, i, bands) < bands[i].limit
+      prove is_settled(i, pile, edge, pile.lowest, 0)
+    }
+  }
+}
+
+// So if next fits beside the pile, whatever stops the taller pile is a band that's pushing next
+// out.
+proof fn only_an_arrival_blocks(at: Int, next: Band, pile: Pile, edge: Edge, room: Int) {
+  require are_nested(edge.bands), is_unhindered(pile, edge), is_next(next, pile, edge)
+  require pile.reserved + next.height <= room, 0 <= at < edge.bands.size
+
+  spec band = edge.bands[at]
+
+  require is_let_in(band, next), above(at, edge.bands, next) + band.height > room
+  require overlap_of(at, next, edge) >= 0
+  require edge.position + above_but_for(next, at, edge.bands) < band.limit
+
+  claim can_evict(at, next, edge, room) and band.start >= pile.line
+
+  is_known_already(at, next, pile, edge)
+  prove is_settled(at, pile, edge, pile.lowest, 0)
+}
