@@ -57,18 +57,25 @@ pub fn arrange(top: Edge, bottom: Edge, cap: Size) -> (Pile, Pile) {
   proved require are_nested(top.bands) and are_nested(bottom.bands)
   claim is_sound(result.0, top) and is_sound(result.1, bottom)
   claim is_complete(result.0, top) and is_complete(result.1, bottom)
+  claim is_stacked(result.0, top) and is_stacked(result.1, bottom)
   claim is_chain(result.0) and is_chain(result.1)
   claim result.0.reserved + result.1.reserved <= cap
   claim yields_to(result.0, result.0) and yields_to(result.0, result.1)
   claim yields_to(result.1, result.0) and yields_to(result.1, result.1)
+  claim (result.0.yielded.is_empty() and result.1.yielded.is_empty())
+    or is_short_of_room(result.0, top, result.1, cap)
+    or is_short_of_room(result.1, bottom, result.0, cap)
 
   var headers = pile_up(top, none, cap), footers = pile_up(bottom, none, cap)
   while not headers.is_blocked and not footers.is_blocked {
     invariant is_sound(headers, top) and is_sound(footers, bottom)
     invariant is_complete(headers, top) and is_complete(footers, bottom)
+    invariant is_stacked(headers, top) and is_stacked(footers, bottom)
     invariant is_chain(headers) and is_chain(footers)
     invariant headers.is_blocked or is_unhindered(headers, top)
     invariant footers.is_blocked or is_unhindered(footers, bottom)
+    invariant not headers.is_blocked or is_short_of_room(headers, top, footers, cap)
+    invariant not footers.is_blocked or is_short_of_room(footers, bottom, headers, cap)
     decreases left_out(headers, top.bands) + left_out(footers, bottom.bands)
 
     header = headers.yielded.max_by(band => band.rank)
@@ -93,7 +100,10 @@ fn let_in(next: Band, pile: Pile, edge: Edge, room: Size) -> Pile? {
     is_sound(taller, edge) and taller.reserved <= room and is_split_at(taller, next.rank)
   }
 
-  claim if result is some(taller) { is_complete(taller, edge) and is_chain(taller) }
+  claim if result is some(taller) {
+    is_complete(taller, edge) and is_chain(taller) and is_stacked(taller, edge)
+  }
+
   claim if result is some(taller) {
     if taller.is_blocked {
       any band in edge.bands {
@@ -190,6 +200,7 @@ fn pile_up(edge: Edge, lowest: Band?, room: Size, push: Size = 0) -> Pile {
     result.placed.is_empty() and result.reserved == 0
   }
 
+  claim is_stacked(result, edge)
   claim is_chain(result) and result.lowest == lowest
   claim if result.is_blocked {
     any at in 0..edge.bands.size { stops_at(at, result, edge, lowest, room, push) }
@@ -202,7 +213,7 @@ fn pile_up(edge: Edge, lowest: Band?, room: Size, push: Size = 0) -> Pile {
 
   var pile = Pile { line: edge.position, lowest: proof_only(lowest) }
   for at, band in edge.bands {
-    invariant not pile.is_blocked
+    invariant not pile.is_blocked and is_stacked(pile, edge)
     invariant pile.reserved == height_past(pile.line, edge.bands[..at], lowest)
     invariant pile.line == edge.position + pile.reserved - push_before(at, edge, lowest, push)
     invariant push_before(at, edge, lowest, push) == 0
@@ -339,6 +350,34 @@ pub spec fn is_chain(pile: Pile) -> Bool {
       band.start <= pile.line <= band.limit
         and every other in pile.yielded { other.start < band.limit }
     }
+}
+
+// The placed bands run from the edge to the line with no gaps, each inside the one before.
+pub spec fn is_stacked(pile: Pile, edge: Edge) -> Bool {
+  pile.reserved == pile.placed.sum(placed => placed.band.height)
+    and pile.line == line_after(pile.placed.size, pile, edge)
+    and every at, placed in pile.placed {
+      0 < placed.visible <= placed.band.height
+        and line_after(at + 1, pile, edge) == line_after(at, pile, edge) + placed.visible
+        and (at == 0
+          or (pile.placed[at - 1].band.start < placed.band.start < pile.placed[at - 1].band.limit))
+    }
+}
+
+spec fn line_after(count: Int, pile: Pile, edge: Edge) -> Int {
+  placed = pile.placed.get(count - 1) else return edge.position
+  placed.position + placed.band.height
+}
+
+// A band that has yielded or is touching the pile wouldn't fit, and none that has yielded outranks
+// it.
+pub spec fn is_short_of_room(pile: Pile, edge: Edge, other: Pile, cap: Size) -> Bool {
+  any band in edge.bands {
+    (pile.yielded.has(band) or band.start == pile.line)
+      and pile.reserved + other.reserved + band.height > cap
+      and (every it in pile.yielded { it.rank <= band.rank })
+      and every it in other.yielded { it.rank <= band.rank }
+  }
 }
 
 // Nothing that has yielded in one pile has a higher priority than something placed in the other.

@@ -5,13 +5,15 @@
 
 pub module
 
+part proofs/sticky
+
 must only panic explicitly
 
 import ./index { Index }
 import ./sections { are_depths, depths_of, do_nest }
 import ./stacking {
-  Band, Edge, Pile, Position, Side, are_nested, arrange, can_nest, band_of, heights_above,
-  turning_points,
+  Band, Edge, Pile, Position, Side, is_complete, is_sound, is_stacked, are_nested, arrange,
+  can_nest, band_of, heights_above, turning_points,
 }
 
 // No section or viewport is larger than this, since their sizes are of type Size.
@@ -51,6 +53,7 @@ pub data Layout { headers: Stack = Stack {}, footers: Stack = Stack {} }
 pub type Outline { pub readonly sections: List<Section>, headers: Index, footers: Index }
   claim every band in @headers.bands { is_from(band, :top, @sections) }
   claim every band in @footers.bands { is_from(band, :bottom, @sections) }
+  claim do_nest(@sections)
   claim has_every_band(@headers.bands, :top, @sections)
   claim has_every_band(@footers.bands, :bottom, @sections)
   claim are_nested(@headers.bands) and are_nested(@footers.bands)
@@ -83,6 +86,7 @@ pub fn Outline.layout(self, offset: Int, viewport: Viewport) -> Layout {
   claim every pin in result.footers.pins {
     @sections.get(pin.section) is some(section)
       and section.start + section.header <= offset + pin.top <= section.end - section.footer
+      and pin.is_stuck == (offset + pin.top != section.end - section.footer)
   }
 
   // The stacks together never exceed the cap, and no pin reaches beyond its stack.
@@ -92,6 +96,10 @@ pub fn Outline.layout(self, offset: Int, viewport: Viewport) -> Layout {
   }
 
   claim every pin in result.footers.pins { 0 < viewport.height - pin.top <= result.footers.height }
+
+  // The pins run from the edge to the end of the stack with no gaps, outermost first.
+  claim are_headers_stacked(result.headers, @sections)
+  claim are_footers_stacked(result.footers, @sections, viewport)
 
   // The reader is inside a section if the content that shows next to the stack is. Each such
   // section has a pin or has yielded. No other has, except one that starts or ends just there.
@@ -129,15 +137,39 @@ pub fn Outline.layout(self, offset: Int, viewport: Viewport) -> Layout {
     }
   }
 
+  // Nothing yields unless a header or footer of at least its priority wouldn't fit beside the pins.
+  // That one has yielded too, or is touching its stack.
+  spec room = viewport.cap
+    - result.headers.pins.sum(pin => header_of(pin, @sections))
+    - result.footers.pins.sum(pin => footer_of(pin, @sections))
+
+  claim every id in result.headers.yielded + result.footers.yielded {
+    any rival, section in @sections {
+      section.priority >= @sections[id].priority
+        and ((has_header(section)
+            and section.header > room
+            and (result.headers.yielded.has(rival) or section.start == top_row))
+          or (has_footer(section)
+            and section.footer > room
+            and (result.footers.yielded.has(rival) or section.end == bottom_row)))
+    }
+  }
+
   if offset < -max_size or offset > max_size { return Layout {} }  // No section is in view.
 
   top = edge_at(offset, @headers, viewport.cap)
   bottom = edge_at(-(offset + viewport.height), @footers, viewport.cap)
   (headers, footers) = arrange(top, bottom, viewport.cap)
-  Layout {
+  layout = Layout {
     headers: stack_of(headers, top, :top, offset),
     footers: stack_of(footers, bottom, :bottom, offset),
   }
+
+  proof none_is_missed(layout.headers, headers, top, :top, offset)
+  proof none_is_missed(layout.footers, footers, bottom, :bottom, offset)
+  proof headers_are_stacked(layout.headers, headers, top, @sections)
+  proof footers_are_stacked(layout.footers, footers, bottom, @sections, viewport)
+  layout
 }
 
 // Returns the offset that brings row, a position in the document, just below the headers. If row
@@ -257,6 +289,8 @@ fn edge_at(position: Position, index: Index, cap: Size) -> Edge {
 }
 
 fn stack_of(pile: Pile, edge: Edge, side: Side, offset: Int) -> Stack {
+  claim shows(result, pile, edge, side, offset)
+
   pins = pile.placed.map(placed => Pin {
     section: placed.band.section,
     top: match side {
@@ -282,6 +316,43 @@ spec fn has_body(section: Section) -> Bool {
 
 spec fn lists(stack: Stack, id: Int) -> Bool {
   (any pin in stack.pins { pin.section == id }) or any other in stack.yielded { other == id }
+}
+
+spec fn header_of(pin: Pin, sections: [Section]) -> Int { sections.get(pin.section)?.header else 0 }
+
+spec fn footer_of(pin: Pin, sections: [Section]) -> Int { sections.get(pin.section)?.footer else 0 }
+
+spec fn are_headers_stacked(stack: Stack, sections: [Section]) -> Bool {
+  opaque
+
+  headers_end(stack.pins.size, stack, sections) == stack.height and every at, pin in stack.pins {
+    0 < pin.visible <= header_of(pin, sections)
+      and pin.top + header_of(pin, sections) == headers_end(at, stack, sections) + pin.visible
+      and (at == 0 or is_within(pin, stack.pins[at - 1], sections))
+  }
+}
+
+// Where the first `count` pins end.
+spec fn headers_end(count: Int, stack: Stack, sections: [Section]) -> Int {
+  pin = stack.pins.get(count - 1) else return 0
+  pin.top + header_of(pin, sections)
+}
+
+spec fn are_footers_stacked(stack: Stack, sections: [Section], viewport: Viewport) -> Bool {
+  opaque
+
+  (stack.pins.last()?.top else viewport.height) == viewport.height - stack.height
+    and every at, pin in stack.pins {
+      0 < pin.visible <= footer_of(pin, sections)
+        and pin.top == (stack.pins.get(at - 1)?.top else viewport.height) - pin.visible
+        and (at == 0 or is_within(pin, stack.pins[at - 1], sections))
+    }
+}
+
+spec fn is_within(inner: Pin, outer: Pin, sections: [Section]) -> Bool {
+  a = sections.get(inner.section) else return false
+  b = sections.get(outer.section) else return false
+  b.start + b.header <= a.start and a.end <= b.end - b.footer
 }
 
 spec fn has_every_band(bands: [Band], side: Side, sections: [Section]) -> Bool {

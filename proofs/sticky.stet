@@ -1,0 +1,61 @@
+// Carries what's proved of bands and piles over to sections and stacks.
+
+part of sticky
+
+// The stack is the pile, in the viewport's terms.
+spec fn shows(stack: Stack, pile: Pile, edge: Edge, side: Side, offset: Int) -> Bool {
+  stack.height == pile.line - edge.position
+    and stack.yielded == pile.yielded.map(band => band.section)
+    and stack.pins.size == pile.placed.size
+    and every at in 0..pile.placed.size {
+      (pin, placed) = (stack.pins[at], pile.placed[at])
+      pin.section == placed.band.section
+        and pin.visible == placed.visible
+        and pin.is_stuck == (placed.position != placed.band.start)
+        and offset + pin.top == match side {
+          :top => placed.position
+          :bottom => -(placed.position + placed.band.height)
+        }
+    }
+}
+
+spec fn are_from(bands: [Band], side: Side, sections: [Section]) -> Bool {
+  every band in bands { is_from(band, side, sections) }
+}
+
+proof fn headers_are_stacked(stack: Stack, pile: Pile, edge: Edge, sections: [Section]) {
+  require shows(stack, pile, edge, :top, edge.position), are_from(edge.bands, :top, sections)
+  require is_sound(pile, edge), is_stacked(pile, edge), do_nest(sections)
+  claim are_headers_stacked(stack, sections)
+  claim stack.pins.sum(pin => header_of(pin, sections)) == pile.reserved
+
+  prove every at, pin in stack.pins { header_of(pin, sections) == pile.placed[at].band.height }
+  prove stack.pins.map(pin => header_of(pin, sections))
+    == pile.placed.map(placed => Int(placed.band.height))
+}
+
+proof fn footers_are_stacked(
+  stack: Stack,
+  pile: Pile,
+  edge: Edge,
+  sections: [Section],
+  viewport: Viewport,
+) {
+  require shows(stack, pile, edge, :bottom, -edge.position - viewport.height),
+    are_from(edge.bands, :bottom, sections)
+  require is_sound(pile, edge), is_stacked(pile, edge), do_nest(sections)
+  claim are_footers_stacked(stack, sections, viewport)
+  claim stack.pins.sum(pin => footer_of(pin, sections)) == pile.reserved
+
+  prove every at, pin in stack.pins { footer_of(pin, sections) == pile.placed[at].band.height }
+  prove stack.pins.map(pin => footer_of(pin, sections))
+    == pile.placed.map(placed => Int(placed.band.height))
+}
+
+// The stack lists each section whose band its pile's line cuts through.
+proof fn none_is_missed(stack: Stack, pile: Pile, edge: Edge, side: Side, offset: Int) {
+  require shows(stack, pile, edge, side, offset), is_complete(pile, edge)
+  claim every band in edge.bands {
+    if band.start < pile.line < band.limit { lists(stack, band.section) }
+  }
+}
