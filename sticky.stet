@@ -101,6 +101,12 @@ pub fn Outline.layout(self, offset: Int, viewport: Viewport) -> Layout {
   claim are_headers_stacked(result.headers, @sections)
   claim are_footers_stacked(result.footers, @sections, viewport)
 
+  // No header moves until the view has scrolled past the top of the document.
+  claim if offset < 0 { result.headers.height == 0 }
+  claim if offset <= 0 {
+    every pin in result.headers.pins { not pin.is_stuck }
+  }
+
   // The reader is inside a section if the content that shows next to the stack is. Each such
   // section has a pin or has yielded. No other has, except one that starts or ends just there.
   spec top_row = offset + result.headers.height
@@ -169,6 +175,7 @@ pub fn Outline.layout(self, offset: Int, viewport: Viewport) -> Layout {
   proof none_is_missed(layout.footers, footers, bottom, :bottom, offset)
   proof headers_are_stacked(layout.headers, headers, top, @sections)
   proof footers_are_stacked(layout.footers, footers, bottom, @sections, viewport)
+  proof none_sinks(layout.headers, layout.headers.pins.size, @sections)
   layout
 }
 
@@ -185,7 +192,7 @@ pub fn Outline.offset_for(self, row: Size, viewport: Viewport, max_offset: Size 
   spec stack = @layout(result, viewport).headers
 
   // The row isn't above the viewport, or behind a header that has left its own place.
-  claim result <= row and result <= max_offset
+  claim 0 <= result <= row and result <= max_offset
   claim every pin in stack.pins {
     section = @sections[pin.section]
     result + pin.top == section.start or result + pin.top + section.header <= row
@@ -195,6 +202,12 @@ pub fn Outline.offset_for(self, row: Size, viewport: Viewport, max_offset: Size 
   claim row <= result + stack.height
     or result == max_offset
     or @is_behind(row, @layout(result + 1, viewport).headers, result + 1)
+
+  // A footer can cover the row only if the cap is half of the viewport or more, or the jump was cut
+  // short.
+  claim row < result + viewport.height - @layout(result, viewport).footers.height
+    or 2 * viewport.cap >= viewport.height
+    or result == max_offset
 
   // The stack's height depends on the offset, so try each that it could have. The tallest comes
   // first, since it shows the most.
@@ -206,7 +219,7 @@ pub fn Outline.offset_for(self, row: Size, viewport: Viewport, max_offset: Size 
   // No stack is tall enough to hide row at low. At high it's hidden, or can't be scrolled to.
   var low = min(row - viewport.cap, max_offset), high = min(row, max_offset) + 1
   while high - low > 1 {
-    invariant low < high <= min(row, max_offset) + 1
+    invariant min(row - viewport.cap, max_offset) <= low < high <= min(row, max_offset) + 1
     invariant not @is_behind(row, @layout(low, viewport).headers, low)  // So low is safe to return.
     invariant high == min(row, max_offset) + 1
       or @is_behind(row, @layout(high, viewport).headers, high)

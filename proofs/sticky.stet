@@ -27,6 +27,7 @@ proof fn headers_are_stacked(stack: Stack, pile: Pile, edge: Edge, sections: [Se
   require shows(stack, pile, edge, :top, edge.position), are_from(edge.bands, :top, sections)
   require is_sound(pile, edge), is_stacked(pile, edge), do_nest(sections)
   claim are_headers_stacked(stack, sections)
+  claim if edge.position < 0 { stack.height == 0 }
   claim stack.pins.sum(pin => header_of(pin, sections)) == pile.reserved
 
   prove every at, pin in stack.pins { header_of(pin, sections) == pile.placed[at].band.height }
@@ -58,4 +59,13 @@ proof fn none_is_missed(stack: Stack, pile: Pile, edge: Edge, side: Side, offset
   claim every band in edge.bands {
     if band.start < pile.line < band.limit { lists(stack, band.section) }
   }
+}
+
+// The pins above a header all fit above its own place, so none has moved until the reader scrolls.
+proof fn none_sinks(stack: Stack, count: Int, sections: [Section]) {
+  require are_headers_stacked(stack, sections), 0 <= count <= stack.pins.size
+  require every pin in stack.pins { pin.section < sections.size }
+  claim every at in 0..count { stack.pins[at].top <= sections[stack.pins[at].section].start }
+
+  if count > 0 { none_sinks(stack, count - 1, sections) }
 }

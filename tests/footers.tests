@@ -48,6 +48,19 @@ test "a header yields to a footer of a higher priority" {
   expect found.headers == Stack { yielded: [0] }
 }
 
+// Whether the footers are drawn over a row of the statement once it has been jumped to.
+fn covers_jump(row: Size, viewport: Viewport, max_offset: Size) -> Bool {
+  offset = statement().offset_for(row, viewport, max_offset)
+  row >= offset + viewport.height - statement().layout(offset, viewport).footers.height
+}
+
+test "a footer can cover a row that's jumped to, if the viewport is small or can't scroll to it" {
+  expect covers_jump(1000, Viewport(90, 100), max_offset: 2000)
+  expect not covers_jump(1000, Viewport(91, 100), max_offset: 2000)
+  expect covers_jump(1000, Viewport(200, 45), max_offset: 840)
+  expect not covers_jump(1000, Viewport(200, 45), max_offset: 841)
+}
+
 test "the largest document and viewport don't overflow" {
   size = 1 << 56
   outline = Outline.new([Section { start: 0, end: size, header: size / 4, footer: size / 4 }])
