@@ -58,6 +58,7 @@ pub fn arrange(top: Edge, bottom: Edge, cap: Size) -> (Pile, Pile) {
   claim is_sound(result.0, top) and is_sound(result.1, bottom)
   claim is_complete(result.0, top) and is_complete(result.1, bottom)
   claim is_stacked(result.0, top) and is_stacked(result.1, bottom)
+  claim is_ranked(result.0) and is_ranked(result.1)
   claim is_chain(result.0) and is_chain(result.1)
   claim result.0.reserved + result.1.reserved <= cap
   claim yields_to(result.0, result.0) and yields_to(result.0, result.1)
@@ -71,6 +72,7 @@ pub fn arrange(top: Edge, bottom: Edge, cap: Size) -> (Pile, Pile) {
     invariant is_sound(headers, top) and is_sound(footers, bottom)
     invariant is_complete(headers, top) and is_complete(footers, bottom)
     invariant is_stacked(headers, top) and is_stacked(footers, bottom)
+    invariant is_ranked(headers) and is_ranked(footers)
     invariant is_chain(headers) and is_chain(footers)
     invariant headers.is_blocked or is_unhindered(headers, top)
     invariant footers.is_blocked or is_unhindered(footers, bottom)
@@ -97,7 +99,10 @@ fn let_in(next: Band, pile: Pile, edge: Edge, room: Size) -> Pile? {
   proved require are_nested(edge.bands) and is_unhindered(pile, edge) and is_next(next, pile, edge)
   claim (result is none) == (pile.reserved + next.height > room)
   claim if result is some(taller) {
-    is_sound(taller, edge) and taller.reserved <= room and is_split_at(taller, next.rank)
+    is_sound(taller, edge)
+      and taller.reserved <= room
+      and is_split_at(taller, next.rank)
+      and taller.lowest == next
   }
 
   claim if result is some(taller) {
@@ -270,12 +275,36 @@ fn Band.nearest_position(self, wanted: Int) -> Int { wanted.clamp(@start, @limit
 // Returns each height that a pile which ends at row could have, if nothing in it is sliding. They
 // are tallest first, and the last is 0. A band that row cuts through counts only as far as row.
 pub fn heights_above(row: Position, bands: [Band], cap: Size) -> List<Size> {
+  claim every height in result { height <= cap }
+  claim every lowest: Band? {
+    height_over(row, bands, lowest) > cap
+      or any height in result { height == height_over(row, bands, lowest) }
+  }
+
   around = bands.filter(band => band.start < row < band.limit).sorted_by(band => band.rank)
   var heights: List<Size> = [0], total = 0
-  for band in reverse around {
+  for at, band in reverse around {
+    invariant total == around[at..].sum(it => part_above(row, it))
+    invariant every first in at..=around.size {
+      any height in heights { height == around[first..].sum(it => part_above(row, it)) }
+    }
+
+    proof more_are_taller(row, around, at)
     total += min(band.height, row - band.start)
     if total > cap { break }
     heights.push(total)
+  }
+
+  prove every first in 0..=around.size {
+    sum = around[first..].sum(it => part_above(row, it))
+    sum > cap or any height in heights { height == sum }
+  }
+
+  prove every lowest: Band? {
+    height_over(row, bands, lowest) > cap
+      or any height in heights { height == height_over(row, bands, lowest) }
+  } by {
+    last_few_are_over(row, bands, around, lowest)
   }
 
   heights.reversed()
@@ -379,6 +408,23 @@ pub spec fn is_short_of_room(pile: Pile, edge: Edge, other: Pile, cap: Size) -> 
       and every it in other.yielded { it.rank <= band.rank }
   }
 }
+
+// What's placed is just what ranks with the pile's lowest band or above.
+pub spec fn is_ranked(pile: Pile) -> Bool {
+  (every band in pile.yielded { not is_let_in(band, pile.lowest) })
+    and every placed in pile.placed { is_let_in(placed.band, pile.lowest) }
+}
+
+// Adds up the bands around row that rank with lowest or above, as far as row.
+pub spec fn height_over(row: Int, bands: [Band], lowest: Band?) -> Int {
+  bands.filter(band => is_over(band, row, lowest)).sum(band => part_above(row, band))
+}
+
+spec fn is_over(band: Band, row: Int, lowest: Band?) -> Bool {
+  band.start < row < band.limit and is_let_in(band, lowest)
+}
+
+spec fn part_above(row: Int, band: Band) -> Int { min(band.height, row - band.start) }
 
 // Nothing that has yielded in one pile has a higher priority than something placed in the other.
 pub spec fn yields_to(one: Pile, other: Pile) -> Bool {

@@ -12,8 +12,9 @@ must only panic explicitly
 import ./index { Index }
 import ./sections { are_depths, depths_of, do_nest }
 import ./stacking {
-  Band, Edge, Pile, Position, Side, is_complete, is_sound, is_stacked, are_nested, arrange,
-  can_nest, band_of, heights_above, turning_points,
+  Band, Edge, Pile, Position, Side, is_complete, is_ranked, height_over, rests_on_all_around,
+  same_height_over, is_sound, is_stacked, are_nested, arrange, can_nest, band_of, heights_above,
+  turning_points,
 }
 
 // No section or viewport is larger than this, since their sizes are of type Size.
@@ -161,6 +162,12 @@ pub fn Outline.layout(self, offset: Int, viewport: Viewport) -> Layout {
     }
   }
 
+  // This is for `offset_for`, which tries each height that a stack at rest could have.
+  claim if is_at_rest(result.headers, top_row, @sections) {
+    @can_rest_on(top_row, result.headers.height)
+  }
+
+  prove height_over(offset, @headers.bands, none) == 0
   if offset < -max_size or offset > max_size { return Layout {} }  // No section is in view.
 
   top = edge_at(offset, @headers, viewport.cap)
@@ -171,6 +178,9 @@ pub fn Outline.layout(self, offset: Int, viewport: Viewport) -> Layout {
     footers: stack_of(footers, bottom, :bottom, offset),
   }
 
+  proof priorities_match(layout.headers, headers, top, :top, offset, @sections)
+  proof priorities_match(layout.footers, footers, bottom, :bottom, offset, @sections)
+  proof rests_on_sections(self, layout.headers, headers, top)
   proof none_is_missed(layout.headers, headers, top, :top, offset)
   proof none_is_missed(layout.footers, footers, bottom, :bottom, offset)
   proof headers_are_stacked(layout.headers, headers, top, @sections)
@@ -203,6 +213,15 @@ pub fn Outline.offset_for(self, row: Size, viewport: Viewport, max_offset: Size 
     or result == max_offset
     or @is_behind(row, @layout(result + 1, viewport).headers, result + 1)
 
+  // Nor is there a gap if a stack at rest ends just at the row, at any offset that's allowed.
+  claim every offset in 0..=max_offset {
+    if @layout(offset, viewport) returns other {
+      if offset + other.headers.height == row and is_at_rest(other.headers, row, @sections) {
+        row <= result + stack.height
+      }
+    }
+  }
+
   // A footer can cover the row only if the cap is half of the viewport or more, or the jump was cut
   // short.
   claim row < result + viewport.height - @layout(result, viewport).footers.height
@@ -211,9 +230,33 @@ pub fn Outline.offset_for(self, row: Size, viewport: Viewport, max_offset: Size 
 
   // The stack's height depends on the offset, so try each that it could have. The tallest comes
   // first, since it shows the most.
-  for height in heights_above(row, @headers.touching(row, row), viewport.cap) {
+  around = @headers.touching(row, row)
+  heights = heights_above(row, around, viewport.cap)
+  prove every height in 0..=viewport.cap {
+    if @can_rest_on(row, height) { heights.has(height) }
+  } by {
+    prove every lowest: Band? {
+      height_over(row, around, lowest) == height_over(row, @headers.bands, lowest)
+    } by {
+      same_height_over(row, around, @headers.bands, lowest)
+    }
+  }
+
+  for at, height in heights {
+    invariant every offset in 0..=max_offset {
+      if @layout(offset, viewport) returns other {
+        offset + other.headers.height != row or not heights[..at].has(other.headers.height)
+      }
+    }
+
     offset = row - height
     if offset <= max_offset and @lands(row, offset, viewport) { return offset }
+  }
+
+  prove every offset in 0..=max_offset {
+    if @layout(offset, viewport) returns other {
+      offset + other.headers.height != row or not is_at_rest(other.headers, row, @sections)
+    }
   }
 
   // No stack is tall enough to hide row at low. At high it's hidden, or can't be scrolled to.
@@ -366,6 +409,15 @@ spec fn is_within(inner: Pin, outer: Pin, sections: [Section]) -> Bool {
   a = sections.get(inner.section) else return false
   b = sections.get(outer.section) else return false
   b.start + b.header <= a.start and a.end <= b.end - b.footer
+}
+
+// No pin is sliding, or about to. The stack ends at row.
+spec fn is_at_rest(stack: Stack, row: Int, sections: [Section]) -> Bool {
+  every pin in stack.pins {
+    sections.get(pin.section) is some(section)
+      and pin.visible == section.header
+      and row < section.end - section.footer
+  }
 }
 
 spec fn has_every_band(bands: [Band], side: Side, sections: [Section]) -> Bool {

@@ -241,3 +241,79 @@ proof fn only_an_arrival_blocks(at: Int, next: Band, pile: Pile, edge: Edge, roo
   is_known_already(at, next, pile, edge)
   prove is_settled(at, pile, edge, pile.lowest, 0)
 }
+
+// A pile that has nothing sliding is as tall as the bands around its line that are let in.
+pub proof fn rests_on_all_around(pile: Pile, edge: Edge) {
+  require are_nested(edge.bands), is_sound(pile, edge), is_stacked(pile, edge)
+  require is_complete(pile, edge), is_ranked(pile)
+  require every it in pile.placed { it.visible == it.band.height and pile.line < it.band.limit }
+  claim pile.line - edge.position == height_over(pile.line, edge.bands, pile.lowest)
+
+  bands = pile.placed.map(it => it.band)
+  stack_up(pile.placed.size, pile, edge)
+  prove every band in bands {
+    is_over(band, pile.line, pile.lowest) and band.start + band.height <= pile.line
+  }
+
+  same_height_over(pile.line, bands, edge.bands, pile.lowest)
+  prove height_over(pile.line, bands, pile.lowest) == bands.sum(band => band.height)
+}
+
+proof fn stack_up(count: Int, pile: Pile, edge: Edge) {
+  require is_stacked(pile, edge), 0 <= count <= pile.placed.size
+  require every it in pile.placed { it.visible == it.band.height }
+  claim line_after(count, pile, edge)
+    == edge.position + pile.placed[..count].sum(it => it.band.height)
+  claim every j in 0..count {
+    every i in 0..j { pile.placed[i].band.start < pile.placed[j].band.start }
+  }
+
+  if count > 0 { stack_up(count - 1, pile, edge) }
+}
+
+// Two lists in order of start give the same height if they agree on which bands are over row.
+pub proof fn same_height_over(row: Int, a: [Band], b: [Band], lowest: Band?) {
+  require every j in 0..a.size {
+    every i in 0..j { a[i].start < a[j].start }
+  }
+
+  require are_nested(b)
+  require every band in a { b.has(band) }
+  require every band in b { not is_over(band, row, lowest) or a.has(band) }
+  claim height_over(row, a, lowest) == height_over(row, b, lowest)
+
+  same_members_sorted(
+    a.filter(band => is_over(band, row, lowest)),
+    b.filter(band => is_over(band, row, lowest)),
+    (one, other) => one.start < other.start,
+  )
+}
+
+// In a list that's in order of rank, the bands that are let in are the last few.
+proof fn last_few_are_over(row: Int, bands: [Band], around: [Band], lowest: Band?) {
+  require is_permutation(around, bands.filter(band => band.start < row < band.limit))
+  require every j in 0..around.size {
+    every i in 0..j { around[i].rank <= around[j].rank }
+  }
+
+  claim any first in 0..=around.size {
+    height_over(row, bands, lowest) == around[first..].sum(band => part_above(row, band))
+  }
+
+  first = around.find_where(band => is_let_in(band, lowest)) else around.size
+  prove height_over(row, bands, lowest) == height_over(row, around, lowest)
+  prove height_over(row, around[..first], lowest) == 0
+  prove height_over(row, around[first..], lowest)
+    == around[first..].sum(band => part_above(row, band))
+  prove height_over(row, around, lowest) == around[first..].sum(band => part_above(row, band))
+}
+
+proof fn more_are_taller(row: Int, around: [Band], at: Int) {
+  require 0 <= at <= around.size, every band in around { band.start < row }
+  decreases at
+  claim every first in 0..=at {
+    around[first..].sum(it => part_above(row, it)) >= around[at..].sum(it => part_above(row, it))
+  }
+
+  if at > 0 { more_are_taller(row, around, at - 1) }
+}

@@ -69,3 +69,55 @@ proof fn none_sinks(stack: Stack, count: Int, sections: [Section]) {
 
   if count > 0 { none_sinks(stack, count - 1, sections) }
 }
+
+// Each section that the stack lists has its band in the pile, with the section's priority.
+proof fn priorities_match(
+  stack: Stack,
+  pile: Pile,
+  edge: Edge,
+  side: Side,
+  offset: Int,
+  sections: [Section],
+) {
+  require shows(stack, pile, edge, side, offset),
+    are_from(edge.bands, side, sections),
+    is_sound(pile, edge)
+  claim every id in stack.yielded {
+    id < sections.size and any band in pile.yielded { band.rank.0 == sections[id].priority }
+  }
+
+  claim every pin in stack.pins {
+    pin.section < sections.size
+      and any placed in pile.placed { placed.band.rank.0 == sections[pin.section].priority }
+  }
+}
+
+// The stack's pins are whole, and their sections go on past the row where it ends.
+proof fn rests_on_sections(outline: Outline, stack: Stack, pile: Pile, edge: Edge) {
+  require shows(stack, pile, edge, :top, edge.position),
+    are_from(edge.bands, :top, outline.sections)
+  require are_nested(edge.bands), is_sound(pile, edge), is_stacked(pile, edge)
+  require is_complete(pile, edge), is_ranked(pile)
+  require every band in edge.bands { outline.headers.bands.has(band) }
+  require every band in outline.headers.bands {
+    not (band.start < pile.line < band.limit) or edge.bands.has(band)
+  }
+
+  claim if is_at_rest(stack, pile.line, outline.sections) {
+    outline.can_rest_on(pile.line, stack.height)
+  }
+
+  if is_at_rest(stack, pile.line, outline.sections) {
+    prove every at, it in pile.placed {
+      stack.pins[at].visible == it.band.height and pile.line < it.band.limit
+    }
+
+    rests_on_all_around(pile, edge)
+    same_height_over(pile.line, edge.bands, outline.headers.bands, pile.lowest)
+  }
+}
+
+// The height is that of the headers around row, down to some rank.
+spec fn Outline.can_rest_on(self, row: Int, height: Int) -> Bool {
+  any lowest: Band? { height == height_over(row, @headers.bands, lowest) }
+}
