@@ -30,6 +30,9 @@ pub data Viewport { height: Size, cap: Size } where cap <= height
 
 // Caps what's pinned at a share of the height, rounded down.
 pub fn Viewport.new(height: Size, percent: Percent) -> Viewport {
+  claim result.height == height
+  claim 100 * result.cap <= height * percent < 100 * (result.cap + 1)
+
   Viewport { height, cap: height * percent / 100 }
 }
 

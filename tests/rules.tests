@@ -1,6 +1,6 @@
 // Tries the rules in NOTES.md at every offset of generated documents.
 
-import sticky { Outline, Section, Viewport }
+import sticky { Layout, Outline, Section, Viewport }
 import ./documents {
   Room, Side, Step, View, document, has_body, height_of, is_inside, pinned, scroll_through,
 }
@@ -88,5 +88,23 @@ test "only the lowest priorities yield, and only for lack of room" (steps: List<
       + sections.filter(it => it.end == bottom and it.priority >= highest).sum(it => it.footer)
     needed = kept.sum(it => it.1) + arriving
     expect yielded.any(it => it.0 == highest and needed + it.1 > cap)
+  }
+}
+
+// Of two that compete for room, the one with the lower standing yields.
+fn standing(sections: [Section], id: Size, is_header: Bool) -> (Int, Int, Bool) {
+  (sections[id].priority, -sections.count(outer => is_inside(sections[id], outer)), is_header)
+}
+
+test "among equals the innermost yields, and then a footer" (steps: List<Step>, cap: Room) {
+  sections = document(steps)
+  outline = Outline.new(sections)
+  for offset in -15..=height_of(sections) {
+    Layout { headers, footers } = outline.layout(offset, Viewport { height: 15, cap })
+    kept = pinned(headers).map(id => standing(sections, id, is_header: true))
+      + pinned(footers).map(id => standing(sections, id, is_header: false))
+    yielded = headers.yielded.map(id => standing(sections, id, is_header: true))
+      + footers.yielded.map(id => standing(sections, id, is_header: false))
+    expect yielded.all(lower => kept.all(higher => lower < higher))
   }
 }
