@@ -28,6 +28,11 @@ test "a header that yields leaves no gap" {
   expect chapter(part_priority: 1).offset_for(400, short) == 380
 }
 
+test "of two exact offsets, a jump takes the one that shows more above the row" {
+  // At 200 the part's header is at the top, and has pushed out the chapter's.
+  expect chapter(part_priority: 1).offset_for(200, Viewport { height: 200, cap: 30 }) == 170
+}
+
 test "a row that a returning header would cover stops short of it" {
   expect chapter(part_priority: 1).offset_for(510, Viewport { height: 200, cap: 30 }) == 499
 }
@@ -77,7 +82,7 @@ test "a row lands exactly if any offset within a limit lets it" (
   expect_best_offsets(sections, Viewport { height: 12, cap }, limit % (height_of(sections) + 1))
 }
 
-// Generated documents seldom reach the next three cases.
+// Generated documents seldom reach the next five cases.
 test "a row lands below a header that's about to slide, though a footer then takes its room" {
   sections = [
     Section { start: 0, end: 11, header: 1, footer: 4 },
@@ -110,6 +115,29 @@ test "a row lands in a header that has room only once it's being pushed" {
 
   expect Outline.new(sections).offset_for(21, Viewport { height: 11, cap: 4 }, 20) == 19
   expect_best_offsets(sections, Viewport { height: 11, cap: 4 }, max_offset: each(17..=21))
+}
+
+test "a row lands at the limit of scrolling, if a sliding header ends at it there" {
+  sections = [
+    Section { start: 0, end: 30, header: 4, footer: 3, priority: 1 },
+    Section { start: 9, end: 14, header: 2, footer: 2, priority: 3 },
+    Section { start: 15, end: 24, header: 0, footer: 4, priority: 3 },
+  ]
+
+  expect Outline.new(sections).offset_for(12, Viewport(6, 100), max_offset: 10) == 10
+  expect_best_offsets(sections, Viewport(6, 100), max_offset: each(6..=12))
+}
+
+test "a row lands below a sliding header that has room only once an earlier section is over" {
+  sections = [
+    Section { start: 0, end: 45, header: 4, priority: 1 },
+    Section { start: 4, end: 37, header: 2, footer: 4, priority: 2 },
+    Section { start: 6, end: 30, header: 2, footer: 4, priority: 2 },
+    Section { start: 8, end: 26, header: 1, footer: 3, priority: 2 },
+    Section { start: 37, end: 45, header: 2, footer: 3, priority: 2 },
+  ]
+
+  expect_best_offsets(sections, Viewport { height: 8, cap: 7 })
 }
 
 test "a jump to where very many sections end together doesn't take their square" {

@@ -32,6 +32,11 @@ test "at equal priority, the innermost yields first" {
   expect headers(outline, 500, cap: 0) == Stack { yielded: [0, 1, 2] }
 }
 
+test "a header is listed as having yielded as soon as it touches a full stack" {
+  expect headers(nest([0, 0, 0]), 79, cap: 20).yielded == []
+  expect headers(nest([0, 0, 0]), 80, cap: 20).yielded == [1]
+}
+
 test "the lowest priority yields first, and the rest close up" {
   stack = headers(nest([Int.max_value(), Int.min_value(), 0]), 500, cap: 50)
   expect stack.pins.map(pin => (pin.section, pin.top)) == [(0, 0), (2, 20)]
