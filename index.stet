@@ -21,11 +21,7 @@ pub fn Index.new(take bands: List<Band>) -> Index {
     invariant outlasting.size == at and every i, link in outlasting { can_skip(bands, i, link) }
 
     var before = at - 1
-    while before >= 0 and bands[before].limit <= band.limit {
-      invariant can_skip(bands, at, before)
-
-      before = outlasting[before]
-    }
+    while before >= 0 and bands[before].limit <= band.limit { before = outlasting[before] }
 
     outlasting.push(before)
   }
@@ -47,6 +43,7 @@ pub fn Index.touching(self, first: Int, last: Int) -> List<Band> {
 
   var found = List<Band>(), at = @bands.partition_point(band => band.start <= last) - 1
   while at >= 0 {
+    // Nothing that has been passed or skipped was missed.
     invariant every i, band in @bands {
       if i > at and band.start <= last and first < band.limit { found.has(band) }
     }

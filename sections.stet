@@ -45,7 +45,6 @@ pub fn depths_of(sections: [Section]) -> List<Size> fails Problem {
   var depths = List<Size>.filled(sections.size, 0), around = List<Size>()
   ids = outermost_first(sections)
   for at, id in ids {
-    invariant depths.size == sections.size
     invariant every depth, open in around {
       ids[..at].has(open) and depths[open] == depth and sections[open].start < sections[open].end
     }

@@ -70,9 +70,6 @@ pub fn arrange(top: Edge, bottom: Edge, cap: Size) -> (Pile, Pile) {
   var headers = pile_up(top, none, cap), footers = pile_up(bottom, none, cap)
   while not headers.is_blocked and not footers.is_blocked {
     invariant is_sound(headers, top) and is_sound(footers, bottom)
-    invariant is_complete(headers, top) and is_complete(footers, bottom)
-    invariant is_stacked(headers, top) and is_stacked(footers, bottom)
-    invariant is_ranked(headers) and is_ranked(footers)
     invariant is_chain(headers) and is_chain(footers)
     invariant headers.is_blocked or is_unhindered(headers, top)
     invariant footers.is_blocked or is_unhindered(footers, bottom)
@@ -127,12 +124,15 @@ fn let_in(next: Band, pile: Pile, edge: Edge, room: Size) -> Pile? {
   push = push_on(next, pile, edge, room)
   proof all_are_spaced(edge.bands, next)
   taller = pile_up(edge, next, room, push)
+
+  // A pile that stops for lack of room ends just where that band starts, so it covers none of it.
   prove every at in 0..edge.bands.size {
     if stops_at(at, taller, edge, next, room, push) { edge.bands[at].start == taller.line }
   } by {
     only_an_arrival_blocks(at, next, pile, edge, room)
   }
 
+  // A push always ends the pile, so nothing of a lower rank is let in after one.
   prove taller.is_blocked or push == 0
   taller
 }
@@ -157,10 +157,6 @@ fn push_on(next: Band, pile: Pile, edge: Edge, room: Size) -> Size {
   proof all_are_spaced(edge.bands, next)
 
   for at in edge.bands.partition_point(band => band.start < pile.line)..edge.bands.size {
-    invariant every i in 0..at {
-      edge.bands[i].start < pile.line or not can_evict(i, next, edge, room)
-    }
-
     band = edge.bands[at]
     if band.rank <= next.rank { continue }
 
@@ -221,8 +217,6 @@ fn pile_up(edge: Edge, lowest: Band?, room: Size, push: Size = 0) -> Pile {
     invariant not pile.is_blocked and is_stacked(pile, edge)
     invariant pile.reserved == height_past(pile.line, edge.bands[..at], lowest)
     invariant pile.line == edge.position + pile.reserved - push_before(at, edge, lowest, push)
-    invariant push_before(at, edge, lowest, push) == 0
-      or (lowest is some(last) and pile.line < last.limit)
     invariant every i in 0..at {
       edge.bands[i].start <= slot(i, edge, lowest, push) and is_settled(i, pile, edge, lowest, push)
     }

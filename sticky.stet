@@ -12,9 +12,9 @@ must only panic explicitly
 import ./index { Index }
 import ./sections { are_depths, depths_of, do_nest }
 import ./stacking {
-  Band, Edge, Pile, Position, Side, is_complete, is_ranked, height_over, rests_on_all_around,
-  same_height_over, is_sound, is_stacked, are_nested, arrange, can_nest, band_of, heights_above,
-  turning_points,
+  Band, Edge, Pile, Position, Side, are_nested, arrange, band_of, can_nest, height_over,
+  heights_above, is_complete, is_ranked, is_sound, is_stacked, rests_on_all_around,
+  same_height_over, turning_points,
 }
 
 // No section or viewport is larger than this, since their sizes are of type Size.
@@ -333,8 +333,6 @@ fn bands_on(side: Side, sections: [Section], depths: [Size]) -> List<Band> {
   var bands = List<Band>()
   for id, section in sections {
     invariant every band in bands { band.section < id and band.rank.1 == -depths[band.section] }
-    invariant has_every_band(bands, side, sections[..id])
-    invariant if are_depths(depths, sections) { can_nest(bands) }
 
     if band_of(side, id, section, depths[id]) is some(band) { bands.push(band) }
   }

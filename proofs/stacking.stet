@@ -94,9 +94,7 @@ proof fn two_are_spaced(first: Int, second: Int, bands: [Band], lowest: Band?) {
 
   a = bands[first]
   b = bands[second]
-  fewer_are_past(a.start, b.start, bands[..first], lowest)
   fit_between(if a.limit <= b.start { a.limit } else { a.start }, first, second, bands, lowest)
-  more_bands_are_taller(b.start, first + 1, second, bands, lowest)
 }
 
 // The bands from first on that are around the one at second don't overlap, and start at row or
@@ -124,11 +122,6 @@ proof fn fewer_are_past(row: Int, later: Int, bands: [Band], lowest: Band?) {
   claim if every band in bands { not (row < band.limit <= later) } {
     height_past(later, bands, lowest) == height_past(row, bands, lowest)
   }
-}
-
-proof fn more_bands_are_taller(row: Int, few: Int, many: Int, bands: [Band], lowest: Band?) {
-  require 0 <= few <= many <= bands.size
-  claim height_past(row, bands[..few], lowest) <= height_past(row, bands[..many], lowest)
 }
 
 // Nothing in the pile is being pushed by an arriving band, and it has all the bands that it should.
@@ -166,30 +159,6 @@ spec fn above_but_for(next: Band, at: Int, bands: [Band]) -> Int {
   above(at, bands, next) - if next.start < band.start < next.limit { next.height } else { 0 }
 }
 
-// Letting next in can only add to what's around a band. It adds more than next itself only if some
-// other band comes in with it.
-proof fn next_adds_itself(next: Band, count: Int, row: Int, bands: [Band], lowest: Band?) {
-  require are_nested(bands), 0 <= count <= bands.size, not is_let_in(next, lowest)
-  decreases count
-
-  spec own = if row < next.limit and any i in 0..count { bands[i] == next } {
-    next.height
-  } else {
-    0
-  }
-
-  claim height_past(row, bands[..count], next) >= height_past(row, bands[..count], lowest) + own
-  claim height_past(row, bands[..count], next) == height_past(row, bands[..count], lowest) + own
-    or any i in 0..count {
-      row < bands[i].limit
-        and bands[i] != next
-        and is_let_in(bands[i], next)
-        and not is_let_in(bands[i], lowest)
-    }
-
-  if count > 0 { next_adds_itself(next, count - 1, row, bands, lowest) }
-}
-
 // If a band would want a place even without next, then the pile has already dealt with it.
 proof fn is_known_already(at: Int, next: Band, pile: Pile, edge: Edge) {
   require are_nested(edge.bands), is_unhindered(pile, edge), is_next(next, pile, edge)
@@ -205,10 +174,6 @@ proof fn is_known_already(at: Int, next: Band, pile: Pile, edge: Edge) {
   }
 
   all_are_spaced(bands, next)
-  next_adds_itself(next, at, bands[at].start, bands, pile.lowest)
-  prove above(at, bands, next) == height_past(bands[at].start, bands[..at], next)
-  prove above(at, bands, pile.lowest) == height_past(bands[at].start, bands[..at], pile.lowest)
-  prove (any i in 0..at { bands[i] == next }) == (next.start < bands[at].start)
 
   // Another band that came in around it would have been listed as yielded, and would outrank next.
   if bands[at].start <= edge.position + without < bands[at].limit {
@@ -239,7 +204,6 @@ proof fn only_an_arrival_blocks(at: Int, next: Band, pile: Pile, edge: Edge, roo
   claim can_evict(at, next, edge, room) and band.start >= pile.line
 
   is_known_already(at, next, pile, edge)
-  prove is_settled(at, pile, edge, pile.lowest, 0)
 }
 
 // A pile that has nothing sliding is as tall as the bands around its line that are let in.

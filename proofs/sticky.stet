@@ -31,8 +31,6 @@ proof fn headers_are_stacked(stack: Stack, pile: Pile, edge: Edge, sections: [Se
   claim stack.pins.sum(pin => header_of(pin, sections)) == pile.reserved
 
   prove every at, pin in stack.pins { header_of(pin, sections) == pile.placed[at].band.height }
-  prove stack.pins.map(pin => header_of(pin, sections))
-    == pile.placed.map(placed => Int(placed.band.height))
 }
 
 proof fn footers_are_stacked(
@@ -49,8 +47,6 @@ proof fn footers_are_stacked(
   claim stack.pins.sum(pin => footer_of(pin, sections)) == pile.reserved
 
   prove every at, pin in stack.pins { footer_of(pin, sections) == pile.placed[at].band.height }
-  prove stack.pins.map(pin => footer_of(pin, sections))
-    == pile.placed.map(placed => Int(placed.band.height))
 }
 
 // The stack lists each section whose band its pile's line cuts through.
@@ -108,10 +104,6 @@ proof fn rests_on_sections(outline: Outline, stack: Stack, pile: Pile, edge: Edg
   }
 
   if is_at_rest(stack, pile.line, outline.sections) {
-    prove every at, it in pile.placed {
-      stack.pins[at].visible == it.band.height and pile.line < it.band.limit
-    }
-
     rests_on_all_around(pile, edge)
     same_height_over(pile.line, edge.bands, outline.headers.bands, pile.lowest)
   }
