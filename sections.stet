@@ -32,13 +32,8 @@ pub fn Section.body_end(self) -> Int { @end - @footer }
 // would then be pinned twice, or under the header of a section that it isn't part of.
 pub fn depths_of(sections: [Section]) -> List<Size> fails Problem {
   claim if succeeds { do_nest(sections) and are_depths(result, sections) }
-  claim if fails :too_short(id) { sections.get(id) is some(section) and not has_room(section) }
-  claim if fails :overlap(a, b) {
-    a != b
-      and a < sections.size
-      and b < sections.size
-      and not are_compatible(sections[a], sections[b])
-  }
+  claim if fails :too_short(id) { is_too_short(id, sections) }
+  claim if fails :overlap(a, b) { do_clash(a, b, sections) }
 
   if sections.find_where(it => it.body_start() > it.body_end()) is some(id) { fail :too_short(id) }
 
@@ -114,6 +109,14 @@ pub spec fn do_nest(sections: [Section]) -> Bool {
   (every section in sections { has_room(section) }) and every i, a in sections {
     every j, b in sections { i == j or are_compatible(a, b) }
   }
+}
+
+pub spec fn is_too_short(id: Int, sections: [Section]) -> Bool {
+  sections.get(id) is some(section) and not has_room(section)
+}
+
+pub spec fn do_clash(i: Int, j: Int, sections: [Section]) -> Bool {
+  i != j and sections.get(i) is some(a) and sections.get(j) is some(b) and not are_compatible(a, b)
 }
 
 // A section is deeper than any that's around it.

@@ -10,7 +10,7 @@ part proofs/sticky
 must only panic explicitly
 
 import ./index { Index }
-import ./sections { are_depths, depths_of, do_nest }
+import ./sections { are_depths, depths_of, do_clash, do_nest, is_too_short }
 import ./stacking {
   Band, Edge, Pile, Position, Side, are_nested, arrange, band_of, can_nest, height_over,
   heights_above, is_complete, is_ranked, is_sound, is_stacked, rests_on_all_around,
@@ -67,6 +67,8 @@ pub fn Outline.new(take sections: List<Section>) -> Outline fails Problem {
   claim terminates
   claim succeeds == do_nest(old sections)
   claim if succeeds { result.sections == old sections }
+  claim if fails :too_short(id) { is_too_short(id, old sections) }
+  claim if fails :overlap(a, b) { do_clash(a, b, old sections) }
 
   depths = depths_of(sections)
   headers = Index(bands_on(:top, sections, depths))
@@ -140,6 +142,10 @@ pub fn Outline.layout(self, offset: Int, viewport: Viewport) -> Layout {
     }
   }
 
+  // What's pinned hasn't also yielded.
+  claim every pin in result.headers.pins { not result.headers.yielded.has(pin.section) }
+  claim every pin in result.footers.pins { not result.footers.yielded.has(pin.section) }
+
   // Nothing yields while something of a lower priority stays, at either edge.
   claim every id in result.headers.yielded + result.footers.yielded {
     every pin in result.headers.pins + result.footers.pins {
@@ -183,6 +189,8 @@ pub fn Outline.layout(self, offset: Int, viewport: Viewport) -> Layout {
 
   proof priorities_match(layout.headers, headers, top, :top, offset, @sections)
   proof priorities_match(layout.footers, footers, bottom, :bottom, offset, @sections)
+  proof none_does_both(layout.headers, headers, top, :top, offset, @sections)
+  proof none_does_both(layout.footers, footers, bottom, :bottom, offset, @sections)
   proof rests_on_sections(self, layout.headers, headers, top)
   proof none_is_missed(layout.headers, headers, top, :top, offset)
   proof none_is_missed(layout.footers, footers, bottom, :bottom, offset)

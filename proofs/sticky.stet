@@ -113,3 +113,17 @@ proof fn rests_on_sections(outline: Outline, stack: Stack, pile: Pile, edge: Edg
 spec fn Outline.can_rest_on(self, row: Int, height: Int) -> Bool {
   any lowest: Band? { height == height_over(row, @headers.bands, lowest) }
 }
+
+// A section has one band on each side, and that either ranks high enough to be placed or doesn't.
+proof fn none_does_both(
+  stack: Stack,
+  pile: Pile,
+  edge: Edge,
+  side: Side,
+  offset: Int,
+  sections: [Section],
+) {
+  require shows(stack, pile, edge, side, offset), are_from(edge.bands, side, sections)
+  require are_nested(edge.bands), is_sound(pile, edge), is_ranked(pile)
+  claim every pin in stack.pins { not stack.yielded.has(pin.section) }
+}
