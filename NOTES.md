@@ -15,10 +15,12 @@
 
 ## Other rules
 - A header joins the stack as it touches it. One that's pushing another out joins once that one has gone.
+- I'm inside the sections of the content that shows next to the stack, and not of the row that's hidden at the viewport's edge.
 - A section with no body, such as a folded one, pins nothing.
 - A header stops above its own section's footer, and a footer below its own header.
 - A header or footer takes its full height from the cap, even while it slides. So it slides all the way out before what yielded to it returns.
-- A header that yields to an arriving one is pushed out by it, and so is a footer. Every other yield or return happens at once.
+- A header that yields to an arriving one is pushed out by it, however short the arriving section is, and so is a footer. Every other yield or return happens at once.
 - A returning header covers some rows at once, so no offset puts those just below the stack. A jump to one stops just before the header returns.
+- If several offsets put a row just below the stack, a jump prefers the tallest stack in which nothing is sliding.
 - A jump takes no account of footers. They can cover the row only if the cap is half of the viewport or more, or `max_offset` stopped the jump short.
 - An offset may be beyond either end of the document, as it is when a view bounces.

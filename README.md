@@ -41,26 +41,38 @@ Positions and heights are whole numbers in one unit of your choice, such as line
 | `Outline.new(sections)` | Takes sections in any order, and finds how they nest. It fails with `:too_short(i)` if one can't hold its header and footer, or `:overlap(i, j)` if two overlap and neither is inside the other's body. Sections are always named by their positions in this list. |
 | `Viewport(height, percent)` | Caps headers and footers together at a share of the height, rounded down. For an exact cap, write `Viewport { height, cap }`. |
 | `outline.layout(offset, viewport)` | Returns two stacks, `headers` and `footers`. Each has its `pins`, outermost first, the `height` that they cover, and the sections that `yielded`. A pin has its `section`, its `top` in the viewport, how much of it is `visible`, and `is_stuck`, which is false while it's still at its own place. |
-| `outline.offset_for(row, viewport, max_offset)` | Returns the offset that puts `row` just below the headers. For a row in a header, that header has just joined the stack. `max_offset` is optional, and says how far your view can scroll. |
+| `outline.offset_for(row, viewport, max_offset)` | Returns the offset that puts `row` just below the headers. For a row in a header, that header is still at its own place, and has joined the stack or is just below it. `max_offset` is optional, and says how far your view can scroll. |
 
 When space is short, the lowest `priority` yields first. Among equals the innermost does, and then a footer before a header. So by default the outer sections stay. To keep the inner ones, use each section's depth as its priority.
 
-A layout looks only at the sections near the viewport's edges. bench/main.stet measured about 2 µs for each call on a million sections nested 7 deep, and 0.25 s to build that outline. The cost grows with depth: at 1,000 deep, a layout took 0.07 ms and a jump 1 ms.
+A layout looks only at the sections near the viewport's edges. bench/main.stet measured about 2 µs for each call on a million sections nested 7 deep, and 0.25 s to build that outline. The cost grows with depth: at 1,000 deep, a layout took 0.07 ms and a jump 1 ms. A jump to a row in a header or at a body's end can cost more if no stack at rest ends there, since it tries a layout for each nearby change in either stack.
 
 ## What's proved
-For every outline, viewport and offset:
-- A pinned header or footer never leaves its own section.
-- The two stacks together never exceed the cap, and no pin reaches past its stack into the content.
-- Nothing is listed as having yielded while something of a lower priority is pinned, at either edge.
-- `offset_for` never puts the row above the viewport, or behind a header that has left its own place. It leaves a gap above the row only if scrolling one unit further would hide it or pass `max_offset`.
-- `layout` and `offset_for` always return, and never panic.
+For any list of sections, `Outline.new` accepts it just when they nest, and a failure names sections that really are at fault. `Viewport` works out its share correctly.
+
+For every outline, viewport and offset, at both edges:
+- A pinned header or footer never leaves its own section, and `is_stuck` says whether it has left its own place.
+- The two stacks together never exceed the cap. In each, the pins run outermost first from the edge to the stack's `height`, with no gaps.
+- Every section that the reader is inside has a pin or is listed as having yielded, and never both. No other section is listed, except one that starts or ends just where the stack does. The reader is inside the sections of the content that shows next to the stack. This leaves out sections with no body, or with no header or footer for that edge.
+- Nothing yields while something of a lower priority is pinned.
+- Nothing yields unless a header or footer of at least its priority wouldn't fit beside the pins, counted at their full heights. That one has yielded too, or is touching a stack.
+
+For every jump by `offset_for`:
+- The offset is between 0 and `max_offset`. The row isn't above the viewport, or behind a header that has left its own place.
+- There's no gap above the row if, at any offset up to `max_offset`, a stack at rest ends just at that row. A stack is at rest if each header in it shows in full, and the row is still in its section's body.
+- Otherwise there's a gap only if scrolling one unit further would hide the row or pass `max_offset`.
+- A footer covers the row only if the cap is half of the viewport or more, or the result is `max_offset`.
+
+`layout` and `offset_for` always return, and never panic, unless memory runs out. The proofs take Stet's own library, such as its sorts, on trust.
 
 A layout can't depend on the way that the reader scrolled, since `layout` only reads the outline and its arguments, which the compiler enforces.
 
 ## What's only tested
-The proofs say what's never pinned, and not what is. These are tested, mostly at every offset of generated documents:
-- Every section that the reader is inside has a pin or is listed as having yielded, and it yields only for lack of room.
+No proof compares one offset with the next, or says how far a sliding header has slid. These are tested at every offset of generated documents, whose sections are shuffled:
 - With room to spare, headers are where CSS's `position: sticky` would put them, and footers mirror them.
-- Pins follow each other with no gaps, slide as described, and break ties as described.
-- `offset_for` is never negative, and is exact whenever a stack with nothing sliding can end at the row.
-- `Outline.new` accepts just the sections that nest, and `Viewport` works out its share correctly.
+- A header or footer shows in full unless something is pushing it. It moves smoothly and slides all the way out, except when one that had yielded returns, or what wants room at the other edge changes. Apart from those changes, one returns only when a section of at least its priority is over.
+- Ties are broken as described, and no section is listed twice.
+- The order of the sections changes only their numbers.
+- A jump leaves no gap whenever any offset avoids one. That includes a row in a header, and a stack in which a header is sliding, which the proof leaves out. Generated documents seldom need the search for a sliding stack, so it mostly rests on examples.
+
+Which of several exact offsets a jump takes is tested only by examples.

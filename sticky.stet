@@ -201,7 +201,7 @@ pub fn Outline.layout(self, offset: Int, viewport: Viewport) -> Layout {
 }
 
 // Returns the offset that brings row, a position in the document, just below the headers. If row
-// is part of a header, that header will have just joined the stack, and is still at its own place.
+// is part of a header, that header is still at its own place, in the stack or just below it.
 //
 // Where a header that had yielded returns and the stack grows over row at once, it returns the
 // offset just before that. Pass max_offset if the view can't scroll beyond some offset. Either
