@@ -43,6 +43,12 @@ test "the offset stops where the view does" {
   expect chapter().offset_for(150, viewport, max_offset: 0) == 0
 }
 
+test "a document that's shorter than the viewport stays at its top" {
+  sections = [Section { start: 0, end: 150, header: 30 }]
+  max_offset = height_of(sections) - viewport.height
+  expect Outline.new(sections).offset_for(100, viewport, max_offset) == 0
+}
+
 // Whether a header that has left its own place is drawn over a row, or anywhere below it.
 fn hides(sections: [Section], stack: Stack, offset: Int, row: Int) -> Bool {
   stack.pins.any(pin => {
