@@ -58,12 +58,12 @@ fn hides(sections: [Section], stack: Stack, offset: Int, row: Int) -> Bool {
 }
 
 // Jumps to every row, and compares each result with a search of all the offsets up to max_offset.
-fn expect_best_offsets(sections: [Section], view: Viewport, max_offset: Size = 1 << 56) {
+fn expect_best_offsets(sections: [Section], view: Viewport, max_offset: Int = 1 << 56) {
   outline = Outline.new(sections)
   stacks = List<Stack>.filled_by(height_of(sections) + 2, at => outline.layout(at, view).headers)
   for row in 0..=height_of(sections) {
     found = outline.offset_for(row, view, max_offset)
-    last = min(row, max_offset)
+    last = max_offset.clamp(0, row)
     expect 0 <= found <= last and not hides(sections, stacks[found], found, row)
     if row <= found + stacks[found].height { continue }
 
@@ -86,6 +86,10 @@ test "a row lands exactly if any offset within a limit lets it" (
 ) {
   sections = document(steps)
   expect_best_offsets(sections, Viewport { height: 12, cap }, limit % (height_of(sections) + 1))
+}
+
+test "any number will do as a limit" (steps: List<Step>, cap: Room, max_offset: Int) {
+  expect_best_offsets(document(steps), Viewport { height: 12, cap }, max_offset)
 }
 
 // Generated documents seldom reach the next five cases.
