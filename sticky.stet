@@ -206,14 +206,16 @@ pub fn Outline.layout(self, offset: Int, viewport: Viewport) -> Layout {
 // Where a header that had yielded returns and the stack grows over row at once, it returns the
 // offset just before that. Pass max_offset if the view can't scroll beyond some offset. Either
 // way, row is then lower in the viewport, and is never behind a header.
-pub fn Outline.offset_for(self, row: Size, viewport: Viewport, max_offset: Size = max_size) -> Int {
+//
+// A negative max_offset, as for a document that's shorter than the viewport, counts as 0.
+pub fn Outline.offset_for(self, row: Size, viewport: Viewport, max_offset: Int = max_size) -> Int {
   claim never panics
   claim terminates
 
   spec stack = @layout(result, viewport).headers
 
   // The row isn't above the viewport, or behind a header that has left its own place.
-  claim 0 <= result <= row and result <= max_offset
+  claim 0 <= result <= row and result <= max(max_offset, 0)
   claim every pin in stack.pins {
     section = @sections[pin.section]
     result + pin.top == section.start or result + pin.top + section.header <= row
@@ -221,7 +223,7 @@ pub fn Outline.offset_for(self, row: Size, viewport: Viewport, max_offset: Size 
 
   // There's no gap above the row, unless scrolling any further is ruled out or would hide it.
   claim row <= result + stack.height
-    or result == max_offset
+    or result == max(max_offset, 0)
     or @is_behind(row, @layout(result + 1, viewport).headers, result + 1)
 
   // Nor is there a gap if a stack at rest ends just at the row, at any offset that's allowed.
@@ -237,7 +239,9 @@ pub fn Outline.offset_for(self, row: Size, viewport: Viewport, max_offset: Size 
   // short.
   claim row < result + viewport.height - @layout(result, viewport).footers.height
     or 2 * viewport.cap >= viewport.height
-    or result == max_offset
+    or result == max(max_offset, 0)
+
+  last: Size = max_offset.clamp(0, row)  // Any further, and row would be above the viewport.
 
   // The stack's height depends on the offset, so try each that it could have. The tallest comes
   // first, since it shows the most.
@@ -261,7 +265,7 @@ pub fn Outline.offset_for(self, row: Size, viewport: Viewport, max_offset: Size 
     }
 
     offset = row - height
-    if offset <= max_offset and @lands(row, offset, viewport) { return offset }
+    if offset <= last and @lands(row, offset, viewport) { return offset }
   }
 
   prove every offset in 0..=max_offset {
@@ -271,12 +275,11 @@ pub fn Outline.offset_for(self, row: Size, viewport: Viewport, max_offset: Size 
   }
 
   // No stack is tall enough to hide row at low. At high it's hidden, or can't be scrolled to.
-  var low = min(row - viewport.cap, max_offset), high = min(row, max_offset) + 1
+  var low = min(row - viewport.cap, last), high = last + 1
   while high - low > 1 {
-    invariant min(row - viewport.cap, max_offset) <= low < high <= min(row, max_offset) + 1
+    invariant min(row - viewport.cap, last) <= low < high <= last + 1
     invariant not @is_behind(row, @layout(low, viewport).headers, low)  // So low is safe to return.
-    invariant high == min(row, max_offset) + 1
-      or @is_behind(row, @layout(high, viewport).headers, high)
+    invariant high == last + 1 or @is_behind(row, @layout(high, viewport).headers, high)
 
     middle = low + (high - low) / 2
     is_hidden = @hides(row, @layout(middle, viewport).headers, middle)
@@ -284,15 +287,13 @@ pub fn Outline.offset_for(self, row: Size, viewport: Viewport, max_offset: Size 
   }
 
   if @lands(row, low, viewport) { return low }
-  @offset_while_sliding(row, viewport, max_offset) else low
+  @offset_while_sliding(row, viewport, last) else low
 }
 
 // Looks for an offset that brings row up to a stack in which a header is sliding away. A footer can
 // take that header's room partway, so this tries the last offset before each change at either edge.
-fn Outline.offset_while_sliding(self, row: Size, viewport: Viewport, max_offset: Size) -> Int? {
-  claim if result is some(offset) {
-    offset <= min(row, max_offset) and @lands(row, offset, viewport)
-  }
+fn Outline.offset_while_sliding(self, row: Size, viewport: Viewport, last: Size) -> Int? {
+  claim if result is some(offset) { offset <= last and @lands(row, offset, viewport) }
 
   // A header is pushed only by the end of its section's body, or by another header.
   near = @headers.touching(row - 1, row)
@@ -304,8 +305,7 @@ fn Outline.offset_while_sliding(self, row: Size, viewport: Viewport, max_offset:
   at_bottom = turning_points(@footers.touching(bottom - 1, bottom + 2 * cap), cap)
     .map(point => -point - viewport.height)
 
-  var offsets =
-    (at_top + at_bottom + [max_offset]).filter(it => row - cap <= it <= min(row, max_offset))
+  var offsets = (at_top + at_bottom + [last]).filter(it => row - cap <= it <= last)
   offsets.sort()
   offsets.dedup()
   for offset in offsets {
