@@ -109,3 +109,14 @@ test "nor does it when the short section is inside one that fits" {
   expect headers(outline, 140 + hidden, cap: 70).pins.map(pin => (pin.section, pin.visible))
     == [(0, 60 - hidden), (1, 10)]
 }
+
+test "a header that covers very many short sections doesn't take their square" {
+  count = 200_000
+  short = List<Section>.filled_by(count, id => {
+    Section { start: 3 * count + 2 * id, end: 3 * count + 2 * id + 2, header: 1, priority: 1 }
+  })
+
+  outline = Outline.new(short + [Section { start: 0, end: 9 * count, header: 2 * count }])
+  stack = outline.layout(3 * count - 1, Viewport(8 * count, 50)).headers
+  expect stack.pins.map(pin => (pin.section, pin.top)) == [(count, 0), (count - 1, 2 * count)]
+}
