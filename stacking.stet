@@ -5,6 +5,7 @@
 
 part proofs/stacking
 
+import cost
 import ./sections { Section }
 
 // The range has room for an edge of the largest viewport, at any offset that shows a section.
@@ -94,6 +95,7 @@ pub fn arrange(top: Edge, bottom: Edge, cap: Size) -> (Pile, Pile) {
 // Returns the pile with next in it, or none if that would take more than room.
 fn let_in(next: Band, pile: Pile, edge: Edge, room: Size) -> Pile? {
   proved require are_nested(edge.bands) and is_unhindered(pile, edge) and is_next(next, pile, edge)
+  claim cost.steps() <= 100 * (edge.bands.size + 1)  // However many of them next would cover.
   claim (result is none) == (pile.reserved + next.height > room)
   claim if result is some(taller) {
     is_sound(taller, edge)
