@@ -158,37 +158,73 @@ fn push_on(next: Band, pile: Pile, edge: Edge, room: Size) -> Size {
 
   proof all_are_spaced(edge.bands, next)
 
-  for at in edge.bands.partition_point(band => band.start < pile.line)..edge.bands.size {
+  first = edge.bands.partition_point(band => band.start < pile.line)
+  if not edge.bands[first..].any(band => band.rank > next.rank) { return 0 }
+
+  heights = heights_around(edge.bands, next)
+  for at in first..edge.bands.size {
     band = edge.bands[at]
     if band.rank <= next.rank { continue }
 
-    outer = height_around(at, edge.bands, next)
-    overlap = edge.position + outer - band.start
+    overlap = edge.position + heights[at] - band.start
     if overlap < 0 or band.start >= next.limit { break }
-    if overlap < next.height and outer + band.height > room { return overlap }
+    if overlap < next.height and heights[at] + band.height > room { return overlap }
   }
 
   0
 }
 
-// Adds up the bands around the one at `at` that rank with lowest or above.
-fn height_around(at: Size, bands: [Band], lowest: Band) -> Int {
-  require at < bands.size
+// For each band, adds up those around it that rank with lowest or above.
+fn heights_around(bands: [Band], lowest: Band) -> List<Int> {
   proved require are_nested(bands)
-  claim result == above(at, bands, lowest) and result <= 1 << 58
+  claim cost.steps() <= 10 * (bands.size + 1)
+  claim result.size == bands.size
+  claim every at, height in result { height == above(at, bands, lowest) and height <= 1 << 58 }
 
-  row = bands[at].start
-  var total = 0
-  for i, band in bands[..at] {
-    invariant total == height_past(row, bands[..i], lowest)
+  var heights = List<Int>(), open = List<Band>(), total = 0
+  for at, band in bands {
+    invariant cost.steps() + open.size <= 10 * at + 10
+    invariant heights.size == at and total == open.sum(it => it.height) and total <= 1 << 59
+    invariant every i, height in heights { height == above(i, bands, lowest) and height <= 1 << 58 }
+    invariant every it in open { bands[..at].has(it) and is_let_in(it, lowest) }
+    invariant every j in 0..open.size {
+      every i in 0..j { open[j].limit <= open[i].limit }
+    }
+
+    invariant every j in at..bands.size {
+      height_past(bands[j].start, open, lowest) == height_past(bands[j].start, bands[..at], lowest)
+    }
+
+    while open.last() is some(last) and last.limit <= band.start {
+      invariant cost.steps() + open.size <= 10 * at + 12
+      invariant total == open.sum(it => it.height) and total <= 1 << 59
+      invariant every it in open { bands[..at].has(it) and is_let_in(it, lowest) }
+      invariant every j in 0..open.size {
+        every i in 0..j { open[j].limit <= open[i].limit }
+      }
+
+      invariant every j in at..bands.size {
+        height_past(bands[j].start, open, lowest)
+          == height_past(bands[j].start, bands[..at], lowest)
+      }
+
+      total -= last.height
+      _ = open.pop()
+    }
+
+    prove total == height_past(band.start, open, lowest)
+    prove total == above(at, bands, lowest)
 
     // Nested bands don't overlap, so they can't add up to more than the document.
-    invariant every j in i..=at { bands[j].limit <= row or total <= bands[j].start + (1 << 57) }
-
-    if band.rank >= lowest.rank and row < band.limit { total += band.height }
+    proof fit_between(-(1 << 57), 0, at, bands, lowest)
+    heights.push(total)
+    if band.rank >= lowest.rank {
+      open.push(band)
+      total += band.height
+    }
   }
 
-  total
+  heights
 }
 
 // Places each band whose section is passing under the ones before it, if it ranks with lowest or
