@@ -53,6 +53,7 @@ For any list of sections, `Outline.new` accepts it just when they nest, and a fa
 For every outline, viewport and offset, at both edges:
 - A pinned header or footer never leaves its own section, and `is_stuck` says whether it has left its own place.
 - The two stacks together never exceed the cap. In each, the pins run outermost first from the edge to the stack's `height`, with no gaps.
+- A pin shows in full, unless it's against the end of its section's body, or its stack is against a header or footer of at least its priority.
 - Every section that the reader is inside has a pin or is listed as having yielded, and never both. No other section is listed, except one that starts or ends just where the stack does. The reader is inside the sections of the content that shows next to the stack. This leaves out sections with no body, or with no header or footer for that edge.
 - Nothing yields while something of a lower priority is pinned.
 - Nothing yields unless a header or footer of at least its priority wouldn't fit beside the pins, counted at their full heights. That one has yielded too, or is touching a stack.
@@ -68,9 +69,9 @@ For every jump by `offset_for`:
 A layout can't depend on the way that the reader scrolled, since `layout` only reads the outline and its arguments, which the compiler enforces.
 
 ## What's only tested
-No proof compares one offset with the next, or says how far a sliding header has slid. These are tested at every offset of generated documents, whose sections are shuffled:
+No proof compares one offset with the next. These are tested at every offset of generated documents, whose sections are shuffled:
 - With room to spare, headers are where CSS's `position: sticky` would put them, and footers mirror them.
-- A header or footer shows in full unless something is pushing it. It moves smoothly and slides all the way out, except when one that had yielded returns, or what wants room at the other edge changes. Apart from those changes, one returns only when a section of at least its priority is over.
+- Only a higher priority pushes a header or footer out. It moves smoothly and slides all the way out, except when one that had yielded returns, or what wants room at the other edge changes. Apart from those changes, one returns only when a section of at least its priority is over.
 - Ties are broken as described, and no section is listed twice.
 - The order of the sections changes only their numbers.
 - A jump leaves no gap whenever any offset avoids one. That includes a row in a header, and a stack in which a header is sliding, which the proof leaves out. Generated documents seldom need the search for a sliding stack, so it mostly rests on examples.

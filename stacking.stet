@@ -59,6 +59,7 @@ pub fn arrange(top: Edge, bottom: Edge, cap: Size) -> (Pile, Pile) {
   claim is_sound(result.0, top) and is_sound(result.1, bottom)
   claim is_complete(result.0, top) and is_complete(result.1, bottom)
   claim is_stacked(result.0, top) and is_stacked(result.1, bottom)
+  claim is_whole_or_pushed(result.0, top) and is_whole_or_pushed(result.1, bottom)
   claim is_ranked(result.0) and is_ranked(result.1)
   claim is_chain(result.0) and is_chain(result.1)
   claim result.0.reserved + result.1.reserved <= cap
@@ -71,6 +72,7 @@ pub fn arrange(top: Edge, bottom: Edge, cap: Size) -> (Pile, Pile) {
   var headers = pile_up(top, none, cap), footers = pile_up(bottom, none, cap)
   while not headers.is_blocked and not footers.is_blocked {
     invariant is_sound(headers, top) and is_sound(footers, bottom)
+    invariant is_whole_or_pushed(headers, top) and is_whole_or_pushed(footers, bottom)
     invariant is_chain(headers) and is_chain(footers)
     invariant headers.is_blocked or is_unhindered(headers, top)
     invariant footers.is_blocked or is_unhindered(footers, bottom)
@@ -108,6 +110,7 @@ fn let_in(next: Band, pile: Pile, edge: Edge, room: Size) -> Pile? {
     is_complete(taller, edge) and is_chain(taller) and is_stacked(taller, edge)
   }
 
+  claim if result is some(taller) { is_whole_or_pushed(taller, edge) }
   claim if result is some(taller) {
     if taller.is_blocked {
       any band in edge.bands {
@@ -240,6 +243,7 @@ fn pile_up(edge: Edge, lowest: Band?, room: Size, push: Size = 0) -> Pile {
   }
 
   claim is_stacked(result, edge)
+  claim every it in result.placed { is_whole_or_leaving(it) or (push > 0 and lowest == it.band) }
   claim is_chain(result) and result.lowest == lowest
   claim if result.is_blocked {
     any at in 0..edge.bands.size { stops_at(at, result, edge, lowest, room, push) }
@@ -428,6 +432,18 @@ pub spec fn is_stacked(pile: Pile, edge: Edge) -> Bool {
 spec fn line_after(count: Int, pile: Pile, edge: Edge) -> Int {
   placed = pile.placed.get(count - 1) else return edge.position
   placed.position + placed.band.height
+}
+
+// A placed band is cut short only by its own limit, or by one of no lower rank at the pile's line.
+pub spec fn is_whole_or_pushed(pile: Pile, edge: Edge) -> Bool {
+  every placed in pile.placed {
+    is_whole_or_leaving(placed)
+      or any band in edge.bands { band.start == pile.line and band.rank >= placed.band.rank }
+  }
+}
+
+spec fn is_whole_or_leaving(placed: Placed) -> Bool {
+  placed.visible == placed.band.height or placed.position + placed.band.height == placed.band.limit
 }
 
 // A band that has yielded or is touching the pile wouldn't fit, and none that has yielded outranks

@@ -13,8 +13,8 @@ import ./index { Index }
 import ./sections { are_depths, depths_of, do_clash, do_nest, is_too_short }
 import ./stacking {
   Band, Edge, Pile, Position, Side, are_nested, arrange, band_of, can_nest, height_over,
-  heights_above, is_complete, is_ranked, is_sound, is_stacked, rests_on_all_around,
-  same_height_over, turning_points,
+  heights_above, is_complete, is_ranked, is_sound, is_stacked, is_whole_or_pushed,
+  rests_on_all_around, same_height_over, turning_points,
 }
 
 // No section or viewport is larger than this, since their sizes are of type Size.
@@ -142,6 +142,11 @@ pub fn Outline.layout(self, offset: Int, viewport: Viewport) -> Layout {
     }
   }
 
+  // A pin shows in full, unless it's against the end of its section's body, or the stack is against
+  // a header or footer of at least its priority, which is pushing it out.
+  claim are_headers_whole_or_pushed(result.headers, offset, @sections)
+  claim are_footers_whole_or_pushed(result.footers, offset, @sections, viewport)
+
   // What's pinned hasn't also yielded.
   claim every pin in result.headers.pins { not result.headers.yielded.has(pin.section) }
   claim every pin in result.footers.pins { not result.footers.yielded.has(pin.section) }
@@ -196,6 +201,8 @@ pub fn Outline.layout(self, offset: Int, viewport: Viewport) -> Layout {
   proof none_is_missed(layout.footers, footers, bottom, :bottom, offset)
   proof headers_are_stacked(layout.headers, headers, top, @sections)
   proof footers_are_stacked(layout.footers, footers, bottom, @sections, viewport)
+  proof only_a_push_cuts(layout.headers, headers, top, :top, offset, @sections, viewport)
+  proof only_a_push_cuts(layout.footers, footers, bottom, :bottom, offset, @sections, viewport)
   proof none_sinks(layout.headers, layout.headers.pins.size, @sections)
   layout
 }
@@ -412,6 +419,41 @@ spec fn are_footers_stacked(stack: Stack, sections: [Section], viewport: Viewpor
         and pin.top == (stack.pins.get(at - 1)?.top else viewport.height) - pin.visible
         and (at == 0 or is_within(pin, stack.pins[at - 1], sections))
     }
+}
+
+spec fn are_headers_whole_or_pushed(stack: Stack, offset: Int, sections: [Section]) -> Bool {
+  opaque
+
+  every pin in stack.pins {
+    sections.get(pin.section) is some(section)
+      and (pin.visible == section.header
+        or offset + pin.top + section.header == section.end - section.footer
+        or any rival in sections {
+          has_header(rival)
+            and rival.start == offset + stack.height
+            and rival.priority >= section.priority
+        })
+  }
+}
+
+spec fn are_footers_whole_or_pushed(
+  stack: Stack,
+  offset: Int,
+  sections: [Section],
+  viewport: Viewport,
+) -> Bool {
+  opaque
+
+  every pin in stack.pins {
+    sections.get(pin.section) is some(section)
+      and (pin.visible == section.footer
+        or offset + pin.top == section.start + section.header
+        or any rival in sections {
+          has_footer(rival)
+            and rival.end == offset + viewport.height - stack.height
+            and rival.priority >= section.priority
+        })
+  }
 }
 
 spec fn is_within(inner: Pin, outer: Pin, sections: [Section]) -> Bool {

@@ -49,6 +49,25 @@ proof fn footers_are_stacked(
   prove every at, pin in stack.pins { footer_of(pin, sections) == pile.placed[at].band.height }
 }
 
+// The band that's pushing a pin out is a section's header or footer.
+proof fn only_a_push_cuts(
+  stack: Stack,
+  pile: Pile,
+  edge: Edge,
+  side: Side,
+  offset: Int,
+  sections: [Section],
+  viewport: Viewport,
+) {
+  require shows(stack, pile, edge, side, offset), are_from(edge.bands, side, sections)
+  require is_sound(pile, edge), is_whole_or_pushed(pile, edge)
+  require edge.position == if side == :top { offset } else { -(offset + viewport.height) }
+  claim if side == :top { are_headers_whole_or_pushed(stack, offset, sections) }
+  claim if side == :bottom {
+    are_footers_whole_or_pushed(stack, offset, sections, viewport)
+  }
+}
+
 // The stack lists each section whose band its pile's line cuts through.
 proof fn none_is_missed(stack: Stack, pile: Pile, edge: Edge, side: Side, offset: Int) {
   require shows(stack, pile, edge, side, offset), is_complete(pile, edge)
