@@ -41,7 +41,7 @@ Positions and heights are whole numbers in one unit of your choice, such as line
 | `Outline.new(sections)` | Takes sections in any order, and finds how they nest. It fails with `:too_short(i)` if one can't hold its header and footer, or `:overlap(i, j)` if two overlap and neither is inside the other's body. Sections are always named by their positions in this list. |
 | `Viewport(height, percent)` | Caps headers and footers together at a share of the height, rounded down. For an exact cap, write `Viewport { height, cap }`. |
 | `outline.layout(offset, viewport)` | Returns two stacks, `headers` and `footers`. Each has its `pins`, outermost first, the `height` that they cover, and the sections that `yielded`. A pin has its `section`, its `top` in the viewport, how much of it is `visible`, and `is_stuck`, which is false while it's still at its own place. |
-| `outline.offset_for(row, viewport, max_offset)` | Returns the offset that puts `row` just below the headers. For a row in a header, that header is still at its own place, and has joined the stack or is just below it. `max_offset` is optional, and says how far your view can scroll. If it's negative, as for a document that's shorter than the viewport, it counts as 0. |
+| `outline.offset_for(row, viewport, max_offset)` | Returns the offset that puts `row` just below the headers. For a row in a header, that header is still at its own place. It may have joined the stack. If it hasn't, as when it's folded or has yielded, its earlier rows can be out of sight, so jump to the section's `start` to see the header from its top. `max_offset` is optional, and says how far your view can scroll. If it's negative, as for a document that's shorter than the viewport, it counts as 0. |
 
 When space is short, the lowest `priority` yields first. Among equals the innermost does, and then a footer before a header. So by default the outer sections stay. To keep the inner ones, use each section's depth as its priority.
 
@@ -75,5 +75,4 @@ No proof compares one offset with the next. These are tested at every offset of 
 - Ties are broken as described, and no section is listed twice.
 - The order of the sections changes only their numbers.
 - A jump leaves no gap whenever any offset avoids one. That includes a row in a header, and a stack in which a header is sliding, which the proof leaves out. Generated documents seldom need the search for a sliding stack, so it mostly rests on examples.
-
-Which of several exact offsets a jump takes is tested only by examples.
+- Of several exact offsets, a jump never passes over a taller stack that's at rest.

@@ -208,7 +208,7 @@ pub fn Outline.layout(self, offset: Int, viewport: Viewport) -> Layout {
 }
 
 // Returns the offset that brings row, a position in the document, just below the headers. If row
-// is part of a header, that header is still at its own place, in the stack or just below it.
+// is part of a header, that header is still at its own place, and may have joined the stack.
 //
 // Where a header that had yielded returns and the stack grows over row at once, it returns the
 // offset just before that. Pass max_offset if the view can't scroll beyond some offset. Either

@@ -22,6 +22,12 @@ test "a row in a header lands with that header below its parent's" {
   expect chapter().offset_for(each(200..=220), viewport) == 170
 }
 
+test "a row in a header that isn't pinned lands like any other, below the rest of that header" {
+  expect chapter().offset_for(210, Viewport { height: 200, cap: 30 }) == 180
+  expect Outline.new([Section { start: 100, end: 120, header: 20 }]).offset_for(110, viewport)
+    == 110
+}
+
 test "a header that yields leaves no gap" {
   short = Viewport { height: 200, cap: 30 }
   expect chapter().offset_for(400, short) == 370
@@ -57,6 +63,14 @@ fn hides(sections: [Section], stack: Stack, offset: Int, row: Int) -> Bool {
   })
 }
 
+// Whether the stack ends just at row, with nothing in it sliding or about to.
+fn rests_at(sections: [Section], stack: Stack, offset: Int, row: Int) -> Bool {
+  offset + stack.height == row and stack.pins.all(pin => {
+    section = sections[pin.section]
+    pin.visible == section.header and row < section.end - section.footer
+  })
+}
+
 // Jumps to every row, and compares each result with a search of all the offsets up to max_offset.
 fn expect_best_offsets(sections: [Section], view: Viewport, max_offset: Int = 1 << 56) {
   outline = Outline.new(sections)
@@ -65,6 +79,10 @@ fn expect_best_offsets(sections: [Section], view: Viewport, max_offset: Int = 1 
     found = outline.offset_for(row, view, max_offset)
     last = max_offset.clamp(0, row)
     expect 0 <= found <= last and not hides(sections, stacks[found], found, row)
+
+    // An earlier offset would have a taller stack above the row.
+    for offset in 0..found { expect not rests_at(sections, stacks[offset], offset, row) }
+
     if row <= found + stacks[found].height { continue }
 
     // There's a gap, so one more step has to hide the row, and no offset may do better.
