@@ -54,15 +54,15 @@ For every outline, viewport and offset, at both edges:
 - A pinned header or footer never leaves its own section, and `is_stuck` says whether it has left its own place.
 - The two stacks together never exceed the cap. In each, the pins run outermost first from the edge to the stack's `height`, with no gaps.
 - A pin shows in full, unless it's against the end of its section's body, or its stack is against a header or footer of at least its priority.
-- Every section that the reader is inside has a pin or is listed as having yielded, and never both. No other section is listed, except one that starts or ends just where the stack does. The reader is inside the sections of the content that shows next to the stack. This leaves out sections with no body, or with no header or footer for that edge.
+- Every section that the reader is inside has a pin or is listed as having yielded, and never both. No other section is listed, except one that starts or ends just where the stack does. The reader is inside a section if the stack ends past its first row and before its footer, or for footers, the same upside down. This leaves out sections with no body, or with no header or footer for that edge.
 - Nothing yields while something of a lower priority is pinned.
 - Nothing yields unless a header or footer of at least its priority wouldn't fit beside the pins, counted at their full heights. That one has yielded too, or is touching a stack.
 
 For every jump by `offset_for`:
-- The offset is between 0 and `max_offset`. The row isn't above the viewport, or behind a header that has left its own place.
+- The offset is between 0 and `max_offset`, or is 0 if that's negative. The row isn't above the viewport, or behind a header that has left its own place.
 - There's no gap above the row if, at any offset up to `max_offset`, a stack at rest ends just at that row. A stack is at rest if each header in it shows in full, and the row is still in its section's body.
-- Otherwise there's a gap only if scrolling one unit further would hide the row or pass `max_offset`.
-- A footer covers the row only if the cap is half of the viewport or more, or the result is `max_offset`.
+- Otherwise there's a gap only if scrolling one unit further would hide the row or pass `max_offset`. It needn't be the smallest gap that any offset leaves.
+- The row is behind a footer or below the viewport only if the cap is half of the viewport or more, or `max_offset` stopped the jump.
 
 `layout` and `offset_for` always return, and never panic, unless memory runs out. The proofs take Stet's own library, such as its sorts, on trust.
 

@@ -1,0 +1,63 @@
+// Shows today's answer to each open question in NOTES.md. These change if the owner decides
+// otherwise.
+
+import sticky { Outline, Section, Stack, Viewport }
+import ./documents { pinned }
+
+test "a returning header covers an inner one whose section ends with the one that left" {
+  // A class, its last method, and that method's last block. Two of their headers fit.
+  outline = Outline.new(List<Section>.filled_by(3, depth => {
+    Section { start: 100 * depth, end: 1000, header: 20, priority: depth }
+  }))
+
+  (offset, shown): (Int, List<(Size, Size)>) =
+    each((979, [(1, 20), (2, 1)]), (980, [(0, 20)]), (999, [(0, 1)]))
+
+  pins = outline.layout(offset, Viewport(400, 10)).headers.pins
+  expect pins.map(pin => (pin.section, pin.visible)) == shown
+}
+
+test "a footer that can never fit keeps out an inner header of the same priority" {
+  outline = Outline.new([
+    Section { start: 0, end: 2000, header: 30, footer: 101 },
+    Section { start: 100, end: 1500, header: 20 },
+  ])
+
+  headers = outline.layout(500, Viewport(400, 25)).headers
+  expect headers.height == 30 and headers.yielded == [1]
+}
+
+test "a header flashes into view between two footers that outrank it" {
+  outline = Outline.new([
+    Section { start: 0, end: 20, header: 1, footer: 1 },
+    Section { start: 1, end: 19, header: 1 },
+    Section { start: 20, end: 40, header: 1, footer: 1 },
+  ])
+
+  offset = each(5..15)
+  expect pinned(outline.layout(offset, Viewport(10, 20)).headers)
+    == if offset == 11 { [0, 1][..] } else { [0][..] }
+}
+
+test "with a cap of 100%, a jump can leave the row just below the viewport" {
+  outline = Outline.new([
+    Section { start: 100, end: 900, header: 30 },
+    Section { start: 200, end: 500, header: 20, priority: 1 },
+  ])
+
+  // The first of these rows would show at an offset of 200. No offset shows the second.
+  row = each(200, 700)
+  expect outline.offset_for(row, Viewport(30, 100)) == row - 30
+}
+
+test "a jump that can't be exact doesn't look for the smallest gap" {
+  outline = Outline.new([
+    Section { start: 0, end: 12, header: 4 },
+    Section { start: 6, end: 12, header: 4, footer: 1, priority: 3 },
+  ])
+
+  viewport = Viewport { height: 10, cap: 4 }
+  expect outline.offset_for(5, viewport) == 2
+  expect outline.layout(2, viewport).headers == Stack { yielded: [0] }  // That leaves a gap of 3,
+  expect outline.layout(0, viewport).headers.height == 4                // and this would leave 1.
+}
