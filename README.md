@@ -45,7 +45,9 @@ Positions and heights are whole numbers in one unit of your choice, such as line
 
 When space is short, the lowest `priority` yields first. Among equals the innermost does, and then a footer before a header. So by default the outer sections stay. To keep the inner ones, use each section's depth as its priority.
 
-A layout looks only at the sections near the viewport's edges. bench/main.stet measured about 2 µs for each call on a million sections nested 7 deep, and 0.25 s to build that outline. The cost grows with depth: at 1,000 deep, a layout took 0.07 ms and a jump 1 ms. A jump to a row in a header or at a body's end can cost more if no stack at rest ends there, since it tries a layout for each nearby change in either stack.
+A layout looks only at the sections near the viewport's edges. bench/main.stet measured about 2 µs for each call on a million sections nested 7 deep, and 0.25 s to build that outline. A layout's cost grows as the number of pins times the number of sections near the edges. At 1,000 deep with 10 headers pinned, a layout took 0.13 ms and a jump 1.5 ms.
+
+A jump may try a layout for each header that could be pinned. With 50 headers and 50 footers pinned it took 6 ms, and with 500 of each it took 5 s. A jump to a row in a header or at a body's end also tries one for each nearby change in either stack, if no stack at rest ends there. At 1,000 deep, that took 9 ms.
 
 ## What's proved
 For any list of sections, `Outline.new` accepts it just when they nest, and a failure names sections that really are at fault. `Viewport` works out its share correctly.

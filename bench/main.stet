@@ -1,4 +1,4 @@
-// Times the package on a long outline and on a deep one.
+// Times the package on a long outline and on a deep one, and times the jumps that cost most.
 
 import sticky { Outline, Section, Viewport }
 
@@ -50,10 +50,40 @@ fn measure(name: Str, take sections: List<Section>, calls: Size) {
   Console.print("  offset_for {(jumped - laid_out) / calls}, {gaps / calls} down on average")
 }
 
+fn measure_jump(name: Str, take sections: List<Section>, row: Size, view: Viewport) {
+  outline = Outline.new(sections)
+  started = Clock.monotonic()
+  offset = outline.offset_for(row, view)
+  time = Clock.monotonic() - started
+  pins = outline.layout(offset, view).headers.pins.size
+  Console.print("{name}: offset_for {time}, with {pins} headers")
+}
+
+// Footers take half of the cap, so a jump tries many stacks that are too tall before one that fits.
+fn measure_crowded(depth: Size) {
+  sections = chain(depth).map(section => Section { ..section, priority: 0 })
+  measure_jump("crowded, {depth} deep", sections, 60 * depth, Viewport(20 * depth, 100))
+}
+
+// Sections end a unit apart, and all yield to a header that can't fit. No stack ends at that one's
+// last row, so a jump there tries every offset at which a sliding header might.
+fn measure_sliding(depth: Size) {
+  end = 20 * depth + 1000
+  var sections = List<Section>.filled_by(depth, id => {
+    Section { start: 20 * id, end: end + depth - id, header: 20 }
+  })
+
+  sections.push(Section { start: 20 * depth, end, header: 500, priority: 1 })
+  measure_jump("sliding, {depth} deep", sections, end, viewport)
+}
+
 fn main() {
   var long = List<Section>()
   _ = add_tree(edit long, 0, levels: 6)
   measure("long", long, calls: 100_000)
   measure("deep", chain(1000), calls: 1000)
   measure("very deep", chain(100_000), calls: 20)
+  measure_crowded(100)
+  measure_crowded(1000)
+  measure_sliding(1000)
 }
