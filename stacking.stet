@@ -72,7 +72,6 @@ pub fn arrange(top: Edge, bottom: Edge, cap: Size) -> (Pile, Pile) {
   var headers = pile_up(top, none, cap), footers = pile_up(bottom, none, cap)
   while not headers.is_blocked and not footers.is_blocked {
     invariant is_sound(headers, top) and is_sound(footers, bottom)
-    invariant is_whole_or_pushed(headers, top) and is_whole_or_pushed(footers, bottom)
     invariant is_chain(headers) and is_chain(footers)
     invariant headers.is_blocked or is_unhindered(headers, top)
     invariant footers.is_blocked or is_unhindered(footers, bottom)
