@@ -69,10 +69,9 @@ fn top_view(outline: Outline, offset: Int, viewport: Viewport) -> View {
   }
 }
 
-// Turns the document upside down, and has offset count from what's then its top.
-fn bottom_view(outline: Outline, offset: Int, viewport: Viewport) -> View {
-  total = height_of(outline.sections)
-  sections = outline.sections.map(it => {
+fn upside_down(sections: [Section]) -> List<Section> {
+  total = height_of(sections)
+  sections.map(it => {
     Section {
       ..it,
       start: total - it.end,
@@ -81,7 +80,12 @@ fn bottom_view(outline: Outline, offset: Int, viewport: Viewport) -> View {
       footer: it.header,
     }
   })
+}
 
+// Turns the document upside down, and has offset count from what's then its top.
+fn bottom_view(outline: Outline, offset: Int, viewport: Viewport) -> View {
+  total = height_of(outline.sections)
+  sections = upside_down(outline.sections)
   upright_offset = total - offset - viewport.height
   Layout { headers, footers } = outline.layout(upright_offset, viewport)
   touching = outline.sections.filter(it => it.start == upright_offset + headers.height)
@@ -106,4 +110,13 @@ pub fn scroll_through(sections: [Section], side: Side, viewport: Viewport) -> Li
     :top => top_view(outline, at - 1, viewport)
     :bottom => bottom_view(outline, at - 1, viewport)
   })
+}
+
+// Returns the headers at an offset. For the bottom side, they're laid out as the footers of a
+// document that's upside down.
+pub fn stack_at(sections: [Section], side: Side, offset: Int, viewport: Viewport) -> Stack {
+  match side {
+    :top => top_view(Outline.new(sections), offset, viewport).stack
+    :bottom => bottom_view(Outline.new(upside_down(sections)), offset, viewport).stack
+  }
 }

@@ -1,4 +1,5 @@
 import sticky { Outline, Section, Stack, Viewport }
+import ./documents { Side, stack_at }
 
 // Three sections, each inside the one before.
 fn nest(priorities: [Int], heights: [Size] = [20, 20, 20]) -> Outline {
@@ -119,4 +120,24 @@ test "a header that covers very many short sections doesn't take their square" {
   outline = Outline.new(short + [Section { start: 0, end: 9 * count, header: 2 * count }])
   stack = outline.layout(3 * count - 1, Viewport(8 * count, 50)).headers
   expect stack.pins.map(pin => (pin.section, pin.top)) == [(count, 0), (count - 1, 2 * count)]
+}
+
+test "nor does a header or a footer, however those sections nest and rank" {
+  side = each(Side.all)
+  depth = each(1, 4)
+  priority = each(-1, 1)
+
+  // The short sections come in nests of this depth, and the tall header could cover them all.
+  count = 200_000
+  width = depth + 1
+  tall = count / depth * width
+  short = List<Section>.filled_by(count, id => {
+    start = 2 * tall + id / depth * width
+    Section { start: start + id % depth, end: start + width, header: 1, priority }
+  })
+
+  sections = short + [Section { start: 0, end: 9 * tall, header: tall }]
+  stack = stack_at(sections, side, 2 * tall - width, Viewport(4 * tall, 50))
+  last_nest = List<(Size, Int)>.filled_by(depth, at => (count - depth + at, tall + at))
+  expect stack.pins.map(pin => (pin.section, pin.top)) == [(count, 0)] + last_nest
 }
