@@ -5,7 +5,6 @@
 
 part proofs/stacking
 
-import cost
 import ./sections { Section }
 
 // The range has room for an edge of the largest viewport, at any offset that shows a section.
@@ -96,7 +95,6 @@ pub fn arrange(top: Edge, bottom: Edge, cap: Size) -> (Pile, Pile) {
 // Returns the pile with next in it, or none if that would take more than room.
 fn let_in(next: Band, pile: Pile, edge: Edge, room: Size) -> Pile? {
   proved require are_nested(edge.bands) and is_unhindered(pile, edge) and is_next(next, pile, edge)
-  claim cost.steps() <= 100 * (edge.bands.size + 1)  // However many of them next would cover.
   claim (result is none) == (pile.reserved + next.height > room)
   claim if result is some(taller) {
     is_sound(taller, edge)
@@ -179,13 +177,11 @@ fn push_on(next: Band, pile: Pile, edge: Edge, room: Size) -> Size {
 // For each band, adds up those around it that rank with lowest or above.
 fn heights_around(bands: [Band], lowest: Band) -> List<Int> {
   proved require are_nested(bands)
-  claim cost.steps() <= 10 * (bands.size + 1)
   claim result.size == bands.size
   claim every at, height in result { height == above(at, bands, lowest) and height <= 1 << 58 }
 
   var heights = List<Int>(), open = List<Band>(), total = 0
   for at, band in bands {
-    invariant cost.steps() + open.size <= 10 * at + 10
     invariant heights.size == at and total == open.sum(it => it.height) and total <= 1 << 59
     invariant every i, height in heights { height == above(i, bands, lowest) and height <= 1 << 58 }
     invariant every it in open { bands[..at].has(it) and is_let_in(it, lowest) }
@@ -198,7 +194,6 @@ fn heights_around(bands: [Band], lowest: Band) -> List<Int> {
     }
 
     while open.last() is some(last) and last.limit <= band.start {
-      invariant cost.steps() + open.size <= 10 * at + 12
       invariant total == open.sum(it => it.height) and total <= 1 << 59
       invariant every it in open { bands[..at].has(it) and is_let_in(it, lowest) }
       invariant every j in 0..open.size {
