@@ -45,7 +45,9 @@ Positions and heights are whole numbers in one unit of your choice, such as line
 
 When space is short, the lowest `priority` yields first. Among equals the innermost does, and then a footer before a header. So by default the outer sections stay. To keep the inner ones, use each section's depth as its priority.
 
-A layout looks only at the sections near the viewport's edges. bench/main.stet measured about 2 µs for each call on a million sections nested 7 deep, and 0.25 s to build that outline. A layout's cost grows as the number of pins times the number of sections near the edges. At 1,000 deep with 10 headers pinned, a layout took 0.13 ms and a jump 1.5 ms.
+A layout looks only at the sections near the viewport's edges. bench/main.stet measured about 2 µs for each call on a million sections nested 7 deep, and 0.25 s to build that outline. At 1,000 deep with 10 headers pinned, a layout took 0.13 ms and a jump 1.5 ms.
+
+A layout goes over those sections each time that it lets in a header or footer, which is usually once for each pin. If the stack covers many sections that all have different priorities, it may let in each of them in turn. That took 0.4 ms for 500 sections, and 1.6 s for 33,000.
 
 A jump may try a layout for each header that could be pinned. With 50 headers and 50 footers pinned it took 6 ms, and with 500 of each it took 5 s. A jump to a row in a header or at a body's end also tries one for each nearby change in either stack, if no stack at rest ends there. At 1,000 deep, that took 9 ms.
 
@@ -78,3 +80,5 @@ No proof compares one offset with the next. These are tested at every offset of 
 - The order of the sections changes only their numbers.
 - A jump leaves no gap whenever any offset avoids one. That includes a row in a header, and a stack in which a header is sliding, which the proof leaves out. Generated documents seldom need the search for a sliding stack, so it mostly rests on examples.
 - Of several exact offsets, a jump never passes over a taller stack that's at rest.
+
+No proof limits the time that a call takes. Tests with a time limit cover a long document, a header or footer that covers very many sections, and a jump to where very many end together.

@@ -1,4 +1,4 @@
-// Times the package on a long outline and on a deep one, and times the jumps that cost most.
+// Times the package on a long outline and on a deep one, and times the calls that cost most.
 
 import sticky { Outline, Section, Viewport }
 
@@ -77,6 +77,35 @@ fn measure_sliding(depth: Size) {
   measure_jump("sliding, {depth} deep", sections, end, viewport)
 }
 
+// Adds a section in thirds: its header, and two parts of the same kind. Its first part outranks it,
+// and it outranks its second.
+// allow(may-not-terminate): size falls to a third with each call.
+fn add_thirds(edit sections: List<Section>, start: Size, size: Size) {
+  third = size / 3
+  if third > 0 { add_thirds(edit sections, start + third, third) }
+  sections.push(Section {
+    start,
+    end: start + size,
+    header: max(third, 1),
+    priority: -sections.size,
+  })
+
+  if third > 0 { add_thirds(edit sections, start + 2 * third, third) }
+}
+
+// Each header that's let in covers those before it, so a layout lets in every section in turn.
+fn measure_covering(levels: Size) {
+  size = 2 * 3.pow(levels)
+  var sections = List<Section>()
+  add_thirds(edit sections, 0, size)
+  outline = Outline.new(sections)
+  started = Clock.monotonic()
+  pins = outline.layout(size / 2 - 1, Viewport(size, 100)).headers.pins.size
+  time = Clock.monotonic() - started
+  count = outline.sections.size.with_commas()
+  Console.print("covering, {count} sections: layout {time}, with {pins} headers")
+}
+
 fn main() {
   var long = List<Section>()
   _ = add_tree(edit long, 0, levels: 6)
@@ -86,4 +115,6 @@ fn main() {
   measure_crowded(100)
   measure_crowded(1000)
   measure_sliding(1000)
+  measure_covering(8)
+  measure_covering(14)
 }
