@@ -43,13 +43,22 @@ Positions and heights are whole numbers in one unit of your choice, such as line
 | `outline.layout(offset, viewport)` | Returns two stacks, `headers` and `footers`. Each has its `pins`, outermost first, the `height` that they cover, and the sections that `yielded`. A pin has its `section`, its `top` in the viewport, how much of it is `visible`, and `is_stuck`, which is false while it's still at its own place. |
 | `outline.offset_for(row, viewport, max_offset)` | Returns the offset that puts `row` just below the headers. For a row in a header, that header is still at its own place. It may have joined the stack. If it hasn't, as when it's folded or has yielded, its earlier rows can be out of sight, so jump to the section's `start` to see the header from its top. `max_offset` is optional, and says how far your view can scroll. If it's negative, as for a document that's shorter than the viewport, it counts as 0. |
 
-When space is short, the lowest `priority` yields first. Among equals the innermost does, and then a footer before a header. So by default the outer sections stay. To keep the inner ones, use each section's depth as its priority.
+## When space is short
+The lowest `priority` yields first. Among equals the innermost does, and then a footer before a header. So by default the outer sections stay. A priority belongs to a section, so to rank depths, give every section at a depth the same one. To keep the inner ones, use each section's depth as its priority.
 
+- Headers and footers share one cap. So a footer can make a header yield, and that header can flash back between one section's footer and the next's.
+- A header that has yielded returns as soon as it fits. If several sections end together, it can replace an inner one that hasn't slid away.
+- A returning header covers some rows at once, so no offset puts those just below the stack. A jump to one leaves a gap above it, which needn't be the smallest that any offset leaves.
+- With a cap of 100%, the pins may fill the viewport, and leave a row that you jump to out of sight. With a cap under 50%, it's in sight unless `max_offset` stops the jump.
+
+## Speed
 A layout looks only at the sections near the viewport's edges. bench/main.stet measured about 2 µs for each call on a million sections nested 7 deep, and 0.25 s to build that outline. At 1,000 deep with 10 headers pinned, a layout took 0.13 ms and a jump 1.5 ms.
 
 A layout goes over those sections each time that it lets in a header or footer, which is usually once for each pin. If the stack covers many sections that all have different priorities, it may let in each of them in turn. That took 0.4 ms for 500 sections, and 1.6 s for 33,000.
 
 A jump may try a layout for each header that could be pinned. With 50 headers and 50 footers pinned it took 6 ms, and with 500 of each it took 5 s. A jump to a row in a header or at a body's end also tries one for each nearby change in either stack, if no stack at rest ends there. At 1,000 deep, that took 9 ms.
+
+So the package isn't meant for stacks of hundreds of pins, or ones that cover thousands of sections.
 
 ## What's proved
 For any list of sections, `Outline.new` accepts it just when they nest, and a failure names sections that really are at fault. `Viewport` works out its share correctly.

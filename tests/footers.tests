@@ -48,6 +48,16 @@ test "a header yields to a footer of a higher priority" {
   expect found.headers == Stack { yielded: [0] }
 }
 
+test "a footer that can never fit keeps out an inner header of the same priority" {
+  outline = Outline.new([
+    Section { start: 0, end: 2000, header: 30, footer: 101 },
+    Section { start: 100, end: 1500, header: 20 },
+  ])
+
+  headers = outline.layout(500, Viewport(400, 25)).headers
+  expect headers.height == 30 and headers.yielded == [1]
+}
+
 // Whether the footers are drawn over a row of the statement once it has been jumped to.
 fn covers_jump(row: Size, viewport: Viewport, max_offset: Size) -> Bool {
   offset = statement().offset_for(row, viewport, max_offset)

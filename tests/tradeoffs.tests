@@ -1,5 +1,4 @@
-// Shows today's answer to each open question in NOTES.md. These change if the owner decides
-// otherwise.
+// Shows the rules in NOTES.md that can look like faults, but are what the owner chose.
 
 import sticky { Outline, Section, Stack, Viewport }
 import ./documents { pinned }
@@ -15,16 +14,6 @@ test "a returning header covers an inner one whose section ends with the one tha
 
   pins = outline.layout(offset, Viewport(400, 10)).headers.pins
   expect pins.map(pin => (pin.section, pin.visible)) == shown
-}
-
-test "a footer that can never fit keeps out an inner header of the same priority" {
-  outline = Outline.new([
-    Section { start: 0, end: 2000, header: 30, footer: 101 },
-    Section { start: 100, end: 1500, header: 20 },
-  ])
-
-  headers = outline.layout(500, Viewport(400, 25)).headers
-  expect headers.height == 30 and headers.yielded == [1]
 }
 
 test "a header flashes into view between two footers that outrank it" {
@@ -60,4 +49,15 @@ test "a jump that can't be exact doesn't look for the smallest gap" {
   expect outline.offset_for(5, viewport) == 2
   expect outline.layout(2, viewport).headers == Stack { yielded: [0] }  // That leaves a gap of 3,
   expect outline.layout(0, viewport).headers.height == 4                // and this would leave 1.
+}
+
+test "a priority belongs to a section, so two at one depth can rank differently" {
+  outline = Outline.new([
+    Section { start: 0, end: 900, header: 20 },
+    Section { start: 100, end: 400, header: 20, priority: 1 },
+    Section { start: 400, end: 700, header: 20, priority: -1 },
+  ])
+
+  expect pinned(outline.layout(250, Viewport(200, 10)).headers) == [1]
+  expect pinned(outline.layout(550, Viewport(200, 10)).headers) == [0]
 }
