@@ -65,15 +65,17 @@ fn measure_crowded(depth: Size) {
   measure_jump("crowded, {depth} deep", sections, 60 * depth, Viewport(20 * depth, 100))
 }
 
-// Sections end a unit apart, and all yield to a header that can't fit. No stack ends at that one's
-// last row, so a jump there tries every offset at which a sliding header might.
+// Sections end a unit apart, and all yield to a header that can't fit beside the outermost. No
+// stack ends at that one's last row, so a jump there tries every offset at which a sliding header
+// might.
 fn measure_sliding(depth: Size) {
   end = 20 * depth + 1000
   var sections = List<Section>.filled_by(depth, id => {
     Section { start: 20 * id, end: end + depth - id, header: 20 }
   })
 
-  sections.push(Section { start: 20 * depth, end, header: 500, priority: 1 })
+  sections[0].priority = 2
+  sections.push(Section { start: 20 * depth, end, header: viewport.cap, priority: 1 })
   measure_jump("sliding, {depth} deep", sections, end, viewport)
 }
 

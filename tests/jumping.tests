@@ -178,6 +178,17 @@ test "a jump to where very many sections end together doesn't take their square"
   expect Outline.new(nested + [blocker]).offset_for(end - 1, viewport) == end - 2
 }
 
+test "nor does it when they all yield to a header that fits the cap only alone" {
+  depth = 30_000
+  end = 20 * depth + 100
+  nested = List<Section>.filled_by(depth, id => Section { start: 20 + 20 * id, end, header: 20 })
+  outer = Section { start: 0, end: end + 100, header: 20, priority: 2 }
+
+  // A header returns as the blocker ends, so no stack ends at the row, and every search is tried.
+  blocker = Section { start: 20 + 20 * depth, end: end - 1, header: 40, priority: 1 }
+  expect Outline.new(nested + [outer, blocker]).offset_for(end - 1, viewport) == end - 22
+}
+
 test "with room to spare, every row lands exactly" (steps: List<Step>) {
   sections = document(steps)
   outline = Outline.new(sections)
