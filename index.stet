@@ -69,6 +69,13 @@ pub fn Index.touching(self, first: Int, last: Int) -> List<Band> {
   found
 }
 
+// Returns those of them that could be pinned under this cap.
+pub fn Index.fitting(self, first: Int, last: Int, cap: Size) -> List<Band> {
+  var bands = @touching(first, last)
+  bands.retain(band => not band.is_too_tall(cap))
+  bands
+}
+
 // No band between link and at has a later limit than the one at `at`.
 spec fn can_skip(bands: [Band], at: Int, link: Int) -> Bool {
   -1 <= link < at < bands.size and every i in link + 1..at { bands[i].limit <= bands[at].limit }

@@ -37,8 +37,9 @@ pub data Pile {
   lowest: ProofOnly<Band?>,  // The last band to be let in.
 }
 
-// An edge of the viewport, and the bands that might reach it, in order of start.
-pub data Edge { position: Position, bands: List<Band> }
+// An edge of the viewport, and the bands that might reach it, in order of start. Those that are too
+// tall are kept apart, so that they have no effect on a pile.
+pub data Edge { position: Position, bands: List<Band>, too_tall: List<Band> = [] }
 
 // Returns none if there's nothing to pin, or no body to pin it over.
 pub fn band_of(side: Side, id: Size, section: Section, depth: Size) -> Band? {
@@ -50,6 +51,9 @@ pub fn band_of(side: Side, id: Size, section: Section, depth: Size) -> Band? {
   if height == 0 or start + height >= limit { return none }
   Band { section: id, start, limit, height, rank: (section.priority, -depth) }
 }
+
+// Whether the band couldn't be placed even if it had the whole cap to itself.
+pub fn Band.is_too_tall(self, cap: Size) -> Bool { @height > cap }
 
 // Lets in one band at a time, from the highest rank, and stops at the first that doesn't fit. A
 // header goes in before a footer of the same rank.
@@ -301,6 +305,21 @@ fn pile_up(edge: Edge, lowest: Band?, room: Size, push: Size = 0) -> Pile {
 
 // A band stays in its section, so the section's end pushes it back, under the one before it.
 fn Band.nearest_position(self, wanted: Int) -> Int { wanted.clamp(@start, @limit - @height) }
+
+// Returns the bands that have yielded, with those too tall that the pile has come to, outermost
+// first.
+pub fn all_yielded(pile: Pile, edge: Edge) -> List<Band> {
+  // While a band slides away, the pile is still in those that end with it, and not yet in the next.
+  row = if pile.placed.last() is some(last) and last.band.limit == pile.line {
+    Int(last.band.start)
+  } else {
+    pile.line
+  }
+
+  var bands = pile.yielded + edge.too_tall.filter(band => band.start <= row < band.limit)
+  bands.sort_by_int(band => band.start)
+  bands
+}
 
 // Returns each height that a pile which ends at row could have, if nothing in it is sliding. They
 // are tallest first, and the last is 0. A band that row cuts through counts only as far as row.

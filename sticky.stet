@@ -12,8 +12,8 @@ must only panic explicitly
 import ./index { Index }
 import ./sections { are_depths, depths_of, do_clash, do_nest, is_too_short }
 import ./stacking {
-  Band, Edge, Pile, Position, Side, are_nested, arrange, band_of, can_nest, height_over,
-  heights_above, is_complete, is_ranked, is_sound, is_stacked, is_whole_or_pushed,
+  Band, Edge, Pile, Position, Side, all_yielded, are_nested, arrange, band_of, can_nest,
+  height_over, heights_above, is_complete, is_ranked, is_sound, is_stacked, is_whole_or_pushed,
   rests_on_all_around, same_height_over, turning_points,
 }
 
@@ -252,7 +252,7 @@ pub fn Outline.offset_for(self, row: Size, viewport: Viewport, max_offset: Int =
 
   // The stack's height depends on the offset, so try each that it could have. The tallest comes
   // first, since it shows the most.
-  around = @headers.touching(row, row)
+  around = @headers.fitting(row, row, viewport.cap)
   heights = heights_above(row, around, viewport.cap)
   prove every height in 0..=viewport.cap {
     if @can_rest_on(row, height) { heights.has(height) }
@@ -302,14 +302,15 @@ pub fn Outline.offset_for(self, row: Size, viewport: Viewport, max_offset: Int =
 fn Outline.offset_while_sliding(self, row: Size, viewport: Viewport, last: Size) -> Int? {
   claim if result is some(offset) { offset <= last and @lands(row, offset, viewport) }
 
+  cap = viewport.cap
+
   // A header is pushed only by the end of its section's body, or by another header.
-  near = @headers.touching(row - 1, row)
+  near = @headers.fitting(row - 1, row, cap)
   if not near.any(band => row == band.limit or row < band.start + band.height) { return none }
 
-  cap = viewport.cap
   bottom = -(row + viewport.height)
-  at_top = turning_points(@headers.touching(row - cap, row + cap), cap).map(point => point - 1)
-  at_bottom = turning_points(@footers.touching(bottom - 1, bottom + 2 * cap), cap)
+  at_top = turning_points(@headers.fitting(row - cap, row + cap, cap), cap).map(point => point - 1)
+  at_bottom = turning_points(@footers.fitting(bottom - 1, bottom + 2 * cap, cap), cap)
     .map(point => -point - viewport.height)
 
   var offsets = (at_top + at_bottom + [last]).filter(it => row - cap <= it <= last)
@@ -357,7 +358,14 @@ fn bands_on(side: Side, sections: [Section], depths: [Size]) -> List<Band> {
 
 // A pile is no taller than the cap, so it can't reach a band that starts beyond that.
 fn edge_at(position: Position, index: Index, cap: Size) -> Edge {
-  Edge { position, bands: index.touching(position, position + cap) }
+  bands = index.touching(position, position + cap)
+  if not bands.any(band => band.is_too_tall(cap)) { return Edge { position, bands } }
+
+  Edge {
+    position,
+    bands: bands.filter(band => not band.is_too_tall(cap)),
+    too_tall: bands.filter(band => band.is_too_tall(cap)),
+  }
 }
 
 fn stack_of(pile: Pile, edge: Edge, side: Side, offset: Int) -> Stack {
@@ -373,7 +381,12 @@ fn stack_of(pile: Pile, edge: Edge, side: Side, offset: Int) -> Stack {
     is_stuck: placed.position != placed.band.start,
   })
 
-  yielded = pile.yielded.map(band => band.section)
+  yielded = if edge.too_tall.is_empty() {
+    pile.yielded.map(band => band.section)
+  } else {
+    all_yielded(pile, edge).map(band => band.section)
+  }
+
   Stack { pins, height: pile.line - edge.position, yielded }
 }
 

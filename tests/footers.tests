@@ -35,8 +35,14 @@ test "a footer is let go at its own place" {
 }
 
 test "headers and footers share the cap, and a footer yields before a header of its level" {
-  (cap, headers, footers): (Size, List<Size>, List<Size>) =
-    each((90, [], []), (89, [], [1]), (74, [1], [1]), (54, [1], [0, 1]), (29, [0, 1], [0, 1]))
+  (cap, headers, footers): (Size, List<Size>, List<Size>) = each(
+    (90, [], []),
+    (89, [], [1]),
+    (74, [1], [1]),
+    (54, [1], [0, 1]),
+    (29, [0, 1], [1]),  // The outer header is too tall, so its footer has the room.
+    (14, [0, 1], [0, 1]),
+  )
 
   found = layout(statement(), 800, cap)
   expect found.headers.yielded == headers and found.footers.yielded == footers
@@ -46,16 +52,6 @@ test "a header yields to a footer of a higher priority" {
   found = layout(statement(account_priority: 1), 400, cap: 40)
   expect found.footers.pins.map(pin => pin.section) == [1]
   expect found.headers == Stack { yielded: [0] }
-}
-
-test "a footer that can never fit keeps out an inner header of the same priority" {
-  outline = Outline.new([
-    Section { start: 0, end: 2000, header: 30, footer: 101 },
-    Section { start: 100, end: 1500, header: 20 },
-  ])
-
-  headers = outline.layout(500, Viewport(400, 25)).headers
-  expect headers.height == 30 and headers.yielded == [1]
 }
 
 // Whether the footers are drawn over a row of the statement once it has been jumped to.

@@ -173,9 +173,9 @@ test "a jump to where very many sections end together doesn't take their square"
   end = 20 * depth + 100
   nested = List<Section>.filled_by(depth, id => Section { start: 20 * id, end, header: 20 })
 
-  // The header that all of these yield to is too tall to pin, so no stack ends at their last row.
-  blocker = Section { start: 20 * depth, end: end - 1, header: 60, priority: 1 }
-  expect Outline.new(nested + [blocker]).offset_for(end - 1, viewport) == end - 2
+  // This outranks them all, but it's too tall to pin, so two of them stay above their last row.
+  tall = Section { start: 20 * depth, end: end - 1, header: 60, priority: 1 }
+  expect Outline.new(nested + [tall]).offset_for(end - 1, viewport) == end - 41
 }
 
 test "nor does it when they all yield to a header that fits the cap only alone" {

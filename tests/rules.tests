@@ -74,8 +74,9 @@ test "only the lowest priorities yield, and only for lack of room" (steps: List<
     layout = outline.layout(offset, Viewport { height: 15, cap })
     kept = entries(sections, pinned(layout.headers), it => it.header)
       + entries(sections, pinned(layout.footers), it => it.footer)
-    yielded = entries(sections, layout.headers.yielded, it => it.header)
+    listed = entries(sections, layout.headers.yielded, it => it.header)
       + entries(sections, layout.footers.yielded, it => it.footer)
+    yielded = listed.filter(it => it.1 <= cap)  // One that's too tall yields whatever its priority.
     highest = yielded.map(it => it.0).max() else continue
     expect kept.all(it => it.0 >= highest)
 
@@ -83,9 +84,11 @@ test "only the lowest priorities yield, and only for lack of room" (steps: List<
     top = offset + layout.headers.height
     bottom = offset + 15 - layout.footers.height
     arriving = sections
-        .filter(it => it.start == top and it.priority >= highest)
+        .filter(it => it.start == top and it.priority >= highest and it.header <= cap)
         .sum(it => it.header)
-      + sections.filter(it => it.end == bottom and it.priority >= highest).sum(it => it.footer)
+      + sections
+        .filter(it => it.end == bottom and it.priority >= highest and it.footer <= cap)
+        .sum(it => it.footer)
     needed = kept.sum(it => it.1) + arriving
     expect yielded.any(it => it.0 == highest and needed + it.1 > cap)
   }
@@ -103,8 +106,10 @@ test "among equals the innermost yields, and then a footer" (steps: List<Step>, 
     Layout { headers, footers } = outline.layout(offset, Viewport { height: 15, cap })
     kept = pinned(headers).map(id => standing(sections, id, is_header: true))
       + pinned(footers).map(id => standing(sections, id, is_header: false))
-    yielded = headers.yielded.map(id => standing(sections, id, is_header: true))
-      + footers.yielded.map(id => standing(sections, id, is_header: false))
+    headers_that_fit = headers.yielded.filter(id => sections[id].header <= cap)
+    footers_that_fit = footers.yielded.filter(id => sections[id].footer <= cap)
+    yielded = headers_that_fit.map(id => standing(sections, id, is_header: true))
+      + footers_that_fit.map(id => standing(sections, id, is_header: false))
     expect yielded.all(lower => kept.all(higher => lower < higher))
   }
 }

@@ -46,7 +46,11 @@ test "the lowest priority yields first, and the rest close up" {
 
 test "a short header doesn't stay in place of a taller one that outranks it" {
   expect pinned(nest([3, 2, 1], heights: [20, 40, 5]), 500, cap: 50) == [0]
-  expect pinned(nest([1, 2, 1], heights: [20, 60, 5]), 500, cap: 50) == []
+  expect pinned(nest([1, 2, 1], heights: [20, 50, 5]), 500, cap: 50) == [1]
+}
+
+test "unless the taller one could never fit" {
+  expect pinned(nest([1, 2, 1], heights: [20, 60, 5]), 500, cap: 50) == [0, 2]
 }
 
 test "a header that has yielded doesn't flash back as its section ends" {

@@ -1,0 +1,96 @@
+// A header or footer that's taller than the whole cap is never pinned, and costs no other its pin.
+
+import sticky { Outline, Pin, Section, Stack, Viewport }
+
+const viewport = Viewport { height: 400, cap: 100 }
+
+fn tops(stack: Stack) -> List<(Size, Int)> { stack.pins.map(pin => (pin.section, pin.top)) }
+
+// A function with a long signature, and a block inside it.
+fn function() -> Outline {
+  Outline.new([
+    Section { start: 0, end: 2000, header: 101 },
+    Section { start: 200, end: 1500, header: 20 },
+  ])
+}
+
+test "a header inside one that's too tall is pinned, slides and is jumped to" {
+  expect function().layout(500, viewport).headers == Stack {
+    pins: [Pin { section: 1, top: 0, visible: 20, is_stuck: true }],
+    height: 20,
+    yielded: [0],
+  }
+
+  expect function().layout(1490, viewport).headers.pins
+    == [Pin { section: 1, top: -10, visible: 10, is_stuck: true }]
+  expect function().offset_for(520, viewport) == 500
+}
+
+test "a header that's exactly as tall as the cap isn't too tall" {
+  outline = function()
+  exact = outline.layout(500, Viewport { height: 400, cap: 101 }).headers
+  expect tops(exact) == [(0, 0)] and exact.yielded == [1]
+
+  roomy = outline.layout(500, Viewport { height: 400, cap: 121 }).headers
+  expect tops(roomy) == [(0, 0), (1, 101)] and roomy.yielded == []
+}
+
+test "a footer that's too tall keeps out no header" {
+  outline = Outline.new([
+    Section { start: 0, end: 2000, header: 30, footer: 101 },
+    Section { start: 100, end: 1500, header: 20 },
+  ])
+
+  layout = outline.layout(500, viewport)
+  expect tops(layout.headers) == [(0, 0), (1, 30)] and layout.headers.yielded == []
+  expect layout.footers == Stack { yielded: [0] }
+
+  // Its own header still stops above it.
+  expect tops(outline.layout(1880, viewport).headers) == [(0, -11)]
+}
+
+test "a footer is pinned though its own header is too tall, and still stops below it" {
+  outline = Outline.new([Section { start: 0, end: 2000, header: 101, footer: 25 }])
+  layout = outline.layout(500, viewport)
+  expect layout.headers == Stack { yielded: [0] } and tops(layout.footers) == [(0, 375)]
+  expect outline.layout(-290, viewport).footers.pins
+    == [Pin { section: 0, top: 391, visible: 9, is_stuck: true }]
+}
+
+test "a header that's too tall pushes nothing out as it arrives" {
+  outline = Outline.new([
+    Section { start: 0, end: 2000, header: 30 },
+    Section { start: 500, end: 1500, header: 101, priority: 1 },
+  ])
+
+  for offset in 0..=1970 {
+    expect outline.layout(offset, viewport).headers.pins
+      == [Pin { section: 0, top: 0, visible: 30, is_stuck: offset > 0 }]
+  }
+
+  expect outline.layout(600, viewport).headers.yielded == [1]
+  expect outline.offset_for(700, viewport) == 670
+}
+
+test "the headers on either side of one that's too tall close up" {
+  outline = Outline.new([
+    Section { start: 0, end: 2000, header: 30 },
+    Section { start: 100, end: 1900, header: 101, priority: 1 },
+    Section { start: 300, end: 1000, header: 60, priority: 2 },
+  ])
+
+  stack = outline.layout(500, viewport).headers
+  expect tops(stack) == [(0, 0), (2, 30)] and stack.height == 90 and stack.yielded == [1]
+  expect outline.offset_for(590, viewport) == 500
+}
+
+test "a header that fits the cap only alone still keeps out what ranks below it" {
+  outline = Outline.new([
+    Section { start: 0, end: 2000, header: 30 },
+    Section { start: 100, end: 1900, header: 80 },
+    Section { start: 300, end: 1000, header: 10 },
+  ])
+
+  stack = outline.layout(500, viewport).headers
+  expect tops(stack) == [(0, 0)] and stack.yielded == [1, 2]
+}
