@@ -356,8 +356,9 @@ fn bands_on(side: Side, sections: [Section], depths: [Size]) -> List<Band> {
   bands
 }
 
-// A pile is no taller than the cap, so it can't reach a band that starts beyond that.
-fn edge_at(position: Position, index: Index, cap: Size) -> Edge {
+// A pile is no taller than the cap, so it can't reach a band that starts beyond that. It's
+// inline because handing back two lists shows in the time of a shallow layout.
+inline fn edge_at(position: Position, index: Index, cap: Size) -> Edge {
   bands = index.touching(position, position + cap)
   if not bands.any(band => band.is_too_tall(cap)) { return Edge { position, bands } }
 
