@@ -12,12 +12,14 @@ pub type Place = Int where 0 <= it <= 7
 pub type Step = open(Height, Height, Priority, Place) | text(Height) | close
 
 // Writes a document from the top down, as an author would, so any steps make a valid one. Then it
-// shuffles the sections.
-pub fn document(steps: [Step]) -> List<Section> {
+// shuffles the sections. A header or footer of 4 gets the height `tallest` instead.
+pub fn document(steps: [Step], tallest: Size = 4) -> List<Section> {
   var sections = List<Section>(), places = List<Place>(), open = List<Size>(), row = 0
   for step in steps + List<Step>.filled(steps.size, :close) {
     match step {
-      :open(header, footer, priority, place) => {
+      :open(top, bottom, priority, place) => {
+        header = if top == 4 { tallest } else { top }
+        footer = if bottom == 4 { tallest } else { bottom }
         places.push(place)
         open.push(sections.size)
         sections.push(Section { start: row, end: row, header, footer, priority })

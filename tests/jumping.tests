@@ -97,6 +97,10 @@ test "a row lands exactly if any offset lets it" (steps: List<Step>, cap: Room, 
   expect_best_offsets(document(steps), Viewport { height: cap + rest, cap })
 }
 
+test "so does a row among headers that are too tall" (steps: List<Step>, cap: Room, rest: Room) {
+  expect_best_offsets(document(steps, tallest: cap + 1), Viewport { height: cap + rest, cap })
+}
+
 test "a row lands exactly if any offset within a limit lets it" (
   steps: List<Step>,
   cap: Room,

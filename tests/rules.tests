@@ -62,6 +62,16 @@ test "each stack is the sections that I'm inside" (steps: List<Step>, cap: Room,
   }
 }
 
+test "that includes those that are too tall, outermost first" (steps: List<Step>, cap: Room) {
+  sections = document(steps, tallest: cap + 1)
+  for side in Side.all {
+    for view in scroll_through(sections, side, Viewport { height: 15, cap }) {
+      expect_enclosing_sections(view)
+      expect view.stack.yielded.map(id => view.sections[id].start).is_sorted()
+    }
+  }
+}
+
 // Lists each section's priority, with the height of the header or footer that it has in the stack.
 fn entries(sections: [Section], ids: [Size], height: fn(Section) -> Size) -> List<(Int, Size)> {
   ids.map(id => (sections[id].priority, height(sections[id])))

@@ -1,6 +1,7 @@
 // A header or footer that's taller than the whole cap is never pinned, and costs no other its pin.
 
 import sticky { Outline, Pin, Section, Stack, Viewport }
+import ./documents { Room, Side, Step, document, height_of, stack_at }
 
 const viewport = Viewport { height: 400, cap: 100 }
 
@@ -93,4 +94,78 @@ test "a header that fits the cap only alone still keeps out what ranks below it"
 
   stack = outline.layout(500, viewport).headers
   expect tops(stack) == [(0, 0)] and stack.yielded == [1, 2]
+}
+
+// Makes ordinary content of whatever is too tall. The section's body stays where it was.
+fn trimmed(section: Section, cap: Size) -> Section {
+  var rest = section
+  if rest.header > cap {
+    rest = Section { ..rest, start: rest.start + rest.header, header: 0 }
+  }
+
+  if rest.footer > cap {
+    rest = Section { ..rest, end: rest.end - rest.footer, footer: 0 }
+  }
+
+  rest
+}
+
+test "the rest go on as if it had never asked for a place" (
+  steps: List<Step>,
+  cap: Room,
+  rest: Room,
+) {
+  sections = document(steps, tallest: cap + 1)
+  outline = Outline.new(sections)
+  without = Outline.new(sections.map(section => trimmed(section, cap)))
+  view = Viewport { height: cap + rest, cap }
+  for offset in -view.height..=height_of(sections) {
+    var found = outline.layout(offset, view)
+    found.headers.yielded.retain(id => sections[id].header <= cap)
+    found.footers.yielded.retain(id => sections[id].footer <= cap)
+    expect found == without.layout(offset, view)
+  }
+
+  for row in 0..=height_of(sections) {
+    expect outline.offset_for(row, view) == without.offset_for(row, view)
+  }
+}
+
+test "it's listed in its usual order, from when it touches the stack until its body is over" {
+  sections = [
+    Section { start: 0, end: 2000, header: 30 },
+    Section { start: 100, end: 1900, header: 80 },
+    Section { start: 300, end: 1000, header: 101, priority: 1 },
+    Section { start: 500, end: 900, header: 10 },
+  ]
+
+  (offset, yielded): (Int, List<Size>) =
+    each((269, [1]), (270, [1, 2]), (600, [1, 2, 3]), (969, [1, 2]), (970, [1]))
+
+  expect stack_at(sections, each(Side.all), offset, viewport).yielded == yielded
+}
+
+test "while a header slides away, one that ends with it is still listed, and the next isn't yet" {
+  sections = [
+    Section { start: 0, end: 500, header: 101 },
+    Section { start: 200, end: 500, header: 20 },
+    Section { start: 500, end: 900, header: 101 },
+  ]
+
+  offset = each(479..=500)
+  expect stack_at(sections, each(Side.all), offset, viewport).yielded
+    == [if offset < 500 { 0 } else { 2 }]
+}
+
+test "very many that are too tall don't take their square" {
+  depth = 100_000
+  tall = List<Section>.filled_by(depth, id => {
+    Section { start: 101 * id, end: 101 * (2 * depth - id) + 500, header: 101, footer: 101 }
+  })
+
+  end = 101 * depth + 500
+  outline = Outline.new(tall + [Section { start: 101 * depth, end, header: 20, priority: -1 }])
+  stack = outline.layout(end - 100, viewport).headers
+  expect tops(stack) == [(depth, 0)] and stack.yielded == List<Size>.filled_by(depth, id => id)
+  expect outline.offset_for(end - 1, viewport) == end - 21
 }
