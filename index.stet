@@ -71,6 +71,13 @@ pub fn Index.touching(self, first: Int, last: Int) -> List<Band> {
 
 // Returns those of them that could be pinned under this cap.
 pub fn Index.fitting(self, first: Int, last: Int, cap: Size) -> List<Band> {
+  claim every band in result { @bands.has(band) and band.height <= cap }
+  claim every band in @bands {
+    if band.start <= last and first < band.limit and band.height <= cap { result.has(band) }
+  }
+
+  claim if are_nested(@bands) { are_nested(result) }
+
   var bands = @touching(first, last)
   bands.retain(band => not band.is_too_tall(cap))
   bands

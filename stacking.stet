@@ -254,7 +254,7 @@ fn pile_up(edge: Edge, lowest: Band?, room: Size, push: Size = 0) -> Pile {
 
   var pile = Pile { line: edge.position, lowest: proof_only(lowest) }
   for at, band in edge.bands {
-    invariant not pile.is_blocked and is_stacked(pile, edge)
+    invariant not pile.is_blocked and is_stacked(pile, edge) and pile.yielded.size <= at
     invariant pile.reserved == height_past(pile.line, edge.bands[..at], lowest)
     invariant pile.line == edge.position + pile.reserved - push_before(at, edge, lowest, push)
     invariant every i in 0..at {
@@ -309,6 +309,14 @@ fn Band.nearest_position(self, wanted: Int) -> Int { wanted.clamp(@start, @limit
 // Returns the bands that have yielded, with those too tall that the pile has come to, outermost
 // first.
 pub fn all_yielded(pile: Pile, edge: Edge) -> List<Band> {
+  proved require pile.yielded.size + edge.too_tall.size <= 1 << 48  // So one list can hold them.
+  claim every band in result {
+    pile.yielded.has(band) or (edge.too_tall.has(band) and is_passed_over(band, pile))
+  }
+
+  claim every band in pile.yielded { result.has(band) }
+  claim every band in edge.too_tall { not is_passed_over(band, pile) or result.has(band) }
+
   // While a band slides away, the pile is still in those that end with it, and not yet in the next.
   row = if pile.placed.last() is some(last) and last.band.limit == pile.line {
     Int(last.band.start)
@@ -387,6 +395,21 @@ pub spec fn are_nested(bands: [Band]) -> Bool {
   }
 }
 
+pub spec fn those_that_fit(bands: [Band], cap: Size) -> [Band] {
+  claim if are_nested(bands) { are_nested(result) }
+
+  bands.filter(band => band.height <= cap)
+}
+
+// The band is around the one that's sliding away, or else around the pile's line.
+pub spec fn is_passed_over(band: Band, pile: Pile) -> Bool {
+  if pile.placed.last() is some(last) and last.band.limit == pile.line {
+    return band.start <= last.band.start < band.limit
+  }
+
+  band.start <= pile.line < band.limit
+}
+
 // The bands would be nested if they were sorted.
 pub spec fn can_nest(bands: [Band]) -> Bool {
   every j in 0..bands.size {
@@ -401,6 +424,7 @@ pub spec fn precedes(a: Band, b: Band) -> Bool {
 // Each placed band is in its own section, and ends between the edge and the pile's line.
 pub spec fn is_sound(pile: Pile, edge: Edge) -> Bool {
   0 <= pile.line - edge.position <= pile.reserved
+    and pile.yielded.size <= edge.bands.size
     and (every band in pile.yielded { edge.bands.has(band) })
     and every placed in pile.placed {
       edge.bands.has(placed.band)

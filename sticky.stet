@@ -13,8 +13,9 @@ import ./index { Index }
 import ./sections { are_depths, depths_of, do_clash, do_nest, is_too_short }
 import ./stacking {
   Band, Edge, Pile, Position, Side, all_yielded, are_nested, arrange, band_of, can_nest,
-  height_over, heights_above, is_complete, is_ranked, is_sound, is_stacked, is_whole_or_pushed,
-  rests_on_all_around, same_height_over, turning_points,
+  height_over, heights_above, is_chain, is_complete, is_passed_over, is_ranked, is_sound,
+  is_stacked, is_whole_or_pushed, rests_on_all_around, same_height_over, those_that_fit,
+  turning_points,
 }
 
 // No section or viewport is larger than this, since their sizes are of type Size.
@@ -143,45 +144,52 @@ pub fn Outline.layout(self, offset: Int, viewport: Viewport) -> Layout {
   }
 
   // A pin shows in full, unless it's against the end of its section's body, or the stack is against
-  // a header or footer of at least its priority, which is pushing it out.
-  claim are_headers_whole_or_pushed(result.headers, offset, @sections)
+  // a header or footer of at least its priority, which could fit and is pushing it out.
+  claim are_headers_whole_or_pushed(result.headers, offset, @sections, viewport)
   claim are_footers_whole_or_pushed(result.footers, offset, @sections, viewport)
 
   // What's pinned hasn't also yielded.
   claim every pin in result.headers.pins { not result.headers.yielded.has(pin.section) }
   claim every pin in result.footers.pins { not result.footers.yielded.has(pin.section) }
 
-  // Nothing yields while something of a lower priority stays, at either edge.
-  claim every id in result.headers.yielded + result.footers.yielded {
+  // What's taller than the cap is never pinned.
+  claim every pin in result.headers.pins { @sections[pin.section].header <= viewport.cap }
+  claim every pin in result.footers.pins { @sections[pin.section].footer <= viewport.cap }
+
+  // Of the rest, nothing yields while something of a lower priority stays, at either edge.
+  spec kept_out = result.headers.yielded.filter(id => header_fits(id, @sections, viewport))
+    + result.footers.yielded.filter(id => footer_fits(id, @sections, viewport))
+
+  claim every id in kept_out {
     every pin in result.headers.pins + result.footers.pins {
       @sections[id].priority <= @sections[pin.section].priority
     }
   }
 
-  // Nothing yields unless a header or footer of at least its priority wouldn't fit beside the pins.
-  // That one has yielded too, or is touching its stack.
+  // Nor does it yield unless a header or footer of at least its priority wouldn't fit beside the
+  // pins. That one has yielded too, or is touching its stack. It's never one that's too tall.
   spec room = viewport.cap
     - result.headers.pins.sum(pin => header_of(pin, @sections))
     - result.footers.pins.sum(pin => footer_of(pin, @sections))
 
-  claim every id in result.headers.yielded + result.footers.yielded {
+  claim every id in kept_out {
     any rival, section in @sections {
       section.priority >= @sections[id].priority
         and ((has_header(section)
-            and section.header > room
+            and room < section.header <= viewport.cap
             and (result.headers.yielded.has(rival) or section.start == top_row))
           or (has_footer(section)
-            and section.footer > room
+            and room < section.footer <= viewport.cap
             and (result.footers.yielded.has(rival) or section.end == bottom_row)))
     }
   }
 
   // This is for `offset_for`, which tries each height that a stack at rest could have.
   claim if is_at_rest(result.headers, top_row, @sections) {
-    @can_rest_on(top_row, result.headers.height)
+    @can_rest_on(top_row, result.headers.height, viewport.cap)
   }
 
-  prove height_over(offset, @headers.bands, none) == 0
+  prove height_over(offset, those_that_fit(@headers.bands, viewport.cap), none) == 0
   if offset < -max_size or offset > max_size { return Layout {} }  // No section is in view.
 
   top = edge_at(offset, @headers, viewport.cap)
@@ -192,13 +200,19 @@ pub fn Outline.layout(self, offset: Int, viewport: Viewport) -> Layout {
     footers: stack_of(footers, bottom, :bottom, offset),
   }
 
-  proof priorities_match(layout.headers, headers, top, :top, offset, @sections)
-  proof priorities_match(layout.footers, footers, bottom, :bottom, offset, @sections)
-  proof none_does_both(layout.headers, headers, top, :top, offset, @sections)
-  proof none_does_both(layout.footers, footers, bottom, :bottom, offset, @sections)
-  proof rests_on_sections(self, layout.headers, headers, top)
-  proof none_is_missed(layout.headers, headers, top, :top, offset)
-  proof none_is_missed(layout.footers, footers, bottom, :bottom, offset)
+  proof priorities_match(layout.headers, headers, top, :top, offset, @sections, viewport)
+  proof priorities_match(layout.footers, footers, bottom, :bottom, offset, @sections, viewport)
+  proof none_does_both(layout.headers, headers, top, :top, offset, @sections, viewport.cap)
+  proof none_does_both(layout.footers, footers, bottom, :bottom, offset, @sections, viewport.cap)
+  proof rests_on_sections(self, layout.headers, headers, top, viewport.cap)
+  proof none_is_missed(layout.headers, headers, top, :top, offset, @headers.bands, viewport.cap)
+  proof none_is_missed(
+    layout.footers, footers, bottom, :bottom, offset, @footers.bands, viewport.cap,
+  )
+  proof none_is_extra(layout.headers, headers, top, :top, offset, @headers.bands, viewport.cap)
+  proof none_is_extra(
+    layout.footers, footers, bottom, :bottom, offset, @footers.bands, viewport.cap,
+  )
   proof headers_are_stacked(layout.headers, headers, top, @sections)
   proof footers_are_stacked(layout.footers, footers, bottom, @sections, viewport)
   proof only_a_push_cuts(layout.headers, headers, top, :top, offset, @sections, viewport)
@@ -255,12 +269,13 @@ pub fn Outline.offset_for(self, row: Size, viewport: Viewport, max_offset: Int =
   around = @headers.fitting(row, row, viewport.cap)
   heights = heights_above(row, around, viewport.cap)
   prove every height in 0..=viewport.cap {
-    if @can_rest_on(row, height) { heights.has(height) }
+    if @can_rest_on(row, height, viewport.cap) { heights.has(height) }
   } by {
+    fitting = those_that_fit(@headers.bands, viewport.cap)
     prove every lowest: Band? {
-      height_over(row, around, lowest) == height_over(row, @headers.bands, lowest)
+      height_over(row, around, lowest) == height_over(row, fitting, lowest)
     } by {
-      same_height_over(row, around, @headers.bands, lowest)
+      same_height_over(row, around, fitting, lowest)
     }
   }
 
@@ -359,9 +374,14 @@ fn bands_on(side: Side, sections: [Section], depths: [Size]) -> List<Band> {
 // A pile is no taller than the cap, so it can't reach a band that starts beyond that. It's
 // inline because handing back two lists shows in the time of a shallow layout.
 inline fn edge_at(position: Position, index: Index, cap: Size) -> Edge {
+  claim result.position == position and is_near(result, index.bands, cap)
+  claim if are_nested(index.bands) { are_nested(result.bands) }
+  claim result.bands.size + result.too_tall.size <= 1 << 48
+
   bands = index.touching(position, position + cap)
   if not bands.any(band => band.is_too_tall(cap)) { return Edge { position, bands } }
 
+  proof permutation_partition(bands, it => it.height <= cap, it => it.height > cap)
   Edge {
     position,
     bands: bands.filter(band => not band.is_too_tall(cap)),
@@ -370,6 +390,7 @@ inline fn edge_at(position: Position, index: Index, cap: Size) -> Edge {
 }
 
 fn stack_of(pile: Pile, edge: Edge, side: Side, offset: Int) -> Stack {
+  proved require pile.yielded.size + edge.too_tall.size <= 1 << 48
   claim shows(result, pile, edge, side, offset)
 
   pins = pile.placed.map(placed => Pin {
@@ -398,6 +419,14 @@ spec fn has_footer(section: Section) -> Bool { section.footer > 0 and has_body(s
 
 spec fn has_body(section: Section) -> Bool {
   section.header + section.footer < section.end - section.start
+}
+
+spec fn header_fits(id: Int, sections: [Section], viewport: Viewport) -> Bool {
+  sections.get(id) is some(section) and section.header <= viewport.cap
+}
+
+spec fn footer_fits(id: Int, sections: [Section], viewport: Viewport) -> Bool {
+  sections.get(id) is some(section) and section.footer <= viewport.cap
 }
 
 spec fn lists(stack: Stack, id: Int) -> Bool {
@@ -435,7 +464,12 @@ spec fn are_footers_stacked(stack: Stack, sections: [Section], viewport: Viewpor
     }
 }
 
-spec fn are_headers_whole_or_pushed(stack: Stack, offset: Int, sections: [Section]) -> Bool {
+spec fn are_headers_whole_or_pushed(
+  stack: Stack,
+  offset: Int,
+  sections: [Section],
+  viewport: Viewport,
+) -> Bool {
   opaque
 
   every pin in stack.pins {
@@ -444,6 +478,7 @@ spec fn are_headers_whole_or_pushed(stack: Stack, offset: Int, sections: [Sectio
         or offset + pin.top + section.header == section.end - section.footer
         or any rival in sections {
           has_header(rival)
+            and rival.header <= viewport.cap
             and rival.start == offset + stack.height
             and rival.priority >= section.priority
         })
@@ -464,6 +499,7 @@ spec fn are_footers_whole_or_pushed(
         or offset + pin.top == section.start + section.header
         or any rival in sections {
           has_footer(rival)
+            and rival.footer <= viewport.cap
             and rival.end == offset + viewport.height - stack.height
             and rival.priority >= section.priority
         })
