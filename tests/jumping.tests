@@ -114,7 +114,7 @@ test "any number will do as a limit" (steps: List<Step>, cap: Room, max_offset: 
   expect_best_offsets(document(steps), Viewport { height: 12, cap }, max_offset)
 }
 
-// Generated documents seldom reach the next five cases.
+// Generated documents seldom reach the next six cases.
 test "a row lands below a header that's about to slide, though a footer then takes its room" {
   sections = [
     Section { start: 0, end: 11, header: 1, footer: 4 },
@@ -170,6 +170,21 @@ test "a row lands below a sliding header that has room only once an earlier sect
   ]
 
   expect_best_offsets(sections, Viewport { height: 8, cap: 7 })
+}
+
+test "a row lands below a sliding header, though a footer that's too tall outranks the rest" {
+  sections = [
+    Section { start: 0, end: 85, header: 8, footer: 8, priority: 3 },
+    Section { start: 8, end: 77, header: 1, footer: 1, priority: 1 },
+    Section { start: 19, end: 76, header: 8, footer: 2, priority: 3 },
+    Section { start: 31, end: 74, header: 0, footer: 3, priority: 1 },
+    Section { start: 31, end: 38, header: 3, footer: 2, priority: 2 },
+    Section { start: 38, end: 71, header: 3, footer: 3, priority: 3 },
+    Section { start: 41, end: 68, header: 3, footer: 8, priority: 2 },
+  ]
+
+  expect Outline.new(sections).offset_for(36, Viewport { height: 10, cap: 7 }) == 33
+  expect_best_offsets(sections, Viewport { height: 10, cap: 7 })
 }
 
 test "a jump to where very many sections end together doesn't take their square" {
