@@ -44,7 +44,9 @@ Positions and heights are whole numbers in one unit of your choice, such as line
 | `outline.offset_for(row, viewport, max_offset)` | Returns the offset that puts `row` just below the headers. For a row in a header, that header is still at its own place. It may have joined the stack. If it hasn't, as when it's folded or has yielded, its earlier rows can be out of sight, so jump to the section's `start` to see the header from its top. `max_offset` is optional, and says how far your view can scroll. If it's negative, as for a document that's shorter than the viewport, it counts as 0. |
 
 ## When space is short
-The lowest `priority` yields first. Among equals the innermost does, and then a footer before a header. So by default the outer sections stay. A priority belongs to a section, so to rank depths, give every section at a depth the same one. To keep the inner ones, use each section's depth as its priority.
+The lowest `priority` yields first. Among equals the innermost does, and then a footer before a header. So by default the outer sections stay. A priority belongs to a section, so to rank depths, give every section at a depth the same one. To keep the inner ones, use each section's depth as its priority. A header or footer that doesn't fit beside those that outrank it keeps out what ranks below it too.
+
+The one exception is a header or footer that's *too tall*, which means taller than the viewport's whole cap. It's never pinned, and scrolls by like ordinary content, whatever its priority. It's listed in `yielded` while the reader is inside its section, and everything else, including a jump, goes on as if it had never asked for a place. Its section's other end can still be pinned, and still stops short of it.
 
 - Headers and footers share one cap. So a footer can make a header yield, and that header can flash back between one section's footer and the next's.
 - A header that has yielded returns as soon as it fits. If several sections end together, it can replace an inner one that hasn't slid away.
@@ -56,7 +58,7 @@ A layout looks only at the sections near the viewport's edges. bench/main.stet m
 
 A layout goes over those sections each time that it lets in a header or footer, which is usually once for each pin. If the stack covers many sections that all have different priorities, it may let in each of them in turn. That took 0.4 ms for 500 sections, and 1.6 s for 33,000.
 
-A jump may try a layout for each header that could be pinned. With 50 headers and 50 footers pinned it took 6 ms, and with 500 of each it took 5 s. A jump to a row in a header or at a body's end also tries one for each nearby change in either stack, if no stack at rest ends there. At 1,000 deep, that took 9 ms.
+A jump may try a layout for each header that could be pinned. With 50 headers and 50 footers pinned it took 6 ms, and with 500 of each it took 5 s. A jump to a row in a header or at a body's end also tries one for each nearby change in either stack, if no stack at rest ends there. At 1,000 deep, that took 12 ms.
 
 So the package isn't meant for stacks of hundreds of pins, or ones that cover thousands of sections.
 
@@ -66,10 +68,11 @@ For any list of sections, `Outline.new` accepts it just when they nest, and a fa
 For every outline, viewport and offset, at both edges:
 - A pinned header or footer never leaves its own section, and `is_stuck` says whether it has left its own place.
 - The two stacks together never exceed the cap. In each, the pins run outermost first from the edge to the stack's `height`, with no gaps.
-- A pin shows in full, unless it's against the end of its section's body, or its stack is against a header or footer of at least its priority.
+- A header or footer that's too tall is never pinned.
+- A pin shows in full, unless it's against the end of its section's body, or its stack is against a header or footer of at least its priority that isn't too tall.
 - Every section that the reader is inside has a pin or is listed as having yielded, and never both. No other section is listed, except one that starts or ends just where the stack does. The reader is inside a section if the stack ends past its first row and before its footer, or for footers, the same upside down. This leaves out sections with no body, or with no header or footer for that edge.
-- Nothing yields while something of a lower priority is pinned.
-- Nothing yields unless a header or footer of at least its priority wouldn't fit beside the pins, counted at their full heights. That one has yielded too, or is touching a stack.
+- Apart from what's too tall, nothing yields while something of a lower priority is pinned.
+- Apart from what's too tall, nothing yields unless a header or footer of at least its priority would fit the cap alone, but not beside the pins, counted at their full heights. That one has yielded too, or is touching a stack. So one that's too tall is never the only reason that another yields.
 
 For every jump by `offset_for`:
 - The offset is between 0 and `max_offset`, or is 0 if that's negative. The row isn't above the viewport, or behind a header that has left its own place.
@@ -85,9 +88,10 @@ A layout can't depend on the way that the reader scrolled, since `layout` only r
 No proof compares one offset with the next. These are tested at every offset of generated documents, whose sections are shuffled:
 - With room to spare, headers are where CSS's `position: sticky` would put them, and footers mirror them.
 - Only a higher priority pushes a header or footer out. It moves smoothly and slides all the way out, except when one that had yielded returns, or what wants room at the other edge changes. Apart from those changes, one returns only when a section of at least its priority is over.
-- Ties are broken as described, and no section is listed twice.
+- Where something is too tall, the other pins and every jump are exactly those of a document that has ordinary content in its place.
+- Ties are broken as described. Those that yielded are listed outermost first, and none twice.
 - The order of the sections changes only their numbers.
 - A jump leaves no gap whenever any offset avoids one. That includes a row in a header, and a stack in which a header is sliding, which the proof leaves out. Generated documents seldom need the search for a sliding stack, so it mostly rests on examples.
 - Of several exact offsets, a jump never passes over a taller stack that's at rest.
 
-No proof limits the time that a call takes. Tests with a time limit cover a long document, a header or footer that covers very many sections, and a jump to where very many end together.
+No proof limits the time that a call takes. Tests with a time limit cover a long document, a header or footer that covers very many sections, very many that are too tall, and a jump to where very many end together.
