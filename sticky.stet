@@ -392,6 +392,7 @@ inline fn edge_at(position: Position, index: Index, cap: Size) -> Edge {
 fn stack_of(pile: Pile, edge: Edge, side: Side, offset: Int) -> Stack {
   proved require pile.yielded.size + edge.too_tall.size <= 1 << 48
   claim shows(result, pile, edge, side, offset)
+  claim if edge.too_tall.is_empty() { result.yielded == pile.yielded.map(band => band.section) }
 
   pins = pile.placed.map(placed => Pin {
     section: placed.band.section,
