@@ -11,6 +11,9 @@ There are none.
 5. An offset looks the same, whichever way I scrolled to reach it.
 6. A row that I jump to is just below the stack, and never hidden behind it.
 7. A header or footer that's taller than the cap never costs me another pin.
+8. What I see depends on which sections are folded, never on the order of my changes. It's just what I'd see if their bodies had been cut out. So rules 1 to 7 hold with folds too.
+9. Every row that shows has one position, which leads back to it, and rows keep their order.
+10. Folding or unfolding never leaves my anchor, or the folded section that now stands for it, above the viewport or behind a header that has left its own place.
 
 ## Other rules
 - A header or footer is too tall if its own height is more than the viewport's cap. It's never pinned, and scrolls by like ordinary content. The rest are pinned, slide and yield as if it had never asked for a place, and jumps follow those stacks.
@@ -22,7 +25,7 @@ There are none.
 - A header that has yielded returns as soon as it fits, even if it then replaces an inner one that hasn't slid away.
 - A header joins the stack as it touches it. One that's pushing another out joins once that one has gone.
 - I'm inside the sections of the content that shows next to the stack, and not of the row that's hidden at the viewport's edge.
-- A section with no body, such as a folded one, pins nothing.
+- A section with no body left showing pins nothing, and isn't listed as having yielded. That's one that's folded or hidden, or whose whole body is hidden by folds inside it.
 - A header stops above its own section's footer, and a footer below its own header, even if that one is too tall.
 - A header or footer takes its full height from the cap, even while it slides. So nothing returns to the room that it frees until it has slid all the way out.
 - A header that yields to an arriving one is pushed out by it, however short the arriving section is, and so is a footer. Every other yield or return happens at once.
@@ -33,3 +36,10 @@ There are none.
 - A jump takes no account of footers. They can cover the row only if the cap is half of the viewport or more, or `max_offset` stopped the jump short.
 - An offset may be beyond either end of the document, as it is when a view bounces.
 - Stacks of hundreds of pins, or ones that cover thousands of sections, needn't be faster than README.md says they are.
+- A change folds and unfolds sections by number. One with an unknown number is refused whole, and names it. Folding what's folded, or unfolding what isn't, does nothing.
+- A change unfolds before it folds, so a section that it names for both ends up folded.
+- A folded section keeps its header and footer, its number and the extent that I gave. A hidden one keeps its own state, and can be folded or unfolded.
+- Offsets are positions, and a jump takes a row. A hidden row has the position where the outermost folded section that hides it starts.
+- Rows and positions go on beyond both ends of the document, as far as a row fits in an Int. An offset before a change that's beyond the last of those counts as the last.
+- If two folded sections have the same extent and neither has a header or footer, each hides the other's rows, and they're listed in order of number.
+- After a change, my anchor is the first row of the pinned header that it folded and didn't hide, or else the row that was just below the headers. It keeps its height in the viewport, as nearly as 0 and the greatest offset allow. If it's then hidden, above the viewport or behind a header that has left its own place, I jump to it. A negative offset counts as 0.
