@@ -85,7 +85,12 @@ fn is_in_body(inner: Section, outer: Section) -> Bool {
   outer.body_start() <= inner.start and inner.end <= outer.body_end()
 }
 
-// Of two sections with the same extent, only one with no header or footer can hold the other.
+// Sorts a section before those that are inside it or after it. Of two sections with the same
+// extent, only one with no header or footer can hold the other.
+pub fn nesting_order(section: Section) -> (Int, Int, Int) {
+  (section.start, -section.end, section.header + section.footer)
+}
+
 fn outermost_first(sections: [Section]) -> List<Size> {
   claim every id in result { id < sections.size }
   claim every id in 0..sections.size { result.has(id) }
@@ -96,11 +101,7 @@ fn outermost_first(sections: [Section]) -> List<Size> {
   }
 
   var ids = List<Size>.filled_by(sections.size, id => id)
-  ids.sort_by(id => {
-    section = sections[id]
-    (section.start, -section.end, section.header + section.footer)
-  })
-
+  ids.sort_by(id => nesting_order(sections[id]))
   ids
 }
 

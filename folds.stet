@@ -1,0 +1,56 @@
+// Works out what's left showing when the bodies of some sections are cut out.
+//
+// A row is a place in the whole document, and a position is a place in what's left.
+
+import ./sections { Section, nesting_order }
+
+// Which sections are folded. The rest is worked out from that alone, so the order in which they
+// were folded can't matter.
+pub type Folds { pub readonly folded: List<Bool>, cuts: List<Cut> }
+
+// A folded section that no other hides, and the position of whatever follows its header.
+data Cut { section: Section, position: Size }
+
+// Section number i is folded if folded[i] is true.
+pub fn Folds.new(sections: [Section], take folded: List<Bool>) -> Folds {
+  require folded.size == sections.size
+
+  var ids = List<Size>()
+  for id, is_folded in folded {
+    if is_folded and sections[id].body_start() < sections[id].body_end() { ids.push(id) }
+  }
+
+  ids.sort_by(id => nesting_order(sections[id]))
+
+  var cuts = List<Cut>()
+  for id in ids {
+    section = sections[id]
+    if cuts.last() is some(last) and section.start < last.section.body_end() { continue }
+
+    cuts.push(Cut { section, position: section.body_start() - (cuts.last()?.total() else 0) })
+  }
+
+  Folds { folded, cuts }
+}
+
+// A hidden row has the position where the outermost folded section that hides it starts.
+pub fn Folds.position_of(self, row: Int) -> Int {
+  cut = @last_cut_from(row) else return row
+  if row < cut.section.body_end() { cut.position - cut.section.header } else { row - cut.total() }
+}
+
+pub fn Folds.row_at(self, position: Int) -> Int {
+  require position <= @position_of(Int.max_value())
+
+  // Several cuts may share a position, and the row that shows there is after them all.
+  count = @cuts.partition_point(cut => cut.position <= position)
+  if count == 0 { position } else { position + @cuts[count - 1].total() }
+}
+
+// Returns the last cut whose body starts at or before row.
+fn Folds.last_cut_from(self, row: Int) -> Cut? {
+  @cuts.get(@cuts.partition_point(cut => cut.section.body_start() <= row) - 1)
+}
+
+// How many rows this cut and those before it take out.
+fn Cut.total(self) -> Int { @section.body_end() - @position }

@@ -1,0 +1,37 @@
+// A slow and plain model of folding, which works a row at a time.
+
+import random
+import sticky { Section }
+import ./documents { height_of, is_inside }
+
+// Folds about one section in two, four or eight, since a fold near the top hides all the rest.
+pub fn some_folded(sections: [Section], choice: u64) -> List<Bool> {
+  var rng = random.new(choice)
+  odds = 2 << rng.below(3)
+  sections.map(_ => rng.below(odds) == 0)
+}
+
+// Returns the folded sections with row in their bodies, outermost first.
+pub fn hiders(sections: [Section], folded: [Bool], row: Int) -> List<Size> {
+  ids = List<Size>.filled_by(sections.size, id => id).filter(id => {
+    section = sections[id]
+    folded[id] and section.start + section.header <= row < section.end - section.footer
+  })
+
+  ids.sorted_by(id => -ids.count(other => other != id and is_inside(sections[other], sections[id])))
+}
+
+// These go a little beyond the last section.
+pub fn rows_that_show(sections: [Section], folded: [Bool]) -> List<Size> {
+  List<Size>
+    .filled_by(height_of(sections) + 3, row => row)
+    .filter(row => hiders(sections, folded, row).is_empty())
+}
+
+pub fn positions_of_rows(sections: [Section], folded: [Bool]) -> List<Int> {
+  showing = rows_that_show(sections, folded)
+  List<Int>.filled_by(height_of(sections) + 3, row => {
+    place = if hiders(sections, folded, row).first() is some(id) { sections[id].start } else { row }
+    showing.count(it => it < place)
+  })
+}
