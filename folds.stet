@@ -11,6 +11,10 @@ pub type Folds { pub readonly folded: List<Bool>, cuts: List<Cut> }
 // A folded section that no other hides, and the position of whatever follows its header.
 data Cut { section: Section, position: Size }
 
+pub fn Folds.all_open(count: Size) -> Folds {
+  Folds { folded: List.filled(count, false), cuts: [] }
+}
+
 // Section number i is folded if folded[i] is true.
 pub fn Folds.new(sections: [Section], take folded: List<Bool>) -> Folds {
   require folded.size == sections.size
@@ -45,6 +49,22 @@ pub fn Folds.row_at(self, position: Int) -> Int {
   // Several cuts may share a position, and the row that shows there is after them all.
   count = @cuts.partition_point(cut => cut.position <= position)
   if count == 0 { position } else { position + @cuts[count - 1].total() }
+}
+
+// Returns what's left of a section, in positions. One that's hidden is left empty.
+pub fn Folds.cut_out(self, section: Section) -> Section {
+  (start, end) = (@showing_before(section.start), @showing_before(section.end))
+  if start == end {
+    return Section { ..section, start, end, header: 0, footer: 0 }
+  }
+
+  Section { ..section, start, end }
+}
+
+// Counts the rows before this one that show.
+fn Folds.showing_before(self, row: Size) -> Size {
+  cut = @last_cut_from(row) else return row
+  max(cut.position, row - cut.total())
 }
 
 // Returns the last cut whose body starts at or before row.

@@ -1,7 +1,8 @@
 // Works out which headers and footers of nested sections are pinned at a scroll offset.
 //
-// Positions and heights are whole numbers in any one unit, such as pixels or lines of text, and
-// grow downward from the top of the document.
+// Rows, positions and heights are whole numbers in any one unit, such as pixels or lines of text,
+// and grow downward from the top of the document. A row is a place in the whole document, and a
+// position is a place in what folding has left showing. An offset is a position.
 
 pub module
 
@@ -9,6 +10,7 @@ part proofs/sticky
 
 must only panic explicitly
 
+import ./folds { Folds }
 import ./index { Index }
 import ./sections { are_depths, depths_of, do_clash, do_nest, is_too_short }
 import ./stacking {
@@ -23,6 +25,13 @@ const max_size = 1 << 56
 
 pub type Section = sections.Section
 pub type Problem = sections.Problem
+
+// No section has this number.
+pub data UnknownSection { section: Size }
+
+UnknownSection is Shown {
+  fn text(self) -> Text { "there's no section {@section}" }
+}
 
 pub type Percent = Int where 0 <= it <= 100
 
@@ -55,12 +64,20 @@ pub data Stack {
 pub data Layout { headers: Stack = Stack {}, footers: Stack = Stack {} }
 
 // A document's sections, checked and ready for any viewport and offset.
-pub type Outline { pub readonly sections: List<Section>, headers: Index, footers: Index }
-  claim every band in @headers.bands { is_from(band, :top, @sections) }
-  claim every band in @footers.bands { is_from(band, :bottom, @sections) }
-  claim do_nest(@sections)
-  claim has_every_band(@headers.bands, :top, @sections)
-  claim has_every_band(@footers.bands, :bottom, @sections)
+pub type Outline {
+  pub readonly sections: List<Section>,  // As they were given, whatever is folded.
+  folds: Folds,
+
+  // The sections with the folded bodies cut out. The indexes are built from these.
+  shown: ProofOnly<List<Section>>,
+  headers: Index,
+  footers: Index,
+}
+  claim every band in @headers.bands { is_from(band, :top, @shown) }
+  claim every band in @footers.bands { is_from(band, :bottom, @shown) }
+  claim do_nest(@sections) and do_nest(@shown)
+  claim has_every_band(@headers.bands, :top, @shown)
+  claim has_every_band(@footers.bands, :bottom, @shown)
   claim are_nested(@headers.bands) and are_nested(@footers.bands)
 
 // The sections may be in any order, since their extents say how they nest.
@@ -71,27 +88,67 @@ pub fn Outline.new(take sections: List<Section>) -> Outline fails Problem {
   claim if fails :too_short(id) { is_too_short(id, old sections) }
   claim if fails :overlap(a, b) { do_clash(a, b, old sections) }
 
-  depths = depths_of(sections)
-  headers = Index(bands_on(:top, sections, depths))
-  footers = Index(bands_on(:bottom, sections, depths))
-  Outline { sections, headers, footers }
+  (headers, footers) = indexes_of(sections)
+  folds = Folds.all_open(sections.size)
+  Outline { shown: proof_only(sections), sections, folds, headers, footers }
+}
+
+// Folds and unfolds sections by number. One that's in both lists ends up folded. This takes about
+// as long as building the outline, however many there are, so make one change and not many.
+pub fn Outline.change(edit self, fold: [Size] = [], unfold: [Size] = []) fails UnknownSection {
+  for id in fold { @check_number(id) }
+  for id in unfold { @check_number(id) }
+
+  var folded = @folds.folded
+  for id in unfold { folded[id] = false }
+  for id in fold { folded[id] = true }
+  if folded == @folds.folded { return }
+
+  folds = Folds(@sections, folded)
+  shown = @sections.map(section => folds.cut_out(section))
+  (headers, footers) = indexes_of(shown) catch _ { panic("what's left of sections still nests") }
+  @folds = folds
+  @shown = proof_only(shown)
+  @headers = headers
+  @footers = footers
+}
+
+// A section that's hidden has a state too, which it's in when it shows again.
+pub fn Outline.is_folded(self, section: Size) -> Bool fails UnknownSection {
+  @check_number(section)
+  @folds.folded[section]
+}
+
+fn Outline.check_number(self, section: Size) fails UnknownSection {
+  if section >= @sections.size { fail UnknownSection { section } }
+}
+
+// Returns where a row is in what's left showing. For a hidden row, that's where the outermost
+// folded section that hides it starts. The document's end gives the height of what's left.
+pub fn Outline.position_of(self, row: Int) -> Int { @folds.position_of(row) }
+
+// Returns the row that shows at a position.
+pub fn Outline.row_at(self, position: Int) -> Int {
+  require position <= @position_of(Int.max_value())  // Or the row wouldn't fit in an Int.
+
+  @folds.row_at(position)
 }
 
 // Returns what's pinned when the top of the viewport is at offset, which may be beyond either end
-// of the document.
+// of the document. It's the layout of the same document with the folded bodies cut out.
 pub fn Outline.layout(self, offset: Int, viewport: Viewport) -> Layout {
   claim never panics
   claim terminates
 
   // A pin never leaves its own section, or covers that section's other end.
   claim every pin in result.headers.pins {
-    @sections.get(pin.section) is some(section)
+    @shown.get(pin.section) is some(section)
       and section.start <= offset + pin.top <= section.end - section.footer - section.header
       and pin.is_stuck == (offset + pin.top != section.start)
   }
 
   claim every pin in result.footers.pins {
-    @sections.get(pin.section) is some(section)
+    @shown.get(pin.section) is some(section)
       and section.start + section.header <= offset + pin.top <= section.end - section.footer
       and pin.is_stuck == (offset + pin.top != section.end - section.footer)
   }
@@ -99,14 +156,14 @@ pub fn Outline.layout(self, offset: Int, viewport: Viewport) -> Layout {
   // The stacks together never exceed the cap, and no pin reaches beyond its stack.
   claim result.headers.height + result.footers.height <= viewport.cap
   claim every pin in result.headers.pins {
-    0 < pin.top + @sections[pin.section].header <= result.headers.height
+    0 < pin.top + @shown[pin.section].header <= result.headers.height
   }
 
   claim every pin in result.footers.pins { 0 < viewport.height - pin.top <= result.footers.height }
 
   // The pins run from the edge to the end of the stack with no gaps, outermost first.
-  claim are_headers_stacked(result.headers, @sections)
-  claim are_footers_stacked(result.footers, @sections, viewport)
+  claim are_headers_stacked(result.headers, @shown)
+  claim are_footers_stacked(result.footers, @shown, viewport)
 
   // No header moves until the view has scrolled past the top of the document.
   claim if offset < 0 { result.headers.height == 0 }
@@ -119,25 +176,25 @@ pub fn Outline.layout(self, offset: Int, viewport: Viewport) -> Layout {
   spec top_row = offset + result.headers.height
   spec bottom_row = offset + viewport.height - result.footers.height
 
-  claim every id, section in @sections {
+  claim every id, section in @shown {
     if has_header(section) and section.start < top_row < section.end - section.footer {
       lists(result.headers, id)
     }
   }
 
-  claim every id, section in @sections {
+  claim every id, section in @shown {
     if has_footer(section) and section.start + section.header < bottom_row < section.end {
       lists(result.footers, id)
     }
   }
 
-  claim every id, section in @sections {
+  claim every id, section in @shown {
     if lists(result.headers, id) {
       has_header(section) and section.start <= top_row <= section.end - section.footer
     }
   }
 
-  claim every id, section in @sections {
+  claim every id, section in @shown {
     if lists(result.footers, id) {
       has_footer(section) and section.start + section.header <= bottom_row <= section.end
     }
@@ -145,36 +202,36 @@ pub fn Outline.layout(self, offset: Int, viewport: Viewport) -> Layout {
 
   // A pin shows in full, unless it's against the end of its section's body, or the stack is against
   // a header or footer of at least its priority, which could fit and is pushing it out.
-  claim are_headers_whole_or_pushed(result.headers, offset, @sections, viewport)
-  claim are_footers_whole_or_pushed(result.footers, offset, @sections, viewport)
+  claim are_headers_whole_or_pushed(result.headers, offset, @shown, viewport)
+  claim are_footers_whole_or_pushed(result.footers, offset, @shown, viewport)
 
   // What's pinned hasn't also yielded.
   claim every pin in result.headers.pins { not result.headers.yielded.has(pin.section) }
   claim every pin in result.footers.pins { not result.footers.yielded.has(pin.section) }
 
   // What's taller than the cap is never pinned.
-  claim every pin in result.headers.pins { @sections[pin.section].header <= viewport.cap }
-  claim every pin in result.footers.pins { @sections[pin.section].footer <= viewport.cap }
+  claim every pin in result.headers.pins { @shown[pin.section].header <= viewport.cap }
+  claim every pin in result.footers.pins { @shown[pin.section].footer <= viewport.cap }
 
   // Of the rest, nothing yields while something of a lower priority stays, at either edge.
-  spec kept_out = result.headers.yielded.filter(id => header_fits(id, @sections, viewport))
-    + result.footers.yielded.filter(id => footer_fits(id, @sections, viewport))
+  spec kept_out = result.headers.yielded.filter(id => header_fits(id, @shown, viewport))
+    + result.footers.yielded.filter(id => footer_fits(id, @shown, viewport))
 
   claim every id in kept_out {
     every pin in result.headers.pins + result.footers.pins {
-      @sections[id].priority <= @sections[pin.section].priority
+      @shown[id].priority <= @shown[pin.section].priority
     }
   }
 
   // Nor does it yield unless a header or footer of at least its priority wouldn't fit beside the
   // pins. That one has yielded too, or is touching its stack. It's never one that's too tall.
   spec room = viewport.cap
-    - result.headers.pins.sum(pin => header_of(pin, @sections))
-    - result.footers.pins.sum(pin => footer_of(pin, @sections))
+    - result.headers.pins.sum(pin => header_of(pin, @shown))
+    - result.footers.pins.sum(pin => footer_of(pin, @shown))
 
   claim every id in kept_out {
-    any rival, section in @sections {
-      section.priority >= @sections[id].priority
+    any rival, section in @shown {
+      section.priority >= @shown[id].priority
         and ((has_header(section)
             and room < section.header <= viewport.cap
             and (result.headers.yielded.has(rival) or section.start == top_row))
@@ -185,7 +242,7 @@ pub fn Outline.layout(self, offset: Int, viewport: Viewport) -> Layout {
   }
 
   // This is for `offset_for`, which tries each height that a stack at rest could have.
-  claim if is_at_rest(result.headers, top_row, @sections) {
+  claim if is_at_rest(result.headers, top_row, @shown) {
     @can_rest_on(top_row, result.headers.height, viewport.cap)
   }
 
@@ -200,10 +257,10 @@ pub fn Outline.layout(self, offset: Int, viewport: Viewport) -> Layout {
     footers: stack_of(footers, bottom, :bottom, offset),
   }
 
-  proof priorities_match(layout.headers, headers, top, :top, offset, @sections, viewport)
-  proof priorities_match(layout.footers, footers, bottom, :bottom, offset, @sections, viewport)
-  proof none_does_both(layout.headers, headers, top, :top, offset, @sections, viewport.cap)
-  proof none_does_both(layout.footers, footers, bottom, :bottom, offset, @sections, viewport.cap)
+  proof priorities_match(layout.headers, headers, top, :top, offset, @shown, viewport)
+  proof priorities_match(layout.footers, footers, bottom, :bottom, offset, @shown, viewport)
+  proof none_does_both(layout.headers, headers, top, :top, offset, @shown, viewport.cap)
+  proof none_does_both(layout.footers, footers, bottom, :bottom, offset, @shown, viewport.cap)
   proof rests_on_sections(self, layout.headers, headers, top, viewport.cap)
   proof none_is_missed(layout.headers, headers, top, :top, offset, @headers.bands, viewport.cap)
   proof none_is_missed(
@@ -213,16 +270,17 @@ pub fn Outline.layout(self, offset: Int, viewport: Viewport) -> Layout {
   proof none_is_extra(
     layout.footers, footers, bottom, :bottom, offset, @footers.bands, viewport.cap,
   )
-  proof headers_are_stacked(layout.headers, headers, top, @sections)
-  proof footers_are_stacked(layout.footers, footers, bottom, @sections, viewport)
-  proof only_a_push_cuts(layout.headers, headers, top, :top, offset, @sections, viewport)
-  proof only_a_push_cuts(layout.footers, footers, bottom, :bottom, offset, @sections, viewport)
-  proof none_sinks(layout.headers, layout.headers.pins.size, @sections)
+  proof headers_are_stacked(layout.headers, headers, top, @shown)
+  proof footers_are_stacked(layout.footers, footers, bottom, @shown, viewport)
+  proof only_a_push_cuts(layout.headers, headers, top, :top, offset, @shown, viewport)
+  proof only_a_push_cuts(layout.footers, footers, bottom, :bottom, offset, @shown, viewport)
+  proof none_sinks(layout.headers, layout.headers.pins.size, @shown)
   layout
 }
 
-// Returns the offset that brings row, a position in the document, just below the headers. If row
-// is part of a header, that header is still at its own place, and may have joined the stack.
+// Returns the offset that brings row just below the headers. If row is part of a header, that
+// header is still at its own place, and may have joined the stack. If row is hidden, it's the start
+// of the outermost folded section that hides it that's brought there.
 //
 // Where a header that had yielded returns and the stack grows over row at once, it returns the
 // offset just before that. Pass max_offset if the view can't scroll beyond some offset. Either
@@ -233,126 +291,138 @@ pub fn Outline.offset_for(self, row: Size, viewport: Viewport, max_offset: Int =
   claim never panics
   claim terminates
 
+  spec position = @position_of(row)
   spec stack = @layout(result, viewport).headers
 
   // The row isn't above the viewport, or behind a header that has left its own place.
-  claim 0 <= result <= row and result <= max(max_offset, 0)
+  claim 0 <= result <= position and result <= max(max_offset, 0)
   claim every pin in stack.pins {
-    section = @sections[pin.section]
-    result + pin.top == section.start or result + pin.top + section.header <= row
+    section = @shown[pin.section]
+    result + pin.top == section.start or result + pin.top + section.header <= position
   }
 
   // There's no gap above the row, unless scrolling any further is ruled out or would hide it.
-  claim row <= result + stack.height
+  claim position <= result + stack.height
     or result == max(max_offset, 0)
-    or @is_behind(row, @layout(result + 1, viewport).headers, result + 1)
+    or @is_behind(position, @layout(result + 1, viewport).headers, result + 1)
 
   // Nor is there a gap if a stack at rest ends just at the row, at any offset that's allowed.
   claim every offset in 0..=max_offset {
     if @layout(offset, viewport) returns other {
-      if offset + other.headers.height == row and is_at_rest(other.headers, row, @sections) {
-        row <= result + stack.height
+      if offset + other.headers.height == position and is_at_rest(other.headers, position, @shown) {
+        position <= result + stack.height
       }
     }
   }
 
   // A footer can cover the row only if the cap is half of the viewport or more, or the jump was cut
   // short.
-  claim row < result + viewport.height - @layout(result, viewport).footers.height
+  claim position < result + viewport.height - @layout(result, viewport).footers.height
     or 2 * viewport.cap >= viewport.height
     or result == max(max_offset, 0)
 
-  last: Size = max_offset.clamp(0, row)  // Any further, and row would be above the viewport.
+  target: Size = @position_of(row)
+  last: Size = max_offset.clamp(0, target)  // Any further, and target would be above the viewport.
 
   // The stack's height depends on the offset, so try each that it could have. The tallest comes
   // first, since it shows the most.
-  around = @headers.fitting(row, row, viewport.cap)
-  heights = heights_above(row, around, viewport.cap)
+  around = @headers.fitting(target, target, viewport.cap)
+  heights = heights_above(target, around, viewport.cap)
   prove every height in 0..=viewport.cap {
-    if @can_rest_on(row, height, viewport.cap) { heights.has(height) }
+    if @can_rest_on(target, height, viewport.cap) { heights.has(height) }
   } by {
     fitting = those_that_fit(@headers.bands, viewport.cap)
     prove every lowest: Band? {
-      height_over(row, around, lowest) == height_over(row, fitting, lowest)
+      height_over(target, around, lowest) == height_over(target, fitting, lowest)
     } by {
-      same_height_over(row, around, fitting, lowest)
+      same_height_over(target, around, fitting, lowest)
     }
   }
 
   for at, height in heights {
     invariant every offset in 0..=max_offset {
       if @layout(offset, viewport) returns other {
-        offset + other.headers.height != row or not heights[..at].has(other.headers.height)
+        offset + other.headers.height != target or not heights[..at].has(other.headers.height)
       }
     }
 
-    offset = row - height
-    if offset <= last and @lands(row, offset, viewport) { return offset }
+    offset = target - height
+    if offset <= last and @lands(target, offset, viewport) { return offset }
   }
 
   prove every offset in 0..=max_offset {
     if @layout(offset, viewport) returns other {
-      offset + other.headers.height != row or not is_at_rest(other.headers, row, @sections)
+      offset + other.headers.height != target or not is_at_rest(other.headers, target, @shown)
     }
   }
 
-  // No stack is tall enough to hide row at low. At high it's hidden, or can't be scrolled to.
-  var low = min(row - viewport.cap, last), high = last + 1
+  // No stack is tall enough to hide target at low. At high it's hidden, or can't be scrolled to.
+  var low = min(target - viewport.cap, last), high = last + 1
   while high - low > 1 {
-    invariant min(row - viewport.cap, last) <= low < high <= last + 1
-    invariant not @is_behind(row, @layout(low, viewport).headers, low)  // So low is safe to return.
-    invariant high == last + 1 or @is_behind(row, @layout(high, viewport).headers, high)
+    invariant min(target - viewport.cap, last) <= low < high <= last + 1
+    invariant not @is_behind(target, @layout(low, viewport).headers, low)  // So low is safe.
+    invariant high == last + 1 or @is_behind(target, @layout(high, viewport).headers, high)
 
     middle = low + (high - low) / 2
-    is_hidden = @hides(row, @layout(middle, viewport).headers, middle)
+    is_hidden = @hides(target, @layout(middle, viewport).headers, middle)
     if is_hidden { high = middle } else { low = middle }
   }
 
-  if @lands(row, low, viewport) { return low }
-  @offset_while_sliding(row, viewport, last) else low
+  if @lands(target, low, viewport) { return low }
+  @offset_while_sliding(target, viewport, last) else low
 }
 
-// Looks for an offset that brings row up to a stack in which a header is sliding away. A footer can
-// take that header's room partway, so this tries the last offset before each change at either edge.
-fn Outline.offset_while_sliding(self, row: Size, viewport: Viewport, last: Size) -> Int? {
-  claim if result is some(offset) { offset <= last and @lands(row, offset, viewport) }
+// Looks for an offset that brings target up to a stack in which a header is sliding away. A footer
+// can take that header's room partway, so this tries the last offset before each change at either
+// edge.
+fn Outline.offset_while_sliding(self, target: Size, viewport: Viewport, last: Size) -> Int? {
+  claim if result is some(offset) { offset <= last and @lands(target, offset, viewport) }
 
   cap = viewport.cap
 
   // A header is pushed only by the end of its section's body, or by another header.
-  near = @headers.fitting(row - 1, row, cap)
-  if not near.any(band => row == band.limit or row < band.start + band.height) { return none }
+  near = @headers.fitting(target - 1, target, cap)
+  if not near.any(band => target == band.limit or target < band.start + band.height) { return none }
 
-  bottom = -(row + viewport.height)
-  at_top = turning_points(@headers.fitting(row - cap, row + cap, cap), cap).map(point => point - 1)
+  bottom = -(target + viewport.height)
+  at_top =
+    turning_points(@headers.fitting(target - cap, target + cap, cap), cap).map(point => point - 1)
   at_bottom = turning_points(@footers.fitting(bottom - 1, bottom + 2 * cap, cap), cap)
     .map(point => -point - viewport.height)
 
-  var offsets = (at_top + at_bottom + [last]).filter(it => row - cap <= it <= last)
+  var offsets = (at_top + at_bottom + [last]).filter(it => target - cap <= it <= last)
   offsets.sort()
   offsets.dedup()
   for offset in offsets {
-    if @lands(row, offset, viewport) { return offset }
+    if @lands(target, offset, viewport) { return offset }
   }
 
   none
 }
 
-// Whether the headers come down to row at this offset, without hiding it.
-fn Outline.lands(self, row: Int, offset: Int, viewport: Viewport) -> Bool {
+// Whether the headers come down to target at this offset, without hiding it.
+fn Outline.lands(self, target: Int, offset: Int, viewport: Viewport) -> Bool {
   headers = @layout(offset, viewport).headers
-  row <= offset + headers.height and not @hides(row, headers, offset)
+  target <= offset + headers.height and not @hides(target, headers, offset)
 }
 
-// Whether the headers reach below row. A pin that's still at its own place hides nothing.
-fn Outline.hides(self, row: Int, headers: Stack, offset: Int) -> Bool {
+// Whether the headers reach below target. A pin that's still at its own place hides nothing.
+fn Outline.hides(self, target: Int, headers: Stack, offset: Int) -> Bool {
   proved require every pin in headers.pins {
-    @sections.get(pin.section) is some(section) and section.start <= offset + pin.top <= section.end
+    @shown.get(pin.section) is some(section) and section.start <= offset + pin.top <= section.end
   }
 
-  claim result == @is_behind(row, headers, offset)
+  claim result == @is_behind(target, headers, offset)
 
-  headers.pins.any(pin => pin.is_stuck and row < offset + pin.top + @sections[pin.section].header)
+  headers.pins.any(
+    pin => pin.is_stuck and target < offset + pin.top + @sections[pin.section].header
+  )
+}
+
+// Returns the index of the headers, and that of the footers.
+fn indexes_of(sections: [Section]) -> (Index, Index) fails Problem {
+  depths = depths_of(sections)
+  (Index(bands_on(:top, sections, depths)), Index(bands_on(:bottom, sections, depths)))
 }
 
 fn bands_on(side: Side, sections: [Section], depths: [Size]) -> List<Band> {
@@ -546,7 +616,7 @@ spec fn is_from(band: Band, side: Side, sections: [Section]) -> Bool {
 spec fn Outline.is_behind(self, row: Int, headers: Stack, offset: Int) -> Bool {
   any pin in headers.pins {
     pin.is_stuck
-      and @sections.get(pin.section) is some(section)
+      and @shown.get(pin.section) is some(section)
       and row < offset + pin.top + section.header
   }
 }

@@ -170,16 +170,15 @@ proof fn priorities_match(
 
 // The stack's pins are whole, and their sections go on past the row where it ends.
 proof fn rests_on_sections(outline: Outline, stack: Stack, pile: Pile, edge: Edge, cap: Size) {
-  require shows(stack, pile, edge, :top, edge.position),
-    are_from(edge.bands, :top, outline.sections)
+  require shows(stack, pile, edge, :top, edge.position), are_from(edge.bands, :top, outline.shown)
   require are_nested(edge.bands), is_sound(pile, edge), is_stacked(pile, edge)
   require is_complete(pile, edge), is_ranked(pile)
   require is_near(edge, outline.headers.bands, cap), pile.reserved <= cap
-  claim if is_at_rest(stack, pile.line, outline.sections) {
+  claim if is_at_rest(stack, pile.line, outline.shown) {
     outline.can_rest_on(pile.line, stack.height, cap)
   }
 
-  if is_at_rest(stack, pile.line, outline.sections) {
+  if is_at_rest(stack, pile.line, outline.shown) {
     rests_on_all_around(pile, edge)
     same_height_over(pile.line, edge.bands, those_that_fit(outline.headers.bands, cap), pile.lowest)
   }

@@ -1,0 +1,133 @@
+// A folded section keeps its header and footer, and its body takes no room.
+
+import sticky { Layout, Outline, Pin, Section, Stack, UnknownSection, Viewport }
+import ./cutting {
+  chapter, cut_by_hand, folded_outline, numbers_of, positions_of_rows, rows_that_show, some_folded,
+}
+import ./documents { Room, Step, document, height_of }
+
+const viewport = Viewport { height: 400, cap: 100 }
+
+fn tops(stack: Stack) -> List<(Size, Int)> { stack.pins.map(pin => (pin.section, pin.top)) }
+
+test "rows after a fold move up, and hidden ones go to the start of their section" {
+  outline = folded_outline(chapter(), [1])
+  expect [119, 600, 2000, 120, 300].map(row => outline.position_of(row))
+    == [119, 120, 1520, 100, 100]
+  expect outline.row_at(120) == 600
+  expect outline.position_of(5000) == 4520 and outline.row_at(4520) == 5000
+  expect outline.sections == chapter()
+}
+
+test "a layout keeps the sections' numbers, and a jump still takes a row" {
+  outline = folded_outline(chapter(), [1])
+  layout = outline.layout(200, viewport)
+  expect tops(layout.headers) == [(0, 0), (3, 30)] and tops(layout.footers) == [(0, 375)]
+  expect layout.headers.yielded == [] and layout.footers.yielded == []
+  expect outline.offset_for(900, viewport) == 370 and outline.offset_for(300, viewport) == 70
+}
+
+test "a hidden section is in the state that it was left in when it shows again" {
+  var outline = folded_outline(chapter(), [1])
+  outline.change(fold: [2])
+  expect outline.position_of(600) == 120
+
+  outline.change(unfold: [1])
+  expect outline.is_folded(2) and not outline.is_folded(1) and outline.position_of(500) == 210
+
+  outline.change(unfold: [2])
+  first = Outline.new(chapter())
+  for row in 0..=2001 {
+    expect outline.position_of(row) == row and outline.row_at(row) == row
+    expect outline.layout(row, viewport) == first.layout(row, viewport)
+    expect outline.offset_for(row, viewport) == first.offset_for(row, viewport)
+  }
+}
+
+test "a change with an unknown number is refused whole" {
+  var outline = folded_outline(chapter(), [3])
+  expect outline.change(fold: [1, 4]) fails UnknownSection { section: 4 }
+  expect outline.change(fold: [1], unfold: [3, 9]) fails UnknownSection { section: 9 }
+  expect not outline.is_folded(1) and outline.is_folded(3) and outline.position_of(600) == 600
+  expect outline.is_folded(4) fails UnknownSection { section: 4 }
+}
+
+expect "{UnknownSection { section: 4 }}" == "there's no section 4"
+
+test "folding what's folded, or unfolding what isn't, does nothing" {
+  var outline = folded_outline(chapter(), [1, 1])
+  outline.change(fold: [1], unfold: [3])
+  expect outline.is_folded(1) and not outline.is_folded(3) and outline.position_of(2000) == 1520
+}
+
+test "a section that one change both unfolds and folds ends up folded" {
+  var outline = folded_outline(chapter(), [1])
+  outline.change(fold: [2], unfold: [0, 1, 2, 3])
+  expect outline.is_folded(2) and not outline.is_folded(1)
+}
+
+test "a section whose whole body is hidden by a fold inside it pins nothing" {
+  var outline = Outline.new([
+    Section { start: 0, end: 200, header: 30 },
+    Section { start: 30, end: 200, header: 0 },
+    Section { start: 200, end: 900, header: 20 },
+  ])
+
+  expect tops(outline.layout(10, viewport).headers) == [(0, 0)]
+  outline.change(fold: [1])
+  expect outline.position_of(200) == 30 and outline.layout(10, viewport) == Layout {}
+}
+
+test "a section that covers nothing can be folded, wherever it is" {
+  start: Size = each(10, 100, 110, 300, 3000)
+  outline = folded_outline(chapter() + [Section { start, end: start, header: 0 }], [1, 4])
+  expect outline.is_folded(4) and outline.position_of(3000) == 2520
+  expect outline.layout(200, viewport) == folded_outline(chapter(), [1]).layout(200, viewport)
+}
+
+fn renumbered(stack: Stack, numbers: [Size]) -> Stack {
+  Stack {
+    pins: stack.pins.map(pin => Pin { ..pin, section: numbers[pin.section] }),
+    height: stack.height,
+    yielded: stack.yielded.map(id => numbers[id]),
+  }
+}
+
+fn expect_as_if_cut(outline: Outline, folded: [Bool], view: Viewport, max_offset: Int) {
+  for id, is_folded in folded { expect outline.is_folded(id) == is_folded }
+  for position, row in rows_that_show(outline.sections, folded) {
+    expect outline.row_at(position) == row
+  }
+
+  (left, numbers) = cut_by_hand(outline.sections, folded)
+  by_hand = Outline.new(left)
+  for offset in -view.height..=height_of(left) + 1 {
+    Layout { headers, footers } = by_hand.layout(offset, view)
+    expect outline.layout(offset, view)
+      == Layout { headers: renumbered(headers, numbers), footers: renumbered(footers, numbers) }
+  }
+
+  for row, position in positions_of_rows(outline.sections, folded) {
+    expect outline.position_of(row) == position
+    expect outline.offset_for(row, view) == by_hand.offset_for(position, view)
+    expect outline.offset_for(row, view, max_offset)
+      == by_hand.offset_for(position, view, max_offset)
+  }
+}
+
+test "after any changes, I see what I would if the folded bodies were cut out" (
+  steps: List<Step>,
+  choices: [(u64, u64); 3],
+  cap: Room,
+  rest: Room,
+  max_offset: i8,
+) {
+  sections = document(steps)
+  var outline = Outline.new(sections), folded = List.filled(sections.size, false)
+  for (one, other) in choices {
+    (fold, unfold) = (some_folded(sections, one), some_folded(sections, other))
+    outline.change(numbers_of(fold), numbers_of(unfold))
+    for id, edit state in folded { state = fold[id] or (state and not unfold[id]) }
+    expect_as_if_cut(outline, folded, Viewport { height: cap + rest, cap }, max_offset)
+  }
+}
