@@ -134,6 +134,9 @@ pub fn Outline.row_at(self, position: Int) -> Int {
   @folds.row_at(position)
 }
 
+// Returns the folded sections that hide a row, outermost first. Unfolding just those shows it.
+pub fn Outline.hiding(self, row: Int) -> List<Size> { @folds.hiding(row, @sections) }
+
 // Returns what's pinned when the top of the viewport is at offset, which may be beyond either end
 // of the document. It's the layout of the same document with the folded bodies cut out.
 pub fn Outline.layout(self, offset: Int, viewport: Viewport) -> Layout {

@@ -2,7 +2,8 @@
 
 import sticky { Layout, Outline, Pin, Section, Stack, UnknownSection, Viewport }
 import ./cutting {
-  chapter, cut_by_hand, folded_outline, numbers_of, positions_of_rows, rows_that_show, some_folded,
+  chapter, cut_by_hand, folded_outline, hiders, numbers_of, positions_of_rows, rows_that_show,
+  some_folded,
 }
 import ./documents { Room, Step, document, height_of }
 
@@ -25,6 +26,26 @@ test "a layout keeps the sections' numbers, and a jump still takes a row" {
   expect tops(layout.headers) == [(0, 0), (3, 30)] and tops(layout.footers) == [(0, 375)]
   expect layout.headers.yielded == [] and layout.footers.yielded == []
   expect outline.offset_for(900, viewport) == 370 and outline.offset_for(300, viewport) == 70
+}
+
+test "a row is hidden by each folded section that has it in its body, outermost first" {
+  var outline = folded_outline(chapter(), [1])
+  outline.change(fold: [2])
+  expect outline.hiding(300) == [1, 2] and outline.hiding(205) == [1]
+  expect outline.hiding(each(Int.min_value(), 110, 600, Int.max_value())) == []
+}
+
+test "a search unfolds just the sections that hide its match" {
+  var outline = folded_outline(chapter(), [0, 1, 2, 3])
+  outline.change(unfold: outline.hiding(205))
+  expect outline.row_at(outline.position_of(205)) == 205
+  expect outline.is_folded(2) and outline.is_folded(3)
+}
+
+test "folded sections that hide each other's rows are listed in order of number" {
+  twin = Section { start: 10, end: 11, header: 0 }
+  outline = folded_outline([twin, twin, Section { start: 0, end: 11, header: 10 }], [1, 2, 0])
+  expect outline.hiding(10) == [2, 0, 1] and outline.hiding(9) == [] and outline.hiding(11) == []
 }
 
 test "a hidden section is in the state that it was left in when it shows again" {
@@ -109,6 +130,7 @@ fn expect_as_if_cut(outline: Outline, folded: [Bool], view: Viewport, max_offset
 
   for row, position in positions_of_rows(outline.sections, folded) {
     expect outline.position_of(row) == position
+    expect outline.hiding(row) == hiders(outline.sections, folded, row)
     expect outline.offset_for(row, view) == by_hand.offset_for(position, view)
     expect outline.offset_for(row, view, max_offset)
       == by_hand.offset_for(position, view, max_offset)
