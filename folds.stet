@@ -53,6 +53,10 @@ pub fn Folds.row_at(self, position: Int) -> Int {
   if count == 0 { position } else { position + @cuts[count - 1].total() }
 }
 
+pub fn Folds.is_hidden(self, row: Int) -> Bool {
+  @last_cut_from(row) is some(cut) and row < cut.section.body_end()
+}
+
 // Returns the folded sections that have row in their bodies, outermost first.
 pub fn Folds.hiding(self, row: Int, sections: [Section]) -> List<Size> {
   if row < 0 { return [] }  // No section is there, and there may be no Int before it.

@@ -63,6 +63,16 @@ pub data Stack {
 
 pub data Layout { headers: Stack = Stack {}, footers: Stack = Stack {} }
 
+// Where the reader was before a change: the headers that were pinned, and the row just below them.
+pub type Place {
+  pub readonly viewport: Viewport,
+  pub readonly headers: Stack,
+  pub readonly row: Int,
+}
+
+// A row to keep in sight, and how far it was below the top of the viewport.
+data Anchor { row: Int, top: Int }
+
 // A document's sections, checked and ready for any viewport and offset.
 pub type Outline {
   pub readonly sections: List<Section>,  // As they were given, whatever is folded.
@@ -420,6 +430,43 @@ fn Outline.hides(self, target: Int, headers: Stack, offset: Int) -> Bool {
   headers.pins.any(
     pin => pin.is_stuck and target < offset + pin.top + @sections[pin.section].header
   )
+}
+
+// Notes where the reader is. Call it before a change, and pass the result to `offset_keeping`
+// after. A negative offset counts as 0.
+pub fn Outline.place_at(self, offset: Int, viewport: Viewport) -> Place {
+  start = offset.clamp(0, @position_of(Int.max_value()))  // There's no row beyond that.
+  headers = @layout(start, viewport).headers
+  Place { viewport, row: @row_at(start + headers.height), headers }
+}
+
+// Returns the offset to use after a change, given this outline's place before it. That keeps the
+// anchor at the same height in the viewport, as nearly as 0 and max_offset allow. If the anchor
+// would be out of sight there, it's the offset of a jump to the anchor.
+pub fn Outline.offset_keeping(self, place: Place, max_offset: Int = Int.max_value()) -> Int {
+  require place.headers.pins.all(pin => pin.section < @sections.size)
+
+  anchor = @anchor_of(place)
+  position = @position_of(anchor.row)
+  offset = (position - anchor.top).clamp(0, max(max_offset, 0))
+  is_lost = @folds.is_hidden(anchor.row)
+    or position < offset
+    or @hides(position, @layout(offset, place.viewport).headers, offset)
+
+  if is_lost { @offset_for(anchor.row, place.viewport, max_offset) } else { offset }
+}
+
+// The anchor is a pinned header that's now folded and still shows, or else the row below them all.
+// A folded section is never pinned, so one that's folded now wasn't before.
+fn Outline.anchor_of(self, place: Place) -> Anchor {
+  for pin in place.headers.pins {
+    row = @sections[pin.section].start
+    if @folds.folded[pin.section] and not @folds.is_hidden(row) {
+      return Anchor { row, top: pin.top }
+    }
+  }
+
+  Anchor { row: place.row, top: place.headers.height }
 }
 
 // Returns the index of the headers, and that of the footers.

@@ -1,0 +1,158 @@
+// After a change, the reader's anchor stays where it was in the viewport, or else is jumped to.
+
+import sticky { Outline, Section, Viewport }
+import ./cutting {
+  chapter, cut_by_hand, folded_outline, hiders, numbers_of, positions_of_rows, rows_that_show,
+  some_folded,
+}
+import ./documents { Room, Step, document, height_of }
+
+const viewport = Viewport { height: 400, cap: 100 }
+const short = Viewport { height: 400, cap: 40 }
+
+fn tops(outline: Outline, offset: Int, view: Viewport) -> List<(Size, Int)> {
+  outline.layout(offset, view).headers.pins.map(pin => (pin.section, pin.top))
+}
+
+fn after_folding(sections: [Section], ids: [Size], offset: Int, view: Viewport = viewport) -> Int {
+  folded_outline(sections, ids).offset_keeping(Outline.new(sections).place_at(offset, view))
+}
+
+fn after_unfolding(sections: [Section], ids: [Size], offset: Int) -> Int {
+  var outline = folded_outline(sections, ids)
+  place = outline.place_at(offset, viewport)
+  outline.change(unfold: ids)
+  outline.offset_keeping(place)
+}
+
+test "a pinned header that I fold stays where it was drawn" {
+  expect tops(Outline.new(chapter()), 300, viewport) == [(0, 0), (1, 30), (2, 50)]
+  expect after_folding(chapter(), [1], 300) == 70
+  expect after_folding(chapter(), [2], 300) == 150
+  expect after_folding(chapter(), [3], 300) == 300
+  expect after_folding(chapter(), [0, 1, 2, 3], 300) == 0
+  expect after_unfolding(chapter(), [1], 70) == 70
+}
+
+test "a change above me leaves me at the same row" {
+  expect after_folding(chapter(), [1], 1000) == 520
+  expect after_unfolding(chapter(), [1], 520) == 1000
+}
+
+test "the offset stops where the shorter document does" {
+  var outline = Outline.new(chapter())
+  place = outline.place_at(1000, viewport)
+  outline.change(fold: [3])
+  expect outline.offset_keeping(place) == 570
+  expect outline.position_of(2000) == 645
+  expect outline.offset_keeping(place, max_offset: 245) == 245
+  expect outline.offset_keeping(place, max_offset: -100) == 0
+}
+
+test "if my anchor is hidden, I jump to the section that stands for it" {
+  expect tops(Outline.new(chapter()), 300, short) == [(0, 0)]
+  expect after_folding(chapter(), [2], 300, short) == 170
+}
+
+test "a folded header stays where it was, though one around it had yielded" {
+  sections = chapter(priorities: [0, 1, 2, 1])
+  expect tops(Outline.new(sections), 300, short) == [(1, 0), (2, 20)]
+  expect after_folding(sections, [2], 300, short) == 180
+}
+
+test "if a returning header would cover the one that I folded, I jump to it" {
+  expect after_folding(chapter(priorities: [0, 1, 2, 1]), [1], 300, short) == 70
+}
+
+test "a pinned header that the change hides isn't the anchor" {
+  // A has yielded, so the anchor is row 330. Folding A hides that too.
+  expect after_folding(chapter(priorities: [0, 1, 2, 1]), [0, 1], 300, short) == 0
+}
+
+test "a header that was sliding off the top comes back into sight when I fold it" {
+  sections = [Section { start: 100, end: 600, header: 20 }]
+  expect tops(Outline.new(sections), 590, viewport) == [(0, -10)]
+  expect after_folding(sections, [0], 590) == 100
+}
+
+test "a negative offset counts as 0" {
+  // At 0 the first header is pinned. Below it is row 30, or row 90 if the second section is folded.
+  sections = [Section { start: 0, end: 900, header: 30 }, Section { start: 30, end: 90, header: 0 }]
+  offset = each(Int.min_value(), -50, 0)
+  expect after_folding(sections, [each(0, 1)], offset) == 0
+  expect after_unfolding(sections, [1], offset) == 60
+}
+
+test "an offset may be far beyond the document" {
+  offset = each(5000, 1 << 56, 1 << 62, Int.max_value())
+  expect after_folding(chapter(), [1], offset) == offset - 480
+  expect after_unfolding(chapter(), [1], offset - 480) == offset
+  expect after_unfolding(chapter(), [1], Int.max_value()) == Int.max_value()
+}
+
+test "a change that does nothing leaves me where I am" (steps: List<Step>, choice: u64, cap: Room) {
+  sections = document(steps)
+  outline = folded_outline(sections, numbers_of(some_folded(sections, choice)))
+  for offset in 0..=height_of(sections) {
+    expect outline.offset_keeping(outline.place_at(offset, Viewport { height: 12, cap })) == offset
+  }
+}
+
+// A document that was cut by hand, with no folds for the package to know of.
+type Plain { outline: Outline, numbers: List<Size>, rows: List<Size>, positions: List<Int> }
+
+fn Plain.new(sections: [Section], folded: [Bool]) -> Plain {
+  (left, numbers) = cut_by_hand(sections, folded)
+  Plain {
+    outline: Outline.new(left),
+    numbers,
+    rows: rows_that_show(sections, folded),
+    positions: positions_of_rows(sections, folded),
+  }
+}
+
+fn Plain.is_in_sight(self, position: Int, offset: Int, view: Viewport) -> Bool {
+  offset <= position and not @outline.layout(offset, view).headers.pins.any(pin => {
+    bottom = offset + pin.top + @outline.sections[pin.section].header
+    pin.is_stuck and bottom - pin.visible <= position < bottom
+  })
+}
+
+test "the next offset follows the three rules, and never loses my anchor" (
+  steps: List<Step>,
+  choices: (u64, u64),
+  cap: Room,
+  rest: Room,
+  limit: i8?,
+) {
+  sections = document(steps)
+  view = Viewport { height: cap + rest, cap }
+  max_offset = if limit is some(it) { Int(it) / 4 } else { Int.max_value() }
+  (was, now) = (some_folded(sections, choices.0), some_folded(sections, choices.1))
+  (before, after) = (Plain(sections, was), Plain(sections, now))
+  first = folded_outline(sections, numbers_of(was))
+  var second = copy first
+  second.change(fold: numbers_of(now), unfold: numbers_of(was))
+
+  for offset in -1..before.rows.size {
+    stack = before.outline.layout(max(offset, 0), view).headers
+    var row = before.rows[max(offset, 0) + stack.height], top: Int = stack.height
+    for pin in stack.pins {
+      id = before.numbers[pin.section]
+      if now[id] and not was[id] and after.numbers.has(id) {
+        row = sections[id].start
+        top = pin.top
+      }
+    }
+
+    position = after.positions[row]
+    steady = max(min(position - top, max_offset), 0)
+    found = second.offset_keeping(first.place_at(offset, view), max_offset)
+    expect 0 <= found <= max(max_offset, 0) and after.is_in_sight(position, found, view)
+    if hiders(sections, now, row).is_empty() and after.is_in_sight(position, steady, view) {
+      expect found == steady
+    } else {
+      expect found == after.outline.offset_for(position, view, max_offset)
+    }
+  }
+}
