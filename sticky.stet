@@ -68,6 +68,7 @@ pub type Place {
   pub readonly viewport: Viewport,
   pub readonly headers: Stack,
   pub readonly row: Int,
+  pub readonly section_count: Size,
 }
 
 // A row to keep in sight, and how far it was below the top of the viewport.
@@ -437,14 +438,14 @@ fn Outline.hides(self, target: Int, headers: Stack, offset: Int) -> Bool {
 pub fn Outline.place_at(self, offset: Int, viewport: Viewport) -> Place {
   start = offset.clamp(0, @position_of(Int.max_value()))  // There's no row beyond that.
   headers = @layout(start, viewport).headers
-  Place { viewport, row: @row_at(start + headers.height), headers }
+  Place { viewport, row: @row_at(start + headers.height), headers, section_count: @sections.size }
 }
 
 // Returns the offset to use after a change, given this outline's place before it. That keeps the
 // anchor at the same height in the viewport, as nearly as 0 and max_offset allow. If the anchor
 // would be out of sight there, it's the offset of a jump to the anchor.
 pub fn Outline.offset_keeping(self, place: Place, max_offset: Int = Int.max_value()) -> Int {
-  require place.headers.pins.all(pin => pin.section < @sections.size)
+  require place.section_count == @sections.size
 
   anchor = @anchor_of(place)
   position = @position_of(anchor.row)
