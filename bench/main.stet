@@ -1,5 +1,7 @@
-// Times the package on a long outline and on a deep one, and times the calls that cost most.
+// Times the package on a long outline, with and without folds, and on a deep one, and times the
+// calls that cost most.
 
+import random
 import sticky { Outline, Section, Viewport }
 
 const viewport = Viewport(1080, 40)
@@ -49,6 +51,38 @@ fn measure(name: Str, take sections: List<Section>, calls: Size) {
   Console.print("  layout {(laid_out - built) / calls}, with {pins / calls} headers on average")
   Console.print("  offset_for {(jumped - laid_out) / calls}, {gaps / calls} down on average")
 }
+
+// Prints how long a call takes, on average over rows or positions that are spread up to end.
+fn measure_call(name: Str, end: Int, call: fn(Size) -> Int) {
+  calls = 100_000
+  started = Clock.monotonic()
+  var total = 0
+  for at in 0..calls { total += call(end * at / calls) }
+  micros = (Clock.monotonic() - started).float_seconds() * 1e6 / F64(calls)
+  Console.print("  {name} {micros.to_fixed(2)}us, giving {total / calls} on average")
+}
+
+// Folds some sections in one change, and times each call on what's left.
+fn measure_folds(name: Str, sections: [Section], is_chosen: fn(Section) -> Bool) {
+  height = sections.map(section => section.end).max() else 0
+  ids = List<Size>.filled_by(sections.size, id => id).filter(id => is_chosen(sections[id]))
+  started = Clock.monotonic()
+  var outline = Outline.new(sections)
+  built = Clock.monotonic()
+  outline.change(fold: ids)
+  time = Clock.monotonic() - built
+  Console.print("{name}: built in {built - started}, folded {ids.size.with_commas()} in {time}")
+
+  left = outline.position_of(height)
+  measure_call("layout", left, offset => outline.layout(offset, viewport).headers.pins.size)
+  measure_call("offset_for", height, row => outline.offset_for(row, viewport))
+  measure_call("position_of", height, row => outline.position_of(row))
+  measure_call("row_at", left, position => outline.row_at(position))
+  measure_call("hiding", height, row => outline.hiding(row).size)
+  measure_call("keeping", left, at => outline.offset_keeping(outline.place_at(at, viewport)))
+}
+
+fn is_leaf(section: Section) -> Bool { section.end - section.start == 80 }
 
 fn measure_jump(name: Str, take sections: List<Section>, row: Size, view: Viewport) {
   outline = Outline.new(sections)
@@ -112,6 +146,14 @@ fn main() {
   var long = List<Section>()
   _ = add_tree(edit long, 0, levels: 6)
   measure("long", long, calls: 100_000)
+  measure_folds("some leaves", long, section => is_leaf(section) and section.start % 7 == 0)
+  measure_folds("every leaf", long, is_leaf)
+  measure_folds("everything", long, _ => true)
+
+  var rng = random.new(1)
+  rng.shuffle(edit long)
+  measure_folds("shuffled", long, section => is_leaf(section) and section.start % 7 == 0)
+  measure_folds("shuffled, every leaf", long, is_leaf)
   measure("deep", chain(1000), calls: 1000)
   measure("very deep", chain(100_000), calls: 20)
   measure_crowded(100)
