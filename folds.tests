@@ -26,6 +26,12 @@ test "rows and positions go on as far as an Int does" {
   expect folds.row_at(folds.position_of(row)) == row
 }
 
+test "a fold may hide every row that a section can have" {
+  sections = [Section { start: 0, end: 1 << 56, header: 0 }]
+  folds = Folds(sections, [true])
+  expect folds.row_at(0) == 1 << 56 and folds.hiding(each(0, (1 << 56) - 1), sections) == [0]
+}
+
 test "conversions agree with counting the rows that show" (steps: List<Step>, choice: u64) {
   sections = document(steps)
   folded = some_folded(sections, choice)

@@ -145,10 +145,10 @@ spec fn are_compatible(a: Section, b: Section) -> Bool {
 
 spec fn are_apart(a: Section, b: Section) -> Bool { max(a.start, b.start) >= min(a.end, b.end) }
 
-spec fn encloses(outer: Section, inner: Section) -> Bool {
+pub spec fn encloses(outer: Section, inner: Section) -> Bool {
   outer.start + outer.header <= inner.start and inner.end + outer.footer <= outer.end
 }
 
-spec fn comes_first(a: Section, b: Section) -> Bool {
+pub spec fn comes_first(a: Section, b: Section) -> Bool {
   (a.start, -a.end, a.header + a.footer) <= (b.start, -b.end, b.header + b.footer)
 }

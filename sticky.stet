@@ -87,6 +87,7 @@ pub type Outline {
   claim every band in @headers.bands { is_from(band, :top, @shown) }
   claim every band in @footers.bands { is_from(band, :bottom, @shown) }
   claim do_nest(@sections) and do_nest(@shown)
+  claim @folds.sections == @sections
   claim has_every_band(@headers.bands, :top, @shown)
   claim has_every_band(@footers.bands, :bottom, @shown)
   claim are_nested(@headers.bands) and are_nested(@footers.bands)
@@ -100,7 +101,7 @@ pub fn Outline.new(take sections: List<Section>) -> Outline fails Problem {
   claim if fails :overlap(a, b) { do_clash(a, b, old sections) }
 
   (headers, footers) = indexes_of(sections)
-  folds = Folds.all_open(sections.size)
+  folds = Folds.all_open(sections)
   Outline { shown: proof_only(sections), sections, folds, headers, footers }
 }
 
@@ -438,7 +439,12 @@ fn Outline.hides(self, target: Int, headers: Stack, offset: Int) -> Bool {
 pub fn Outline.place_at(self, offset: Int, viewport: Viewport) -> Place {
   start = offset.clamp(0, @position_of(Int.max_value()))  // There's no row beyond that.
   headers = @layout(start, viewport).headers
-  Place { viewport, row: @row_at(start + headers.height), headers, section_count: @sections.size }
+  Place {
+    viewport,
+    row: @folds.row_at(start + headers.height),
+    headers,
+    section_count: @sections.size,
+  }
 }
 
 // Returns the offset to use after a change, given this outline's place before it. That keeps the
