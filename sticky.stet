@@ -10,9 +10,9 @@ part proofs/sticky
 
 must only panic explicitly
 
-import ./folds { Folds }
+import ./folds { Folds, hides, is_cut_out, is_hidden, is_position_of, rows_before, rows_between }
 import ./index { Index }
-import ./sections { are_depths, depths_of, do_clash, do_nest, is_too_short }
+import ./sections { are_depths, depths_of, do_clash, do_nest, encloses, is_too_short }
 import ./stacking {
   Band, Edge, Pile, Position, Side, all_yielded, are_nested, arrange, band_of, can_nest,
   height_over, heights_above, is_chain, is_complete, is_passed_over, is_ranked, is_sound,
@@ -70,6 +70,9 @@ pub type Place {
   pub readonly row: Int,
   pub readonly section_count: Size,
 }
+  claim @row >= 0 and every pin in @headers.pins {
+    pin.section < @section_count and -max_size <= pin.top <= max_size
+  }
 
 // A row to keep in sight, and how far it was below the top of the viewport.
 data Anchor { row: Int, top: Int }
@@ -87,7 +90,10 @@ pub type Outline {
   claim every band in @headers.bands { is_from(band, :top, @shown) }
   claim every band in @footers.bands { is_from(band, :bottom, @shown) }
   claim do_nest(@sections) and do_nest(@shown)
-  claim @folds.sections == @sections
+  claim @folds.sections == @sections and is_cut_out(@shown, @sections, @folds.folded)
+  claim every id, section in @shown {
+    section.start == section.end or section.header == @sections[id].header
+  }
   claim has_every_band(@headers.bands, :top, @shown)
   claim has_every_band(@footers.bands, :bottom, @shown)
   claim are_nested(@headers.bands) and are_nested(@footers.bands)
@@ -97,17 +103,38 @@ pub fn Outline.new(take sections: List<Section>) -> Outline fails Problem {
   claim terminates
   claim succeeds == do_nest(old sections)
   claim if succeeds { result.sections == old sections }
+  claim if succeeds {
+    result.shown == old sections and not result.folds.folded.has(true)
+  }
+
   claim if fails :too_short(id) { is_too_short(id, old sections) }
   claim if fails :overlap(a, b) { do_clash(a, b, old sections) }
 
   (headers, footers) = indexes_of(sections)
   folds = Folds.all_open(sections)
+  proof nothing_is_cut(sections, folds.folded)
   Outline { shown: proof_only(sections), sections, folds, headers, footers }
 }
 
 // Folds and unfolds sections by number. One that's in both lists ends up folded. This takes about
 // as long as building the outline, however many there are, so make one change and not many.
 pub fn Outline.change(edit self, fold: [Size] = [], unfold: [Size] = []) fails UnknownSection {
+  claim never panics
+  claim terminates
+  claim @sections == old @sections
+
+  // A change with an unknown number is refused whole, and names it.
+  claim fails == any id in fold + unfold { id >= @sections.size }
+  claim if fails UnknownSection { section } {
+    (fold + unfold).has(section) and section >= @sections.size and identical(self, old self)
+  }
+
+  claim if succeeds {
+    every id, was_folded in old @folds.folded {
+      @folds.folded[id] == (fold.has(id) or (was_folded and not unfold.has(id)))
+    }
+  }
+
   for id in fold { @check_number(id) }
   for id in unfold { @check_number(id) }
 
@@ -118,6 +145,7 @@ pub fn Outline.change(edit self, fold: [Size] = [], unfold: [Size] = []) fails U
 
   folds = Folds(@sections, folded)
   shown = @sections.map(section => folds.cut_out(section))
+  proof what_is_left_nests(shown, @sections, folds.folded)
   (headers, footers) = indexes_of(shown) catch _ { panic("what's left of sections still nests") }
   @folds = folds
   @shown = proof_only(shown)
@@ -127,6 +155,10 @@ pub fn Outline.change(edit self, fold: [Size] = [], unfold: [Size] = []) fails U
 
 // A section that's hidden has a state too, which it's in when it shows again.
 pub fn Outline.is_folded(self, section: Size) -> Bool fails UnknownSection {
+  claim never panics
+  claim terminates
+  claim if section < @sections.size { succeeds and result == @folds.folded[section] } else { fails }
+
   @check_number(section)
   @folds.folded[section]
 }
@@ -137,17 +169,41 @@ fn Outline.check_number(self, section: Size) fails UnknownSection {
 
 // Returns where a row is in what's left showing. For a hidden row, that's where the outermost
 // folded section that hides it starts. The document's end gives the height of what's left.
-pub fn Outline.position_of(self, row: Int) -> Int { @folds.position_of(row) }
+pub fn Outline.position_of(self, row: Int) -> Int {
+  claim never panics
+  claim terminates
+  claim is_position_of(result, row, @sections, @folds.folded)
+
+  @folds.position_of(row)
+}
 
 // Returns the row that shows at a position.
 pub fn Outline.row_at(self, position: Int) -> Int {
   require position <= @position_of(Int.max_value())  // Or the row wouldn't fit in an Int.
+  claim never panics
+  claim terminates
+  claim @shows_row(result) and rows_before(result, @sections, @folds.folded) == position
 
   @folds.row_at(position)
 }
 
 // Returns the folded sections that hide a row, outermost first. Unfolding just those shows it.
-pub fn Outline.hiding(self, row: Int) -> List<Size> { @folds.hiding(row, @sections) }
+pub fn Outline.hiding(self, row: Int) -> List<Size> {
+  claim never panics
+  claim terminates
+  claim every id in result { hides(id, row, @sections, @folds.folded) }
+  claim every id in 0..@sections.size {
+    if hides(id, row, @sections, @folds.folded) { result.has(id) }
+  }
+
+  claim every j in 0..result.size {
+    every i in 0..j {
+      result[i] == result[j] or encloses(@sections[result[i]], @sections[result[j]])
+    }
+  }
+
+  @folds.hiding(row, @sections)
+}
 
 // Returns what's pinned when the top of the viewport is at offset, which may be beyond either end
 // of the document. It's the layout of the same document with the folded bodies cut out.
@@ -379,8 +435,8 @@ pub fn Outline.offset_for(self, row: Size, viewport: Viewport, max_offset: Int =
     invariant high == last + 1 or @is_behind(target, @layout(high, viewport).headers, high)
 
     middle = low + (high - low) / 2
-    is_hidden = @hides(target, @layout(middle, viewport).headers, middle)
-    if is_hidden { high = middle } else { low = middle }
+    is_covered = @hides(target, @layout(middle, viewport).headers, middle)
+    if is_covered { high = middle } else { low = middle }
   }
 
   if @lands(target, low, viewport) { return low }
@@ -424,7 +480,7 @@ fn Outline.lands(self, target: Int, offset: Int, viewport: Viewport) -> Bool {
 // Whether the headers reach below target. A pin that's still at its own place hides nothing.
 fn Outline.hides(self, target: Int, headers: Stack, offset: Int) -> Bool {
   proved require every pin in headers.pins {
-    @shown.get(pin.section) is some(section) and section.start <= offset + pin.top <= section.end
+    @shown.get(pin.section) is some(section) and section.start <= offset + pin.top < section.end
   }
 
   claim result == @is_behind(target, headers, offset)
@@ -437,6 +493,14 @@ fn Outline.hides(self, target: Int, headers: Stack, offset: Int) -> Bool {
 // Notes where the reader is. Call it before a change, and pass the result to `offset_keeping`
 // after. A negative offset counts as 0.
 pub fn Outline.place_at(self, offset: Int, viewport: Viewport) -> Place {
+  claim never panics
+  claim terminates
+  claim result.viewport == viewport and result.section_count == @sections.size
+
+  spec position = min(max(offset, 0), @position_of(Int.max_value()))
+  claim result.headers == @layout(position, viewport).headers
+  claim @shows_row(result.row) and @position_of(result.row) == position + result.headers.height
+
   start = offset.clamp(0, @position_of(Int.max_value()))  // There's no row beyond that.
   headers = @layout(start, viewport).headers
   Place {
@@ -452,9 +516,27 @@ pub fn Outline.place_at(self, offset: Int, viewport: Viewport) -> Place {
 // would be out of sight there, it's the offset of a jump to the anchor.
 pub fn Outline.offset_keeping(self, place: Place, max_offset: Int = Int.max_value()) -> Int {
   require place.section_count == @sections.size
+  claim never panics
+  claim terminates
+
+  spec kept = @anchor_of(place)
+  spec target = @position_of(kept.row)
+
+  // The anchor, or the folded section that stands for it, is never left out of sight at the top.
+  claim 0 <= result <= max(max_offset, 0)
+  claim @is_in_sight(target, result, place.viewport)
+
+  // It keeps its height if it can, and otherwise it's jumped to.
+  spec steady = max(min(target - kept.top, max_offset), 0)
+  claim if @shows_row(kept.row) and @is_in_sight(target, steady, place.viewport) {
+    result == steady
+  } else {
+    kept.row <= max_size and result == @offset_for(kept.row, place.viewport, max_offset)
+  }
 
   anchor = @anchor_of(place)
   position = @position_of(anchor.row)
+  proof sections_end_by(self, anchor.row)
   offset = (position - anchor.top).clamp(0, max(max_offset, 0))
   is_lost = @folds.is_hidden(anchor.row)
     or position < offset
@@ -466,6 +548,17 @@ pub fn Outline.offset_keeping(self, place: Place, max_offset: Int = Int.max_valu
 // The anchor is a pinned header that's now folded and still shows, or else the row below them all.
 // A folded section is never pinned, so one that's folded now wasn't before.
 fn Outline.anchor_of(self, place: Place) -> Anchor {
+  require place.section_count == @sections.size
+  claim if any pin in place.headers.pins { @shows_folded(pin.section) } {
+    any pin in place.headers.pins {
+      @shows_folded(pin.section)
+        and result.row == @sections[pin.section].start
+        and result.top == pin.top
+    }
+  } else {
+    result.row == place.row and result.top == place.headers.height
+  }
+
   for pin in place.headers.pins {
     row = @sections[pin.section].start
     if @folds.folded[pin.section] and not @folds.is_hidden(row) {
@@ -478,6 +571,13 @@ fn Outline.anchor_of(self, place: Place) -> Anchor {
 
 // Returns the index of the headers, and that of the footers.
 fn indexes_of(sections: [Section]) -> (Index, Index) fails Problem {
+  claim succeeds == do_nest(sections)
+  claim if fails :too_short(id) { is_too_short(id, sections) }
+  claim if fails :overlap(a, b) { do_clash(a, b, sections) }
+  claim if succeeds {
+    is_index_of(result.0, :top, sections) and is_index_of(result.1, :bottom, sections)
+  }
+
   depths = depths_of(sections)
   (Index(bands_on(:top, sections, depths)), Index(bands_on(:bottom, sections, depths)))
 }
@@ -647,6 +747,25 @@ spec fn is_at_rest(stack: Stack, row: Int, sections: [Section]) -> Bool {
       and pin.visible == section.header
       and row < section.end - section.footer
   }
+}
+
+spec fn is_index_of(index: Index, side: Side, sections: [Section]) -> Bool {
+  are_from(index.bands, side, sections)
+    and has_every_band(index.bands, side, sections)
+    and are_nested(index.bands)
+}
+
+spec fn Outline.shows_row(self, row: Int) -> Bool { not is_hidden(row, @sections, @folds.folded) }
+
+// The section is folded, and its first row isn't hidden.
+spec fn Outline.shows_folded(self, id: Int) -> Bool {
+  @folds.folded.get(id) == true and @sections.get(id) is some(section) and @shows_row(section.start)
+}
+
+// The position isn't above the viewport, or behind a header that has left its own place.
+spec fn Outline.is_in_sight(self, position: Int, offset: Int, viewport: Viewport) -> Bool {
+  0 <= offset <= position <= Int.max_value()
+    and not @is_behind(position, @layout(offset, viewport).headers, offset)
 }
 
 spec fn has_every_band(bands: [Band], side: Side, sections: [Section]) -> Bool {
