@@ -6,7 +6,7 @@
 
 pub module
 
-part proofs/sticky
+part laws, proofs/sticky
 
 must only panic explicitly
 
@@ -97,6 +97,7 @@ pub type Outline {
   claim has_every_band(@headers.bands, :top, @shown)
   claim has_every_band(@footers.bands, :bottom, @shown)
   claim are_nested(@headers.bands) and are_nested(@footers.bands)
+  claim indexes_of(@shown) == (@headers, @footers)
 
 // The sections may be in any order, since their extents say how they nest.
 pub fn Outline.new(take sections: List<Section>) -> Outline fails Problem {

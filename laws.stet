@@ -1,0 +1,64 @@
+// Rules about folding that take more than one call to state.
+
+part of sticky
+
+// Every row that shows has one position, which leads back to it.
+pub proof fn rows_lead_back(outline: Outline, row: Int) {
+  require outline.shows_row(row)
+  claim outline.position_of(row) <= outline.position_of(Int.max_value())
+  claim outline.row_at(outline.position_of(row)) == row
+
+  rows_between(row, Int.max_value(), outline.sections, outline.folds.folded)
+  back = outline.row_at(outline.position_of(row))
+  rows_between(min(row, back), max(row, back), outline.sections, outline.folds.folded)
+}
+
+pub proof fn rows_keep_their_order(outline: Outline, first: Int, second: Int) {
+  require outline.shows_row(first), outline.shows_row(second), first < second
+  claim outline.position_of(first) < outline.position_of(second)
+
+  rows_between(first, second, outline.sections, outline.folds.folded)
+}
+
+// With nothing folded, a row is its own position.
+pub proof fn open_rows_stay_put(outline: Outline, row: Int) {
+  require not outline.folds.folded.has(true)
+  claim outline.position_of(row) == row and outline.row_at(row) == row
+
+  rows_between(min(row, 0), max(row, 0), outline.sections, outline.folds.folded)
+  rows_lead_back(outline, row)
+}
+
+// A section that's folded, or inside one that is, is never pinned or listed as having yielded.
+pub proof fn folded_sections_are_not_listed(
+  outline: Outline,
+  offset: Int,
+  viewport: Viewport,
+  outer: Size,
+  id: Size,
+) {
+  require outline.folds.folded.get(outer) == true, id < outline.sections.size
+  require id == outer or encloses(outline.sections[outer], outline.sections[id])
+  claim not lists(outline.layout(offset, viewport).headers, id)
+  claim not lists(outline.layout(offset, viewport).footers, id)
+
+  section = outline.sections[id]
+  prove every row in section.body_start()..section.body_end() {
+    hides(outer, row, outline.sections, outline.folds.folded)
+  }
+
+  rows_between(section.body_start(), section.body_end(), outline.sections, outline.folds.folded)
+}
+
+// A layout is that of a new outline whose sections were cut by hand, however the folds came about.
+pub proof fn layouts_are_as_if_cut(
+  outline: Outline,
+  cut: [Section],
+  offset: Int,
+  viewport: Viewport,
+) {
+  require is_cut_out(cut, outline.sections, outline.folds.folded)
+  claim if Outline.new(cut) returns by_hand {
+    outline.layout(offset, viewport) == by_hand.layout(offset, viewport)
+  }
+}
