@@ -1,4 +1,5 @@
 // Scrolls a small window over a menu, a line at a time, and prints some of the views side by side.
+// Then it jumps to a line, and folds a section.
 
 import sticky { Outline, Section, Viewport }
 
@@ -37,7 +38,7 @@ fn menu_outline() -> Outline {
 
 // Draws the scrolled lines, and then the pins over them, innermost first. A pin is marked with *.
 fn draw(lines: [Str], outline: Outline, offset: Int, viewport: Viewport) -> List<Text> {
-  var view = lines[offset..offset + viewport.height].map(line => "  {line}")
+  var view = List<Text>.filled_by(viewport.height, top => "  {lines[outline.row_at(offset + top)]}")
   layout = outline.layout(offset, viewport)
   for pin in reverse layout.headers.pins {
     view[pin.top] = "* {lines[outline.sections[pin.section].start]}"
@@ -58,7 +59,7 @@ fn print_side_by_side(views: [List<Text>]) {
 
 fn main() {
   lines = menu.lines()
-  outline = menu_outline()
+  var outline = menu_outline()
   for percent in [100, 34] {
     viewport = Viewport(6, percent)
     Console.print("With up to {viewport.cap} of 6 lines pinned, at offsets 2, 4, 6, 8 and 12:")
@@ -70,5 +71,15 @@ fn main() {
   pork = 12
   offset = outline.offset_for(pork, viewport, max_offset: lines.size - viewport.height)
   Console.print("Jumping to the pork pie scrolls to offset {offset}:")
-  print_side_by_side([draw(lines, outline, offset, viewport)])
+  before = draw(lines, outline, offset, viewport)
+  print_side_by_side([before])
+  Console.print("")
+
+  mains = 2
+  place = outline.place_at(offset, viewport)
+  outline.change(fold: [mains])
+  next =
+    outline.offset_keeping(place, max_offset: outline.position_of(lines.size) - viewport.height)
+  Console.print("Folding the mains there scrolls to offset {next}, so their header doesn't move:")
+  print_side_by_side([before, draw(lines, outline, next, viewport)])
 }

@@ -29,5 +29,13 @@ test "the demo draws the menu with its pins" {
        Puddings
         fool
 
+    Folding the mains there scrolls to offset 3, so their header doesn't move:
+    * MENU           |* MENU
+    *  Mains         |   Mains
+    *   Pies         |   Puddings
+         pork        |    fool
+       Puddings      |    tart
+        fool         |* Open till ten
+
     """
 }
