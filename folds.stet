@@ -82,6 +82,7 @@ fn cuts_of(ids: [Size], sections: [Section]) -> List<Cut> {
       any i in 0..at { cut.section == sections[ids[i]] }
     }
 
+    // A section that was skipped is inside one that has a cut.
     invariant every i in 0..at {
       any cut in cuts { cut.covers(sections[ids[i]]) }
     }

@@ -8,7 +8,6 @@ pub proof fn rows_lead_back(outline: Outline, row: Int) {
   claim outline.position_of(row) <= outline.position_of(Int.max_value())
   claim outline.row_at(outline.position_of(row)) == row
 
-  rows_between(row, Int.max_value(), outline.sections, outline.folds.folded)
   back = outline.row_at(outline.position_of(row))
   rows_between(min(row, back), max(row, back), outline.sections, outline.folds.folded)
 }
@@ -16,17 +15,12 @@ pub proof fn rows_lead_back(outline: Outline, row: Int) {
 pub proof fn rows_keep_their_order(outline: Outline, first: Int, second: Int) {
   require outline.shows_row(first), outline.shows_row(second), first < second
   claim outline.position_of(first) < outline.position_of(second)
-
-  rows_between(first, second, outline.sections, outline.folds.folded)
 }
 
 // With nothing folded, a row is its own position.
 pub proof fn open_rows_stay_put(outline: Outline, row: Int) {
   require not outline.folds.folded.has(true)
   claim outline.position_of(row) == row and outline.row_at(row) == row
-
-  rows_between(min(row, 0), max(row, 0), outline.sections, outline.folds.folded)
-  rows_lead_back(outline, row)
 }
 
 // A section that's folded, or inside one that is, is never pinned or listed as having yielded.
@@ -43,10 +37,6 @@ pub proof fn folded_sections_are_not_listed(
   claim not lists(outline.layout(offset, viewport).footers, id)
 
   section = outline.sections[id]
-  prove every row in section.body_start()..section.body_end() {
-    hides(outer, row, outline.sections, outline.folds.folded)
-  }
-
   rows_between(section.body_start(), section.body_end(), outline.sections, outline.folds.folded)
 }
 

@@ -113,7 +113,6 @@ pub fn Outline.new(take sections: List<Section>) -> Outline fails Problem {
 
   (headers, footers) = indexes_of(sections)
   folds = Folds.all_open(sections)
-  proof nothing_is_cut(sections, folds.folded)
   Outline { shown: proof_only(sections), sections, folds, headers, footers }
 }
 

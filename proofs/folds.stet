@@ -69,23 +69,11 @@ spec fn is_split(cuts: [Cut], count: Int, row: Int) -> Bool {
     and (count == cuts.size or row < cuts[count].section.body_start())
 }
 
-proof fn only_the_last_hides(
-  cuts: [Cut],
-  count: Int,
-  row: Int,
-  sections: [Section],
-  folded: [Bool],
-) {
-  require are_in_order(cuts), are_cuts_of(cuts, sections, folded), is_split(cuts, count, row)
-  claim is_hidden(row, sections, folded) == (count > 0 and row < cuts[count - 1].section.body_end())
-}
-
 proof fn cuts_count_rows(cuts: [Cut], count: Int, row: Int, sections: [Section], folded: [Bool]) {
   require are_in_order(cuts), are_cuts_of(cuts, sections, folded), is_split(cuts, count, row)
   claim tells_of(cuts.get(count - 1), row, sections, folded)
   decreases max(row, 0)
 
-  only_the_last_hides(cuts, count, row, sections, folded)
   if row > 0 {
     earlier = if count > 0 and cuts[count - 1].section.body_start() == row {
       count - 1
@@ -146,7 +134,6 @@ proof fn ends_show_unless_hidden(section: Section, sections: [Section], folded: 
   rows_between(section.start, section.body_start(), sections, folded)
   rows_between(section.body_start(), section.body_end(), sections, folded)
   rows_between(section.body_end(), section.end, sections, folded)
-  rows_between(section.start, section.end, sections, folded)
 }
 
 // Sections that hide the same row overlap, so each is inside those that come before it.

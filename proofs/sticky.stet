@@ -209,15 +209,6 @@ proof fn none_does_both(
   claim every pin in stack.pins { not stack.yielded.has(pin.section) }
 }
 
-proof fn nothing_is_cut(sections: [Section], folded: [Bool]) {
-  require do_nest(sections), every is_folded in folded { not is_folded }
-  claim is_cut_out(sections, sections, folded)
-
-  prove every row in 0..=max_size { rows_before(row, sections, folded) == row } by {
-    rows_between(0, row, sections, folded)
-  }
-}
-
 // Cutting keeps rows in order, so what was apart is still apart, and what was inside still is.
 proof fn what_is_left_nests(shown: [Section], sections: [Section], folded: [Bool]) {
   require do_nest(sections), is_cut_out(shown, sections, folded)
@@ -227,8 +218,6 @@ proof fn what_is_left_nests(shown: [Section], sections: [Section], folded: [Bool
     every last in first..=max_size {
       rows_before(first, sections, folded) <= rows_before(last, sections, folded)
     }
-  } by {
-    rows_between(first, last, sections, folded)
   }
 }
 
@@ -237,15 +226,6 @@ proof fn sections_end_by(outline: Outline, row: Int) {
   claim if row >= max_size {
     outline.shows_row(row) and every section in outline.shown {
       section.end <= rows_before(row, outline.sections, outline.folds.folded)
-    }
-  }
-
-  if row >= max_size {
-    prove every end in 0..=max_size {
-      rows_before(end, outline.sections, outline.folds.folded)
-        <= rows_before(row, outline.sections, outline.folds.folded)
-    } by {
-      rows_between(end, row, outline.sections, outline.folds.folded)
     }
   }
 }
