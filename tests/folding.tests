@@ -153,3 +153,21 @@ test "after any changes, I see what I would if the folded bodies were cut out" (
     expect_as_if_cut(outline, folded, Viewport { height: cap + rest, cap }, max_offset)
   }
 }
+
+test "very many folds don't slow each call down" {
+  count = 100_000
+  parts = List<Section>.filled_by(count, id => {
+    Section { start: 30 + 50 * id, end: 80 + 50 * id, header: 10 }
+  })
+
+  whole = Section { start: 0, end: 100 + 50 * count, header: 30 }
+  var outline = folded_outline(parts + [whole], List<Size>.filled_by(count, id => id))
+  for id, part in parts {
+    expect outline.position_of(part.end - 1) == 30 + 10 * id
+    expect outline.row_at(30 + 10 * id) == part.start
+    expect outline.offset_for(part.start, viewport) == 10 * id
+  }
+
+  outline.change(fold: [count])
+  for id, part in parts { expect outline.hiding(part.end - 1) == [count, id] }
+}
