@@ -1,6 +1,6 @@
 # sticky
 
-Works out which headers and footers of nested sections are pinned at a scroll offset, how they stack and push each other out, and which yield when space is short. It also finds the offset that brings a row just below the stack. It draws nothing, so it suits a terminal, a canvas or any other view.
+Works out which headers and footers of nested sections are pinned at a scroll offset, how they stack and push each other out, and which yield when space is short. It also finds the offset that brings a row just below the stack, and folds sections without losing the reader's place. It draws nothing, so it suits a terminal, a canvas or any other view.
 
 Add it with `stet add PATH/TO/THIS/FOLDER ui/sticky`, and then:
 
@@ -30,18 +30,73 @@ footer 0 at 375
 to show row 900, scroll to 850
 ```
 
-demo/main.stet is a whole program, which scrolls a menu in a window of six lines.
+demo/main.stet is a whole program, which scrolls and folds a menu in a window of six lines.
 
 ## The calls
-Positions and heights are whole numbers in one unit of your choice, such as lines, pixels or 64ths of a pixel. A *row* is a position in the document, and the *offset* is the row at the top of the viewport.
+Rows, positions and heights are whole numbers in one unit of your choice, such as lines, pixels or 64ths of a pixel. A *row* is a place in the whole document, and a *position* is a place in what folding has left showing. With nothing folded, they're the same. The *offset* is the position at the top of the viewport, and `max_offset` is a position too.
 
 | Call | What it does |
 |-|-|
 | `Section { start, end, header, footer, priority }` | Covers the rows from `start` up to, but not including, `end`. The first `header` of them are its header, the last `footer` are its footer, and the rest are its body. `footer` and `priority` default to 0. |
-| `Outline.new(sections)` | Takes sections in any order, and finds how they nest. It fails with `:too_short(i)` if one can't hold its header and footer, or `:overlap(i, j)` if two overlap and neither is inside the other's body. Sections are always named by their positions in this list. |
+| `Outline.new(sections)` | Takes sections in any order, and finds how they nest. It fails with `:too_short(i)` if one can't hold its header and footer, or `:overlap(i, j)` if two overlap and neither is inside the other's body. Sections are always numbered by where they are in this list. |
 | `Viewport(height, percent)` | Caps headers and footers together at a share of the height, rounded down. For an exact cap, write `Viewport { height, cap }`. |
 | `outline.layout(offset, viewport)` | Returns two stacks, `headers` and `footers`. Each has its `pins`, outermost first, the `height` that they cover, and the sections that `yielded`. A pin has its `section`, its `top` in the viewport, how much of it is `visible`, and `is_stuck`, which is false while it's still at its own place. |
-| `outline.offset_for(row, viewport, max_offset)` | Returns the offset that puts `row` just below the headers. For a row in a header, that header is still at its own place. It may have joined the stack. If it hasn't, as when it's folded or has yielded, its earlier rows can be out of sight, so jump to the section's `start` to see the header from its top. `max_offset` is optional, and says how far your view can scroll. If it's negative, as for a document that's shorter than the viewport, it counts as 0. |
+| `outline.offset_for(row, viewport, max_offset)` | Returns the offset that puts `row` just below the headers. For a row in a header, that header is still at its own place. It may have joined the stack. If it hasn't, as when it's folded or has yielded, its earlier rows can be out of sight, so jump to the section's `start` to see the header from its top. A jump to a hidden row goes to the start of the outermost folded section that hides it. `max_offset` is optional, and says how far your view can scroll. If it's negative, as for a document that's shorter than the viewport, it counts as 0. |
+
+## Folding
+A folded section keeps its header and footer. Its body, with every section in it, is hidden and takes no room. Layouts and jumps are those of the same document with the folded bodies cut out, so a folded or hidden section is never pinned or listed as having yielded. Sections keep their numbers, and `outline.sections` keeps the extents that you gave.
+
+Here a click folds a pinned header, which stays under the pointer:
+
+```stet
+import ui/sticky { Outline, Section, Viewport }
+
+fn main() {
+  rows = 2000
+  var outline = Outline.new([
+    Section { start: 0, end: rows, header: 30, footer: 25 },
+    Section { start: 100, end: 600, header: 20 },
+    Section { start: 600, end: 1975, header: 20 },
+  ])
+
+  viewport = Viewport(400, 25)
+  var offset = 300
+
+  // The reader clicks 35 below the top. An outer pin covers an inner one, so take the first.
+  click = 35
+  pins = outline.layout(offset, viewport).headers.pins
+  pin = pins.first_where(it => click < it.top + outline.sections[it.section].header) else return
+
+  place = outline.place_at(offset, viewport)  // This has to come before the change.
+  outline.change(fold: [pin.section])
+  height = outline.position_of(rows)
+  offset = outline.offset_keeping(place, max_offset: height - viewport.height)
+
+  Console.print("folded section {pin.section}, whose header was pinned at {pin.top}")
+  Console.print("the document is now {height} high, so scroll to {offset}")
+  Console.print("its first row, {outline.row_at(offset + pin.top)}, is still at {pin.top}")
+}
+```
+```text
+folded section 1, whose header was pinned at 30
+the document is now 1520 high, so scroll to 70
+its first row, 100, is still at 30
+```
+
+| Call | What it does |
+|-|-|
+| `outline.change(fold: numbers, unfold: numbers)` | Folds and unfolds sections, even hidden ones. Either list can be left out, and a section that's in both ends up folded. If a number is unknown, it fails with `UnknownSection { section }` and changes nothing. |
+| `outline.is_folded(section)` | Says whether that section itself is folded, even while it's hidden. It fails in the same way. |
+| `outline.position_of(row)` | Returns a row's position. For a hidden row, that's where the outermost folded section that hides it starts. Pass the document's full height to learn its height with the folds. |
+| `outline.row_at(position)` | Returns the row that shows there. Both conversions go on beyond either end of the document, so long as the row fits in an Int. |
+| `outline.hiding(row)` | Returns the folded sections that hide a row, outermost first. So a search shows its match with `outline.change(unfold: outline.hiding(row))`. |
+| `outline.place_at(offset, viewport)` | Notes where the reader is, before a change. A negative offset counts as 0. |
+| `outline.offset_keeping(place, max_offset)` | Returns the offset to use after the change. The place has to come from the same outline. `max_offset` is optional, and is the limit after the change. |
+
+`offset_keeping` keeps an *anchor* in sight:
+1. If the change folded a section whose header was pinned, and didn't hide it, the anchor is that header's first row, where it was drawn. Otherwise it's the row that was just below the headers.
+2. The anchor stays at the same height in the viewport, as nearly as 0 and `max_offset` allow.
+3. But if it's now hidden, or would be above the viewport or behind a header that has left its own place, the offset is that of a jump to it.
 
 ## When space is short
 The lowest `priority` yields first. Among equals the innermost does, and then a footer before a header. So by default the outer sections stay. A priority belongs to a section, so to rank depths, give every section at a depth the same one. To keep the inner ones, use each section's depth as its priority. A header or footer that doesn't fit beside those that outrank it keeps out what ranks below it too.
@@ -56,6 +111,8 @@ The one exception is a header or footer that's *too tall*, which means taller th
 ## Speed
 A layout looks only at the sections near the viewport's edges. bench/main.stet measured about 2 µs for each call on a million sections nested 7 deep, and 0.25 s to build that outline. At 1,000 deep with 10 headers pinned, a layout took 0.13 ms and a jump 1.5 ms.
 
+Folds don't slow those calls. With 140,000 of the million sections folded, or all of the innermost, layouts and jumps took no longer than with none, a conversion or `hiding` took under 1 µs, and keeping a place took two layouts' time. A change took up to one and a half times as long as building the outline, whether it folded few sections or all of them. So fold many in one change, and not one at a time.
+
 A layout goes over those sections each time that it lets in a header or footer, which is usually once for each pin. If the stack covers many sections that all have different priorities, it may let in each of them in turn. That took 0.4 ms for 500 sections, and 1.6 s for 33,000.
 
 A jump may try a layout for each header that could be pinned. With 50 headers and 50 footers pinned it took 6 ms, and with 500 of each it took 5 s. A jump to a row in a header or at a body's end also tries one for each nearby change in either stack, if no stack at rest ends there. At 1,000 deep, that took 12 ms.
@@ -64,6 +121,8 @@ So the package isn't meant for stacks of hundreds of pins, or ones that cover th
 
 ## What's proved
 For any list of sections, `Outline.new` accepts it just when they nest, and a failure names sections that really are at fault. `Viewport` works out its share correctly.
+
+The next two lists hold whatever is folded. They then speak of the sections with the folded bodies cut out, and of a row's position.
 
 For every outline, viewport and offset, at both edges:
 - A pinned header or footer never leaves its own section, and `is_stuck` says whether it has left its own place.
@@ -80,7 +139,14 @@ For every jump by `offset_for`:
 - Otherwise there's a gap only if scrolling one unit further would hide the row or pass `max_offset`. It needn't be the smallest gap that any offset leaves.
 - The row is behind a footer or below the viewport only if the cap is half of the viewport or more, or `max_offset` stopped the jump.
 
-`layout` and `offset_for` always return, and never panic, unless memory runs out. The proofs take Stet's own library, such as its sorts, on trust.
+For folding:
+- A change is refused just when it has an unknown number. It then names one, and changes nothing. Otherwise it folds and unfolds just the sections that it names, and keeps every extent.
+- A layout equals that of a new outline in which the folded bodies were cut out by hand, and hidden sections left empty. So it can't depend on the order of changes. A section that's folded, or inside a folded one, is never pinned or listed as having yielded.
+- The position of a row that shows is the number of rows that show before it. It leads back to that row, and rows keep their order. A position always gives a row that shows. A hidden row has the position where the outermost folded section that hides it starts.
+- `hiding` lists just the folded sections that have the row in their bodies, outermost first.
+- `offset_keeping` follows its three rules. Its offset is between 0 and `max_offset`, or is 0 if that's negative. It never leaves the anchor, or the folded section that stands for it, above the viewport or behind a header that has left its own place.
+
+`layout`, `offset_for` and the calls for folding always return, and never panic, unless memory runs out, `row_at` is asked for a row that no Int can hold, or a place comes from an outline with a different number of sections. The proofs take Stet's own library, such as its sorts, on trust.
 
 A layout can't depend on the way that the reader scrolled, since `layout` only reads the outline and its arguments, which the compiler enforces.
 
@@ -94,4 +160,8 @@ No proof compares one offset with the next. These are tested at every offset of 
 - A jump leaves no gap whenever any offset avoids one. That includes a row in a header, and a stack in which a header is sliding, which the proof leaves out. Generated documents seldom need the search for a sliding stack, so it mostly rests on examples.
 - Of several exact offsets, a jump never passes over a taller stack that's at rest.
 
-No proof limits the time that a call takes. Tests with a time limit cover a long document, a header or footer that covers very many sections, very many that are too tall, and a jump to where very many end together.
+With folds, a jump is proved to keep its promises, but it's only tested that it picks the very same offset as in a document that was cut by hand. So is that `hiding` lists no section twice. Both are compared with a plain model, at every row of generated documents, after each of several changes.
+
+No proof limits the time that a call takes. Tests with a time limit cover a long document, a header or footer that covers very many sections, very many that are too tall, a jump to where very many end together, and very many folds.
+
+test/readme.sh runs the examples on this page, and compares what they print.
