@@ -48,7 +48,7 @@ pub fn Viewport.new(height: Size, percent: Percent) -> Viewport {
 
 // A header or footer to draw over the scrolled content.
 pub data Pin {
-  section: Size,   // The section's position in the list that was given.
+  section: Size,   // The section's number, which is where it is in the list that was given.
   top: Int,        // Where to draw it, measured from the top of the viewport.
   visible: Size,   // Less than its height while it slides under an outer pin or off the viewport.
   is_stuck: Bool,  // False while it's still at its own place in the document.
