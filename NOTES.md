@@ -9,11 +9,14 @@ There are none.
 3. Among those that could fit, nothing yields while something of a lower priority stays.
 4. Every section that I'm inside has its pin or is listed as having yielded, never both.
 5. An offset looks the same, whichever way I scrolled to reach it.
-6. A row that I jump to is just below the stack, and never hidden behind it.
+6. A row that I jump to is just below the stack, as nearly as the stops allow, and never hidden behind it.
 7. A header or footer that's taller than the cap never costs me another pin.
 8. What I see depends on which sections are folded, never on the order of my changes. It's just what I'd see if their bodies had been cut out. So rules 1 to 7 hold with folds too.
 9. Every row that shows has one position, which leads back to it, and rows keep their order.
 10. Folding or unfolding never leaves my anchor, or the folded section that now stands for it, above the viewport or behind a header that has left its own place.
+11. Every offset that I'm given is one that my view can stop at.
+12. With a step of 1, every answer is the exact one, as if there were no steps.
+13. The step never changes what's pinned at an offset.
 
 ## Other rules
 - A header or footer is too tall if its own height is more than the viewport's cap. It's never pinned, and scrolls by like ordinary content. The rest are pinned, slide and yield as if it had never asked for a place, and jumps follow those stacks.
@@ -33,7 +36,7 @@ There are none.
 - If several offsets put a row just below the stack, a jump prefers the tallest stack in which nothing is sliding.
 - A jump that can't be exact needn't leave the smallest gap.
 - A cap of 100% may fill the viewport, and leave a row that's jumped to out of sight.
-- A jump takes no account of footers. They can cover the row only if the cap is half of the viewport or more, or `max_offset` stopped the jump short.
+- A jump takes no account of footers. They can cover the row only if the step is more than the viewport's height less twice its cap, or `max_offset` stopped the jump short.
 - An offset may be beyond either end of the document, as it is when a view bounces.
 - Stacks of hundreds of pins, or ones that cover thousands of sections, needn't be faster than README.md says they are.
 - A change folds and unfolds sections by number. One with an unknown number is refused whole, and names it. Folding what's folded, or unfolding what isn't, does nothing.
@@ -43,3 +46,8 @@ There are none.
 - Rows and positions go on beyond both ends of the document, as far as a row fits in an Int. An offset before a change that's beyond the last of those counts as the last.
 - If two folded sections have the same extent and neither has a header or footer, each hides the other's rows, and they're listed in order of number.
 - After a change, my anchor is the first row of the pinned header that it folded and didn't hide, or else the row that was just below the headers. It keeps its height in the viewport, as nearly as 0 and the greatest offset allow. If it's then hidden, above the viewport or behind a header that has left its own place, I jump to it. A negative offset counts as 0.
+- Unfolding a section with no header, just below the stack, scrolls past its body, since my anchor is the row after it.
+- A viewport's step is a whole number of 1 or more, and is 1 unless I give it. Anything less is refused by its type, as a percent over 100 is.
+- The stops are 0, the multiples of the step, and the greatest offset if I give one. A negative one counts as 0.
+- A jump or a kept place is first worked out exactly, as with a step of 1. If that's a stop, it stands. Otherwise it goes back to the last stop at which the row isn't behind a header that has left its own place. By rules 6 and 10, that may not be the nearest one.
+- A layout, and the offset before a change, needn't be at a stop. The offset after a change is at one, even if the change did nothing.
