@@ -34,16 +34,18 @@ UnknownSection is Shown {
 }
 
 pub type Percent = Int where 0 <= it <= 100
+pub type Step = Int where it >= 1
 
-// The cap is how much of the height may be covered by what's pinned.
-pub data Viewport { height: Size, cap: Size } where cap <= height
+// The cap is how much of the height may be covered by what's pinned. The view comes to rest only at
+// a stop, which is 0, a multiple of the step, or the greatest offset that it allows.
+pub data Viewport { height: Size, cap: Size, step: Step = 1 } where cap <= height
 
 // Caps what's pinned at a share of the height, rounded down.
-pub fn Viewport.new(height: Size, percent: Percent) -> Viewport {
-  claim result.height == height
+pub fn Viewport.new(height: Size, percent: Percent, step: Step = 1) -> Viewport {
+  claim result.height == height and result.step == step
   claim 100 * result.cap <= height * percent < 100 * (result.cap + 1)
 
-  Viewport { height, cap: height * percent / 100 }
+  Viewport { height, cap: height * percent / 100, step }
 }
 
 // A header or footer to draw over the scrolled content.
@@ -354,45 +356,69 @@ pub fn Outline.layout(self, offset: Int, viewport: Viewport) -> Layout {
 // of the outermost folded section that hides it that's brought there.
 //
 // Where a header that had yielded returns and the stack grows over row at once, it returns the
-// offset just before that. Pass max_offset if the view can't scroll beyond some offset. Either
-// way, row is then lower in the viewport, and is never behind a header.
+// offset just before that. An offset that isn't a stop goes back to one. Pass max_offset if the
+// view can't scroll beyond some offset. In each case, row is then lower in the viewport, and is
+// never behind a header.
 //
 // A negative max_offset, as for a document that's shorter than the viewport, counts as 0.
-pub fn Outline.offset_for(self, row: Size, viewport: Viewport, max_offset: Int = max_size) -> Int {
+pub fn Outline.offset_for(self, row: Size, viewport: Viewport, max_offset: Int? = none) -> Int {
   claim never panics
   claim terminates
 
-  spec position = @position_of(row)
+  target: Size = @position_of(row)
+  exact = @exact_offset_for(target, viewport, max_offset else max_size)
+  @back_to_stop(target, exact, viewport, max_offset)
+}
+
+// Returns offset if it's a stop, or else the last stop before it at which target isn't hidden. That
+// needn't be the nearest, since a header that has yielded at offset may be pinned just before it.
+fn Outline.back_to_stop(
+  self,
+  target: Int,
+  offset: Int,
+  viewport: Viewport,
+  max_offset: Int?,
+) -> Int {
+  step = viewport.step
+  if step == 1 or offset == max_offset or offset % step == 0 { return offset }
+
+  // Nothing is hidden at 0, or once target is lower than the cap.
+  var stop = offset - offset % step
+  while @hides(target, @layout(stop, viewport).headers, stop) { stop -= step }
+  stop
+}
+
+// Returns the offset of a jump to a position, for a view that can stop anywhere.
+fn Outline.exact_offset_for(self, target: Size, viewport: Viewport, max_offset: Int) -> Int {
   spec stack = @layout(result, viewport).headers
 
   // The row isn't above the viewport, or behind a header that has left its own place.
-  claim 0 <= result <= position and result <= max(max_offset, 0)
+  claim 0 <= result <= target and result <= max(max_offset, 0)
   claim every pin in stack.pins {
     section = @shown[pin.section]
-    result + pin.top == section.start or result + pin.top + section.header <= position
+    result + pin.top == section.start or result + pin.top + section.header <= target
   }
 
   // There's no gap above the row, unless scrolling any further is ruled out or would hide it.
-  claim position <= result + stack.height
+  claim target <= result + stack.height
     or result == max(max_offset, 0)
-    or @is_behind(position, @layout(result + 1, viewport).headers, result + 1)
+    or @is_behind(target, @layout(result + 1, viewport).headers, result + 1)
 
   // Nor is there a gap if a stack at rest ends just at the row, at any offset that's allowed.
   claim every offset in 0..=max_offset {
     if @layout(offset, viewport) returns other {
-      if offset + other.headers.height == position and is_at_rest(other.headers, position, @shown) {
-        position <= result + stack.height
+      if offset + other.headers.height == target and is_at_rest(other.headers, target, @shown) {
+        target <= result + stack.height
       }
     }
   }
 
   // A footer can cover the row only if the cap is half of the viewport or more, or the jump was cut
   // short.
-  claim position < result + viewport.height - @layout(result, viewport).footers.height
+  claim target < result + viewport.height - @layout(result, viewport).footers.height
     or 2 * viewport.cap >= viewport.height
     or result == max(max_offset, 0)
 
-  target: Size = @position_of(row)
   last: Size = max_offset.clamp(0, target)  // Any further, and target would be above the viewport.
 
   // The stack's height depends on the offset, so try each that it could have. The tallest comes
