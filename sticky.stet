@@ -539,21 +539,23 @@ pub fn Outline.place_at(self, offset: Int, viewport: Viewport) -> Place {
 
 // Returns the offset to use after a change, given this outline's place before it. That keeps the
 // anchor at the same height in the viewport, as nearly as 0 and max_offset allow. If the anchor
-// would be out of sight there, it's the offset of a jump to the anchor.
-pub fn Outline.offset_keeping(self, place: Place, max_offset: Int = Int.max_value()) -> Int {
+// would be out of sight there, it's the offset of a jump to the anchor. Like a jump, it goes back
+// to a stop of the place's viewport.
+pub fn Outline.offset_keeping(self, place: Place, max_offset: Int? = none) -> Int {
   require place.section_count == @sections.size
   claim never panics
   claim terminates
 
   spec kept = @anchor_of(place)
   spec target = @position_of(kept.row)
+  spec limit = max_offset else Int.max_value()
 
   // The anchor, or the folded section that stands for it, is never left out of sight at the top.
-  claim 0 <= result <= max(max_offset, 0)
+  claim 0 <= result <= max(limit, 0)
   claim @is_in_sight(target, result, place.viewport)
 
   // It keeps its height if it can, and otherwise it's jumped to.
-  spec steady = max(min(target - kept.top, max_offset), 0)
+  spec steady = max(min(target - kept.top, limit), 0)
   claim if @shows_row(kept.row) and @is_in_sight(target, steady, place.viewport) {
     result == steady
   } else {
@@ -563,12 +565,13 @@ pub fn Outline.offset_keeping(self, place: Place, max_offset: Int = Int.max_valu
   anchor = @anchor_of(place)
   position = @position_of(anchor.row)
   proof sections_end_by(self, anchor.row)
-  offset = (position - anchor.top).clamp(0, max(max_offset, 0))
+  offset = (position - anchor.top).clamp(0, max(max_offset else Int.max_value(), 0))
   is_lost = @folds.is_hidden(anchor.row)
     or position < offset
     or @hides(position, @layout(offset, place.viewport).headers, offset)
 
-  if is_lost { @offset_for(anchor.row, place.viewport, max_offset) } else { offset }
+  if is_lost { return @offset_for(anchor.row, place.viewport, max_offset) }
+  @back_to_stop(position, offset, place.viewport, max_offset)
 }
 
 // The anchor is a pinned header that's now folded and still shows, or else the row below them all.

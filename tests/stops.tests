@@ -65,6 +65,34 @@ test "stops are positions" {
   expect outline.offset_for(300, stepping(40)) == 40
 }
 
+fn after_folding(id: Size, offset: Int, step: sticky.Step, max_offset: Int? = none) -> Int {
+  place = Outline.new(chapter()).place_at(offset, stepping(step))
+  folded_outline(chapter(), [id]).offset_keeping(place, max_offset)
+}
+
+test "my place is kept at a stop" {
+  expect after_folding(1, offset: 1000, step: 50) == 500
+  expect after_folding(1, offset: 1000, step: 40) == 520
+  expect after_folding(1, offset: 320, step: 40) == 40
+  expect after_folding(3, offset: 1000, step: 40) == 560
+  expect after_folding(3, offset: 1000, step: 40, max_offset: 245) == 245
+  expect after_folding(3, offset: 1000, step: 40, max_offset: -5) == 0
+
+  place = folded_outline(chapter(), [1]).place_at(520, stepping(40))
+  expect Outline.new(chapter()).offset_keeping(place) == 1000
+}
+
+test "the offset before a change needn't be a stop" {
+  expect after_folding(3, offset: 310, step: 40) == 280
+}
+
+test "with no greatest offset, a place at the last offset there can be is kept at a multiple" {
+  outline = Outline.new(chapter())
+  place = outline.place_at(Int.max_value(), stepping(40))
+  expect outline.offset_keeping(place) == Int.max_value() - 7
+  expect outline.offset_keeping(place, max_offset: Int.max_value()) == Int.max_value()
+}
+
 // The header has room only between the two footers, so it's pinned from offset 201 to 225.
 fn flashing() -> Outline {
   Outline.new([
@@ -79,6 +107,11 @@ test "a jump goes back past each stop at which a header would hide the row" {
   expect heights == [0, 60, 60, 0]
   expect flashing().offset_for(226, stepping(1)) == 226
   expect flashing().offset_for(226, stepping(10)) == 200
+}
+
+test "so does a kept place" {
+  expect flashing().offset_keeping(flashing().place_at(226, stepping(1))) == 226
+  expect flashing().offset_keeping(flashing().place_at(226, stepping(10))) == 200
 }
 
 // Whether the position is behind a header that has left its own place.
@@ -113,5 +146,34 @@ test "a jump is at the last stop that shows the row, up to the exact offset" (
     exact = outline.offset_for(row, smooth, max_offset)
     expect outline.offset_for(row, view, max_offset)
       == plain_stop(outline, outline.position_of(row), exact, view, max_offset)
+  }
+}
+
+test "a place is kept at the last stop that shows my anchor, up to the exact offset" (
+  steps: List<Step>,
+  choices: (u64, u64),
+  cap: Room,
+  rest: Room,
+  step: Notch,
+  limit: i8?,
+) {
+  sections = document(steps)
+  (was, now) = (some_folded(sections, choices.0), some_folded(sections, choices.1))
+  before = folded_outline(sections, numbers_of(was))
+  after = folded_outline(sections, numbers_of(now))
+  smooth = Viewport { height: cap + rest, cap }
+  view = Viewport { ..smooth, step }
+  max_offset = limit.map(it => Int(it) / 4)
+  for offset in 0..=height_of(sections) {
+    stack = before.layout(offset, smooth).headers
+    expect before.layout(offset, view) == before.layout(offset, smooth)
+
+    starts = stack.pins.filter(pin => now[pin.section]).map(pin => sections[pin.section].start)
+    anchor = starts.first_where(row => after.hiding(row).is_empty())
+      else before.row_at(offset + stack.height)
+
+    exact = after.offset_keeping(before.place_at(offset, smooth), max_offset)
+    expect after.offset_keeping(before.place_at(offset, view), max_offset)
+      == plain_stop(after, after.position_of(anchor), exact, view, max_offset)
   }
 }
