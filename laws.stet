@@ -1,4 +1,4 @@
-// Rules about folding that take more than one call to state.
+// Rules about folding and steps that take more than one call to state.
 
 part of sticky
 
@@ -51,4 +51,20 @@ pub proof fn layouts_are_as_if_cut(
   claim if Outline.new(cut) returns by_hand {
     outline.layout(offset, viewport) == by_hand.layout(offset, viewport)
   }
+}
+
+// The step never changes what's pinned at an offset.
+pub proof fn layouts_ignore_the_step(outline: Outline, offset: Int, viewport: Viewport) {
+  claim outline.layout(offset, viewport) == outline.layout(offset, Viewport { ..viewport, step: 1 })
+}
+
+// So the offset that a jump goes back from is the one that it gives with a step of 1.
+pub proof fn exact_jumps_ignore_the_step(
+  outline: Outline,
+  row: Size,
+  viewport: Viewport,
+  max_offset: Int?,
+) {
+  claim outline.exact_offset_for(outline.position_of(row), viewport, max_offset else max_size)
+    == outline.offset_for(row, Viewport { ..viewport, step: 1 }, max_offset)
 }

@@ -72,8 +72,8 @@ pub type Place {
   pub readonly row: Int,
   pub readonly section_count: Size,
 }
-  claim @row >= 0 and every pin in @headers.pins {
-    pin.section < @section_count and -max_size <= pin.top <= max_size
+  claim @row >= 0 and @headers.height <= @viewport.cap and every pin in @headers.pins {
+    pin.section < @section_count and -max_size <= pin.top <= @viewport.cap
   }
 
 // A row to keep in sight, and how far it was below the top of the viewport.
@@ -365,6 +365,24 @@ pub fn Outline.offset_for(self, row: Size, viewport: Viewport, max_offset: Int? 
   claim never panics
   claim terminates
 
+  spec position = @position_of(row)
+  spec limit = max_offset else max_size
+
+  // The view can stop there, and the row isn't above it or behind a header that has left its place.
+  claim 0 <= result <= max(limit, 0) and is_stop(result, viewport, max_offset)
+  claim @is_in_sight(position, result, viewport)
+
+  // It's the exact offset, or no further back than it has to be.
+  spec wanted = @exact_offset_for(position, viewport, limit)
+  claim if is_stop(wanted, viewport, max_offset) { result == wanted }
+  claim @is_last_stop(result, position, wanted, viewport, max_offset)
+
+  // A footer can cover the row only if the step is large for the viewport, or the jump was cut
+  // short.
+  claim @is_above_footers(position, result, viewport)
+    or viewport.step > viewport.height - 2 * viewport.cap
+    or result == max(limit, 0)
+
   target: Size = @position_of(row)
   exact = @exact_offset_for(target, viewport, max_offset else max_size)
   @back_to_stop(target, exact, viewport, max_offset)
@@ -379,12 +397,29 @@ fn Outline.back_to_stop(
   viewport: Viewport,
   max_offset: Int?,
 ) -> Int {
+  proved require @is_in_sight(target, offset, viewport) and offset <= max(max_offset else offset, 0)
+  claim is_stop(result, viewport, max_offset) and @is_in_sight(target, result, viewport)
+  claim if is_stop(offset, viewport, max_offset) { result == offset }
+  claim @is_last_stop(result, target, offset, viewport, max_offset)
+  claim result > min(offset, target - viewport.cap) - viewport.step
+
   step = viewport.step
   if step == 1 or offset == max_offset or offset % step == 0 { return offset }
 
   // Nothing is hidden at 0, or once target is lower than the cap.
   var stop = offset - offset % step
-  while @hides(target, @layout(stop, viewport).headers, stop) { stop -= step }
+  while @hides(target, @layout(stop, viewport).headers, stop) {
+    invariant 0 <= stop <= offset and stop % step == 0
+    invariant stop > min(offset, target - viewport.cap) - step
+    invariant every later in stop + 1..=offset {
+      later % step != 0 or not @is_in_sight(target, later, viewport)
+    }
+
+    decreases stop
+
+    stop -= step
+  }
+
   stop
 }
 
@@ -551,13 +586,20 @@ pub fn Outline.offset_keeping(self, place: Place, max_offset: Int? = none) -> In
   spec limit = max_offset else Int.max_value()
 
   // The anchor, or the folded section that stands for it, is never left out of sight at the top.
-  claim 0 <= result <= max(limit, 0)
+  claim 0 <= result <= max(limit, 0) and is_stop(result, place.viewport, max_offset)
   claim @is_in_sight(target, result, place.viewport)
 
-  // It keeps its height if it can, and otherwise it's jumped to.
+  // Nor is it behind a footer, unless the step is large for the viewport, or the view is at its
+  // end.
+  claim @is_above_footers(target, result, place.viewport)
+    or place.viewport.step > place.viewport.height - 2 * place.viewport.cap
+    or result == max(limit, 0)
+
+  // It keeps its height if it can, as nearly as the stops allow, and otherwise it's jumped to.
   spec steady = max(min(target - kept.top, limit), 0)
   claim if @shows_row(kept.row) and @is_in_sight(target, steady, place.viewport) {
-    result == steady
+    @is_last_stop(result, target, steady, place.viewport, max_offset)
+      and (result == steady or not is_stop(steady, place.viewport, max_offset))
   } else {
     kept.row <= max_size and result == @offset_for(kept.row, place.viewport, max_offset)
   }
@@ -795,6 +837,30 @@ spec fn Outline.shows_folded(self, id: Int) -> Bool {
 spec fn Outline.is_in_sight(self, position: Int, offset: Int, viewport: Viewport) -> Bool {
   0 <= offset <= position <= Int.max_value()
     and not @is_behind(position, @layout(offset, viewport).headers, offset)
+}
+
+// The position isn't behind a footer or below the viewport.
+spec fn Outline.is_above_footers(self, position: Int, offset: Int, viewport: Viewport) -> Bool {
+  Int.min_value() <= offset <= Int.max_value()
+    and position < offset + viewport.height - @layout(offset, viewport).footers.height
+}
+
+spec fn is_stop(offset: Int, viewport: Viewport, max_offset: Int?) -> Bool {
+  offset >= 0 and (offset % viewport.step == 0 or (max_offset is some(last) and offset == last))
+}
+
+// The offset isn't past the one that's wanted, and no stop between them has the position in sight.
+spec fn Outline.is_last_stop(
+  self,
+  offset: Int,
+  position: Int,
+  wanted: Int,
+  viewport: Viewport,
+  max_offset: Int?,
+) -> Bool {
+  offset <= wanted and every later in offset + 1..=wanted {
+    not (is_stop(later, viewport, max_offset) and @is_in_sight(position, later, viewport))
+  }
 }
 
 spec fn has_every_band(bands: [Band], side: Side, sections: [Section]) -> Bool {

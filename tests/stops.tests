@@ -114,6 +114,13 @@ test "so does a kept place" {
   expect flashing().offset_keeping(flashing().place_at(226, stepping(10))) == 200
 }
 
+test "a step of more than the height less twice the cap can leave the row behind a footer" {
+  outline = Outline.new([Section { start: 150, end: 2000, header: 100, footer: 100 }])
+  expect outline.offset_for(300, stepping(200)) == 200
+  expect outline.offset_for(300, stepping(201)) == 0
+  expect outline.layout(0, stepping(201)).footers.pins.map(pin => pin.top) == [300]
+}
+
 // Whether the position is behind a header that has left its own place.
 fn is_behind(outline: Outline, position: Int, offset: Int, view: Viewport) -> Bool {
   outline.layout(offset, view).headers.pins.any(pin => {
