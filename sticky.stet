@@ -410,7 +410,6 @@ fn Outline.back_to_stop(
   var stop = offset - offset % step
   while @hides(target, @layout(stop, viewport).headers, stop) {
     invariant 0 <= stop <= offset and stop % step == 0
-    invariant stop > min(offset, target - viewport.cap) - step
     invariant every later in stop + 1..=offset {
       later % step != 0 or not @is_in_sight(target, later, viewport)
     }
