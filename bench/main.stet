@@ -5,6 +5,7 @@ import random
 import sticky { Outline, Section, Viewport }
 
 const viewport = Viewport(1080, 40)
+const notched = Viewport(1080, 40, step: 40)
 
 // Adds a section with ten parts on each of its levels, and returns where it ends.
 // allow(may-not-terminate): levels falls by one with each call, and main starts it at 6.
@@ -76,6 +77,7 @@ fn measure_folds(name: Str, sections: [Section], is_chosen: fn(Section) -> Bool)
   left = outline.position_of(height)
   measure_call("layout", left, offset => outline.layout(offset, viewport).headers.pins.size)
   measure_call("offset_for", height, row => outline.offset_for(row, viewport))
+  measure_call("in steps", height, row => outline.offset_for(row, notched))
   measure_call("position_of", height, row => outline.position_of(row))
   measure_call("row_at", left, position => outline.row_at(position))
   measure_call("hiding", height, row => outline.hiding(row).size)
@@ -111,6 +113,20 @@ fn measure_sliding(depth: Size) {
   sections[0].priority = 2
   sections.push(Section { start: 20 * depth, end, header: viewport.cap, priority: 1 })
   measure_jump("sliding, {depth} deep", sections, end, viewport)
+}
+
+// A header has room only between two footers. It hides the row at every stop from the exact offset
+// back to the first footer, so a jump tries them all.
+fn measure_going_back(stops: Size) {
+  size = 2 * stops
+  sections = [
+    Section { start: 0, end: 20 * size, header: size },
+    Section { start: 2 * size, end: 6 * size + 1, header: 0, footer: size, priority: 1 },
+    Section { start: 7 * size, end: 10 * size, header: 0, footer: size, priority: 1 },
+  ]
+
+  view = Viewport { height: 4 * size, cap: size, step: 2 }
+  measure_jump("going back {stops.with_commas()} stops", sections, 3 * size + 1, view)
 }
 
 // Adds a section in thirds: its header, and two parts of the same kind. Its first part outranks it,
@@ -159,6 +175,8 @@ fn main() {
   measure_crowded(100)
   measure_crowded(1000)
   measure_sliding(1000)
+  measure_going_back(500)
+  measure_going_back(1_000_000)
   measure_covering(8)
   measure_covering(14)
 }
