@@ -38,7 +38,7 @@ There are none.
 - A cap of 100% may fill the viewport, and leave a row that's jumped to out of sight.
 - A jump takes no account of footers. They can cover the row only if the step is more than the viewport's height less twice its cap, or `max_offset` stopped the jump short.
 - An offset may be beyond either end of the document, as it is when a view bounces.
-- Stacks of hundreds of pins, or ones that cover thousands of sections, needn't be faster than README.md says they are.
+- Stacks of hundreds of pins, or ones that cover thousands of sections or millions of stops, needn't be faster than README.md says they are.
 - A change folds and unfolds sections by number. One with an unknown number is refused whole, and names it. Folding what's folded, or unfolding what isn't, does nothing.
 - A change unfolds before it folds, so a section that it names for both ends up folded.
 - A folded section keeps its header and footer, its number and the extent that I gave. A hidden one keeps its own state, and can be folded or unfolded.
@@ -46,7 +46,6 @@ There are none.
 - Rows and positions go on beyond both ends of the document, as far as a row fits in an Int. An offset before a change that's beyond the last of those counts as the last.
 - If two folded sections have the same extent and neither has a header or footer, each hides the other's rows, and they're listed in order of number.
 - After a change, my anchor is the first row of the pinned header that it folded and didn't hide, or else the row that was just below the headers. It keeps its height in the viewport, as nearly as 0 and the greatest offset allow. If it's then hidden, above the viewport or behind a header that has left its own place, I jump to it. A negative offset counts as 0.
-- Unfolding a section with no header, just below the stack, scrolls past its body, since my anchor is the row after it.
 - A viewport's step is a whole number of 1 or more, and is 1 unless I give it. Anything less is refused by its type, as a percent over 100 is.
 - The stops are 0, the multiples of the step, and the greatest offset if I give one. A negative one counts as 0.
 - A jump or a kept place is first worked out exactly, as with a step of 1. If that's a stop, it stands. Otherwise it goes back to the last stop at which the row isn't behind a header that has left its own place. By rules 6 and 10, that may not be the nearest one.

@@ -1,6 +1,6 @@
 # sticky
 
-Works out which headers and footers of nested sections are pinned at a scroll offset, how they stack and push each other out, and which yield when space is short. It also finds the offset that brings a row just below the stack, and folds sections without losing the reader's place. It draws nothing, so it suits a terminal, a canvas or any other view.
+Works out which headers and footers of nested sections are pinned at a scroll offset, how they stack and push each other out, and which yield when space is short. It also finds the offset that brings a row just below the stack, and folds sections without losing the reader's place, even in a view that scrolls in whole steps. It draws nothing, so it suits a terminal, a canvas or any other view.
 
 Add it with `stet add PATH/TO/THIS/FOLDER ui/sticky`, and then:
 
@@ -39,7 +39,7 @@ Rows, positions and heights are whole numbers in one unit of your choice, such a
 |-|-|
 | `Section { start, end, header, footer, priority }` | Covers the rows from `start` up to, but not including, `end`. The first `header` of them are its header, the last `footer` are its footer, and the rest are its body. `footer` and `priority` default to 0. |
 | `Outline.new(sections)` | Takes sections in any order, and finds how they nest. It fails with `:too_short(i)` if one can't hold its header and footer, or `:overlap(i, j)` if two overlap and neither is inside the other's body. Sections are always numbered by where they are in this list. |
-| `Viewport(height, percent)` | Caps headers and footers together at a share of the height, rounded down. For an exact cap, write `Viewport { height, cap }`. |
+| `Viewport(height, percent, step)` | Caps headers and footers together at a share of the height, rounded down. For an exact cap, write `Viewport { height, cap, step }`. `step` defaults to 1, and is for [scrolling in steps](#scrolling-in-steps). |
 | `outline.layout(offset, viewport)` | Returns two stacks, `headers` and `footers`. Each has its `pins`, outermost first, the `height` that they cover, and the sections that `yielded`. A pin has its `section`, its `top` in the viewport, how much of it is `visible`, and `is_stuck`, which is false while it's still at its own place. |
 | `outline.offset_for(row, viewport, max_offset)` | Returns the offset that puts `row` just below the headers. For a row in a header, that header is still at its own place. It may have joined the stack. If it hasn't, as when it's folded or has yielded, its earlier rows can be out of sight, so jump to the section's `start` to see the header from its top. A jump to a hidden row goes to the start of the outermost folded section that hides it. `max_offset` is optional, and says how far your view can scroll. If it's negative, as for a document that's shorter than the viewport, it counts as 0. |
 
@@ -98,6 +98,35 @@ its first row, 100, is still at 30
 2. The anchor stays at the same height in the viewport, as nearly as 0 and `max_offset` allow.
 3. But if it's now hidden, or would be above the viewport or behind a header that has left its own place, the offset is that of a jump to it.
 
+A folded section with no header has no first row to keep. If it's just below the stack, the anchor is a row after its body, so unfolding it scrolls past that body. To show the body instead, jump to the section's `start`.
+
+## Scrolling in steps
+If your view can't rest between steps, such as 40 pixels for each notch of a wheel, give its viewport a `step`. The *stops* are 0, the multiples of the step, and `max_offset` if you pass one, so that the reader can reach the end. They're positions, like any offset. `offset_for` and `offset_keeping` always return a stop.
+
+```stet
+import ui/sticky { Outline, Section, Viewport }
+
+fn main() {
+  outline = Outline.new([Section { start: 0, end: 2000, header: 30 }])
+  wheel = Viewport(400, 25, step: 40)
+
+  Console.print("exactly, row 900 is at offset {outline.offset_for(900, Viewport(400, 25))}")
+  Console.print("in steps, it's at {outline.offset_for(900, wheel)}")
+  Console.print("row 1900 is at {outline.offset_for(1900, wheel, max_offset: 1610)}, the end")
+}
+```
+```text
+exactly, row 900 is at offset 870
+in steps, it's at 840
+row 1900 is at 1610, the end
+```
+
+- The *exact* offset is the one that a step of 1 gives, and that the rules above describe. If it's a stop, it stands. Otherwise you get the last stop before it at which the row, or the anchor, isn't behind a header that has left its own place. So the row may sit lower in the viewport.
+- That's usually the nearest stop. But a header that has yielded at the exact offset may cover the row just before it, so don't round an offset yourself.
+- **A step of up to `height - 2 * cap` is safe**: it never leaves the row or the anchor behind a footer or below the viewport, unless `max_offset` stops the view short. That's 200 for the viewport above. A larger step may, and with a cap of half the height or more, no step is sure to be safe.
+- A layout doesn't depend on the step. `layout` and `place_at` take any offset, so a view may glide between stops. `offset_keeping` uses the step of the viewport that `place_at` was given.
+- A step is a `Step`, which is a whole number of 1 or more. A viewport can't be made with less: the call doesn't compile, or it panics. Check a number from outside with `Step.of(n)`, which returns none for those.
+
 ## When space is short
 The lowest `priority` yields first. Among equals the innermost does, and then a footer before a header. So by default the outer sections stay. A priority belongs to a section, so to rank depths, give every section at a depth the same one. To keep the inner ones, use each section's depth as its priority. A header or footer that doesn't fit beside those that outrank it keeps out what ranks below it too.
 
@@ -106,7 +135,7 @@ The one exception is a header or footer that's *too tall*, which means taller th
 - Headers and footers share one cap. So a footer can make a header yield, and that header can flash back between one section's footer and the next's.
 - A header that has yielded returns as soon as it fits. If several sections end together, it can replace an inner one that hasn't slid away.
 - A returning header covers some rows at once, so no offset puts those just below the stack. A jump to one leaves a gap above it, which needn't be the smallest that any offset leaves.
-- With a cap of 100%, the pins may fill the viewport, and leave a row that you jump to out of sight. With a cap under 50%, it's in sight unless `max_offset` stops the jump.
+- With a cap of 100%, the pins may fill the viewport, and leave a row that you jump to out of sight. With a cap under 50% and a safe step, it's in sight unless `max_offset` stops the jump.
 
 ## Speed
 A layout looks only at the sections near the viewport's edges. bench/main.stet measured about 2 µs for each call on a million sections nested 7 deep, and 0.25 s to build that outline. At 1,000 deep with 10 headers pinned, a layout took 0.13 ms and a jump 1.5 ms.
@@ -117,14 +146,17 @@ A layout goes over those sections each time that it lets in a header or footer, 
 
 A jump may try a layout for each header that could be pinned. With 50 headers and 50 footers pinned it took 6 ms, and with 500 of each it took 5 s. A jump to a row in a header or at a body's end also tries one for each nearby change in either stack, if no stack at rest ends there. At 1,000 deep, that took 12 ms.
 
-So the package isn't meant for stacks of hundreds of pins, or ones that cover thousands of sections.
+A step of 1 adds no time. With another, a jump or a kept place takes one more layout for each stop that it tries. That's usually one, and at most one for each step in the cap, and two more. In a small outline, going back past 500 stops took 0.1 ms, and past a million 0.14 s.
+
+So the package isn't meant for stacks of hundreds of pins, or ones that cover thousands of sections or millions of stops.
 
 ## What's proved
-For any list of sections, `Outline.new` accepts it just when they nest, and a failure names sections that really are at fault. `Viewport` works out its share correctly.
+For any list of sections, `Outline.new` accepts it just when they nest, and a failure names sections that really are at fault. `Viewport` works out its share correctly, and keeps its step.
 
 The next two lists hold whatever is folded. They then speak of the sections with the folded bodies cut out, and of a row's position.
 
 For every outline, viewport and offset, at both edges:
+- The layout is the same whatever the step.
 - A pinned header or footer never leaves its own section, and `is_stuck` says whether it has left its own place.
 - The two stacks together never exceed the cap. In each, the pins run outermost first from the edge to the stack's `height`, with no gaps.
 - A header or footer that's too tall is never pinned.
@@ -135,23 +167,24 @@ For every outline, viewport and offset, at both edges:
 
 For every jump by `offset_for`:
 - The offset is between 0 and `max_offset`, or is 0 if that's negative. The row isn't above the viewport, or behind a header that has left its own place.
-- There's no gap above the row if, at any offset up to `max_offset`, a stack at rest ends just at that row. A stack is at rest if each header in it shows in full, and the row is still in its section's body.
-- Otherwise there's a gap only if scrolling one unit further would hide the row or pass `max_offset`. It needn't be the smallest gap that any offset leaves.
-- The row is behind a footer or below the viewport only if the cap is half of the viewport or more, or `max_offset` stopped the jump.
+- The offset is a stop. It's the one that a step of 1 gives, if that's a stop. Otherwise it's before that one, and each stop between them would hide the row.
+- With a step of 1, there's no gap above the row if, at any offset up to `max_offset`, a stack at rest ends just at that row. A stack is at rest if each header in it shows in full, and the row is still in its section's body.
+- Otherwise a step of 1 leaves a gap only if scrolling one unit further would hide the row or pass `max_offset`. It needn't be the smallest gap that any offset leaves.
+- The row is behind a footer or below the viewport only if the step is more than `height - 2 * cap`, or `max_offset` stopped the jump. With a step of 1, the first means a cap of half the viewport or more.
 
 For folding:
 - A change is refused just when it has an unknown number. It then names one, and changes nothing. Otherwise it folds and unfolds just the sections that it names, and keeps every extent.
 - A layout equals that of a new outline in which the folded bodies were cut out by hand, and hidden sections left empty. So it can't depend on the order of changes. A section that's folded, or inside a folded one, is never pinned or listed as having yielded.
 - The position of a row that shows is the number of rows that show before it. It leads back to that row, and rows keep their order. A position always gives a row that shows. A hidden row has the position where the outermost folded section that hides it starts.
 - `hiding` lists just the folded sections that have the row in their bodies, outermost first.
-- `offset_keeping` follows its three rules. Its offset is between 0 and `max_offset`, or is 0 if that's negative. It never leaves the anchor, or the folded section that stands for it, above the viewport or behind a header that has left its own place.
+- `offset_keeping` follows its three rules, and then goes back to a stop just as a jump does. Its offset is a stop between 0 and `max_offset`, or is 0 if that's negative. It never leaves the anchor, or the folded section that stands for it, above the viewport or behind a header that has left its own place. It leaves it behind a footer or below the viewport only if the step is more than `height - 2 * cap`, or the offset is the greatest allowed.
 
 `layout`, `offset_for` and the calls for folding always return, and never panic, unless memory runs out, `row_at` is asked for a row that no Int can hold, or a place comes from an outline with a different number of sections. The proofs take Stet's own library, such as its sorts, on trust.
 
 A layout can't depend on the way that the reader scrolled, since `layout` only reads the outline and its arguments, which the compiler enforces.
 
 ## What's only tested
-No proof compares one offset with the next. These are tested at every offset of generated documents, whose sections are shuffled:
+No proof compares one offset with the next. These are tested with a step of 1, at every offset of generated documents, whose sections are shuffled:
 - With room to spare, headers are where CSS's `position: sticky` would put them, and footers mirror them.
 - Only a higher priority pushes a header or footer out. It moves smoothly and slides all the way out, except when one that had yielded returns, or what wants room at the other edge changes. Apart from those changes, one returns only when a section of at least its priority is over.
 - Where something is too tall, the other pins and every jump are exactly those of a document that has ordinary content in its place.

@@ -406,7 +406,7 @@ fn Outline.back_to_stop(
   step = viewport.step
   if step == 1 or offset == max_offset or offset % step == 0 { return offset }
 
-  // Nothing is hidden at 0, or once target is lower than the cap.
+  // This can't go far, since no header hides target at 0, or from more than the cap above it.
   var stop = offset - offset % step
   while @hides(target, @layout(stop, viewport).headers, stop) {
     invariant 0 <= stop <= offset and stop % step == 0

@@ -75,6 +75,16 @@ test "a header that was sliding off the top comes back into sight when I fold it
   expect after_folding(sections, [0], 590) == 100
 }
 
+test "unfolding a section with no header, just below the stack, scrolls past its body" {
+  sections = [
+    Section { start: 0, end: 900, header: 30 },
+    Section { start: 200, end: 500, header: 0 },
+  ]
+
+  expect after_unfolding(sections, [1], 170) == 470
+  expect Outline.new(sections).offset_for(200, viewport) == 170
+}
+
 test "a negative offset counts as 0" {
   // At 0 the first header is pinned. Below it is row 30, or row 90 if the second section is folded.
   sections = [Section { start: 0, end: 900, header: 30 }, Section { start: 30, end: 90, header: 0 }]
