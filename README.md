@@ -153,22 +153,22 @@ So the package isn't meant for stacks of hundreds of pins, or ones that cover th
 ## What's proved
 For any list of sections, `Outline.new` accepts it just when they nest, and a failure names sections that really are at fault. `Viewport` works out its share correctly, and keeps its step.
 
-The next two lists hold whatever is folded. They then speak of the sections with the folded bodies cut out, and of a row's position.
+The rules for layouts and jumps hold with folds too. Read them then as being about the document with the folded bodies cut out.
 
 For every outline, viewport and offset, at both edges:
 - The layout is the same whatever the step.
 - A pinned header or footer never leaves its own section, and `is_stuck` says whether it has left its own place.
 - The two stacks together never exceed the cap. In each, the pins run outermost first from the edge to the stack's `height`, with no gaps.
 - A header or footer that's too tall is never pinned.
-- A pin shows in full, unless it's against the end of its section's body, or its stack is against a header or footer of at least its priority that isn't too tall.
-- Every section that the reader is inside has a pin or is listed as having yielded, and never both. No other section is listed, except one that starts or ends just where the stack does. The reader is inside a section if the stack ends past its first row and before its footer, or for footers, the same upside down. This leaves out sections with no body, or with no header or footer for that edge.
+- A pin shows in full unless something is pushing it out. That's either the end of its section's body, or an arriving header or footer that has at least its priority and isn't too tall.
+- If a section has a header and a body, and the reader is inside it, its header is pinned or listed as having yielded, and never both. The reader is inside if the stack ends below the section's start and above the end of its body. No other section is pinned or listed, unless the stack ends exactly at one of those two places. Footers follow the same rule upside down.
 - Apart from what's too tall, nothing yields while something of a lower priority is pinned.
-- Apart from what's too tall, nothing yields unless a header or footer of at least its priority would fit the cap alone, but not beside the pins, counted at their full heights. That one has yielded too, or is touching a stack. So one that's too tall is never the only reason that another yields.
+- Apart from what's too tall, a header or footer yields only for lack of room. Either it doesn't fit beside the pins, counted at their full heights, or another of at least its priority doesn't. That other has yielded too or is touching a stack, and is never one that's too tall.
 
 For every jump by `offset_for`:
 - The offset is between 0 and `max_offset`, or is 0 if that's negative. The row isn't above the viewport, or behind a header that has left its own place.
-- The offset is a stop. It's the one that a step of 1 gives, if that's a stop. Otherwise it's before that one, and each stop between them would hide the row.
-- With a step of 1, there's no gap above the row if, at any offset up to `max_offset`, a stack at rest ends just at that row. A stack is at rest if each header in it shows in full, and the row is still in its section's body.
+- The offset is a stop. If the exact offset is a stop, you get that. Otherwise you get the last stop before it at which no header hides the row.
+- With a step of 1, there's no gap above the row if some offset up to `max_offset` puts it just below a stack *at rest*. That's a stack whose headers all show in full, and whose sections all have the row in their bodies. The jump may still pick another offset with no gap, at which the header of a section that has just ended is sliding away.
 - Otherwise a step of 1 leaves a gap only if scrolling one unit further would hide the row or pass `max_offset`. It needn't be the smallest gap that any offset leaves.
 - The row is behind a footer or below the viewport only if the step is more than `height - 2 * cap`, or `max_offset` stopped the jump. With a step of 1, the first means a cap of half the viewport or more.
 
@@ -177,9 +177,16 @@ For folding:
 - A layout equals that of a new outline in which the folded bodies were cut out by hand, and hidden sections left empty. So it can't depend on the order of changes. A section that's folded, or inside a folded one, is never pinned or listed as having yielded.
 - The position of a row that shows is the number of rows that show before it. It leads back to that row, and rows keep their order. A position always gives a row that shows. A hidden row has the position where the outermost folded section that hides it starts.
 - `hiding` lists just the folded sections that have the row in their bodies, outermost first.
-- `offset_keeping` follows its three rules, and then goes back to a stop just as a jump does. Its offset is a stop between 0 and `max_offset`, or is 0 if that's negative. It never leaves the anchor, or the folded section that stands for it, above the viewport or behind a header that has left its own place. It leaves it behind a footer or below the viewport only if the step is more than `height - 2 * cap`, or the offset is the greatest allowed.
+- `offset_keeping` follows the three rules under [Folding](#folding), and then goes back to a stop just as a jump does. Its offset is a stop between 0 and `max_offset`, or is 0 if that's negative.
+- It never leaves the anchor above the viewport, or behind a header that has left its own place. It leaves it behind a footer or below the viewport only if the step is more than `height - 2 * cap`, or the offset is the greatest allowed. If the anchor is now hidden, this holds for the start of the outermost folded section that hides it.
 
-`layout`, `offset_for` and the calls for folding always return, and never panic, unless memory runs out, `row_at` is asked for a row that no Int can hold, or a place comes from an outline with a different number of sections. The proofs take Stet's own library, such as its sorts, on trust.
+`layout`, `offset_for` and the calls for folding always return, and never panic, unless memory runs out, `row_at` is asked for a row that no Int can hold, or a place comes from an outline with a different number of sections.
+
+All of this is about arguments that fit their types. One that doesn't fit won't compile, or panics in your own code, so check these first:
+- A row that you jump to, a section's number, and every extent and height must be from 0 to 2^56. So a section number of -1 panics, and doesn't fail with `UnknownSection`. So does a jump to the negative row that `row_at` gives while a view bounces. `Size.of(n)` returns none for those.
+- A viewport's cap can't be more than its height, nor its percent outside 0 to 100.
+
+The proofs take Stet's own library, such as its sorts, on trust.
 
 A layout can't depend on the way that the reader scrolled, since `layout` only reads the outline and its arguments, which the compiler enforces.
 
