@@ -377,6 +377,13 @@ pub fn Outline.offset_for(self, row: Size, viewport: Viewport, max_offset: Int? 
   claim if is_stop(wanted, viewport, max_offset) { result == wanted }
   claim @is_last_stop(result, position, wanted, viewport, max_offset)
 
+  // If any offset that's allowed is at rest for the row, the exact one is the least of those.
+  claim every offset in 0..=max(limit, 0) {
+    if @rests_at(position, offset, viewport) {
+      wanted <= offset and @rests_at(position, wanted, viewport)
+    }
+  }
+
   // A footer can cover the row only if the step is large for the viewport, or the jump was cut
   // short.
   claim @is_above_footers(position, result, viewport)
@@ -810,7 +817,7 @@ spec fn is_within(inner: Pin, outer: Pin, sections: [Section]) -> Bool {
   b.start + b.header <= a.start and a.end <= b.end - b.footer
 }
 
-// No pin is sliding, or about to. The stack ends at row.
+// No pin is sliding, or belongs to a section whose body is over at row.
 spec fn is_at_rest(stack: Stack, row: Int, sections: [Section]) -> Bool {
   every pin in stack.pins {
     sections.get(pin.section) is some(section)
@@ -836,6 +843,14 @@ spec fn Outline.shows_folded(self, id: Int) -> Bool {
 spec fn Outline.is_in_sight(self, position: Int, offset: Int, viewport: Viewport) -> Bool {
   0 <= offset <= position <= Int.max_value()
     and not @is_behind(position, @layout(offset, viewport).headers, offset)
+}
+
+// The offset is at rest for the position: the headers come down to it without hiding it, they all
+// show in full, and it comes before the end of each one's body.
+spec fn Outline.rests_at(self, position: Int, offset: Int, viewport: Viewport) -> Bool {
+  @is_in_sight(position, offset, viewport)
+    and position <= offset + @layout(offset, viewport).headers.height
+    and is_at_rest(@layout(offset, viewport).headers, position, @shown)
 }
 
 // The position isn't behind a footer or below the viewport.

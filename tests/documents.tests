@@ -47,6 +47,13 @@ pub fn is_inside(inner: Section, outer: Section) -> Bool {
   outer.start + outer.header <= inner.start and inner.end <= outer.end - outer.footer
 }
 
+// Gives each section a higher priority than those around it.
+pub fn ranked_by_depth(sections: [Section]) -> List<Section> {
+  sections.map(inner => {
+    Section { ..inner, priority: sections.count(outer => is_inside(inner, outer)) }
+  })
+}
+
 // One edge of the viewport, turned so that it's the top. A rule about headers can then be tried on
 // footers too, while the two share a cap.
 pub data View { sections: List<Section>, offset: Int, stack: Stack, opposite: Claimants }

@@ -1,5 +1,5 @@
 import sticky { Outline, Section, Stack, Viewport }
-import ./documents { Room, Step, document, height_of }
+import ./documents { Room, Step, document, height_of, ranked_by_depth }
 
 const viewport = Viewport { height: 200, cap: 50 }
 
@@ -63,12 +63,14 @@ fn hides(sections: [Section], stack: Stack, offset: Int, row: Int) -> Bool {
   })
 }
 
-// Whether the stack ends just at row, with nothing in it sliding or about to.
+// Whether the stack comes down to row without hiding it, with nothing in it sliding or over.
 fn rests_at(sections: [Section], stack: Stack, offset: Int, row: Int) -> Bool {
-  offset + stack.height == row and stack.pins.all(pin => {
-    section = sections[pin.section]
-    pin.visible == section.header and row < section.end - section.footer
-  })
+  row <= offset + stack.height
+    and not hides(sections, stack, offset, row)
+    and stack.pins.all(pin => {
+      section = sections[pin.section]
+      pin.visible == section.header and row < section.end - section.footer
+    })
 }
 
 // Jumps to every row, and compares each result with a search of all the offsets up to max_offset.
@@ -80,8 +82,11 @@ fn expect_best_offsets(sections: [Section], view: Viewport, max_offset: Int = 1 
     last = max_offset.clamp(0, row)
     expect 0 <= found <= last and not hides(sections, stacks[found], found, row)
 
-    // An earlier offset would have a taller stack above the row.
-    for offset in 0..found { expect not rests_at(sections, stacks[offset], offset, row) }
+    for offset in 0..=last {
+      if rests_at(sections, stacks[offset], offset, row) {
+        expect found <= offset and rests_at(sections, stacks[found], found, row)
+      }
+    }
 
     if row <= found + stacks[found].height { continue }
 
@@ -99,6 +104,10 @@ test "a row lands exactly if any offset lets it" (steps: List<Step>, cap: Room, 
 
 test "so does a row among headers that are too tall" (steps: List<Step>, cap: Room, rest: Room) {
   expect_best_offsets(document(steps, tallest: cap + 1), Viewport { height: cap + rest, cap })
+}
+
+test "so does a row when inner sections come first" (steps: List<Step>, cap: Room, rest: Room) {
+  expect_best_offsets(ranked_by_depth(document(steps)), Viewport { height: cap + rest, cap })
 }
 
 test "a row lands exactly if any offset within a limit lets it" (
