@@ -17,6 +17,7 @@ There are none.
 11. Every offset that I'm given is one that my view can stop at.
 12. With a step of 1, every answer is the exact one, as if there were no steps.
 13. The step never changes what's pinned at an offset.
+14. If some offset that's allowed is at rest for my row, a jump with a step of 1 ends at the least of those.
 
 ## Other rules
 - A header or footer is too tall if its own height is more than the viewport's cap. It's never pinned, and scrolls by like ordinary content. The rest are pinned, slide and yield as if it had never asked for a place, and jumps follow those stacks.
@@ -33,7 +34,7 @@ There are none.
 - A header or footer takes its full height from the cap, even while it slides. So nothing returns to the room that it frees until it has slid all the way out.
 - A header that yields to an arriving one is pushed out by it, however short the arriving section is, and so is a footer. Every other yield or return happens at once.
 - A returning header covers some rows at once, so no offset puts those just below the stack. A jump to one stops just before the header returns.
-- If several offsets put a row just below the stack, a jump prefers the tallest stack in which nothing is sliding.
+- An offset is at rest for a row if the stack comes down to the row without hiding it, every pinned header shows in full, and the row comes before the end of each pinned section's body. If none that's allowed is at rest, a jump may end under a header that's sliding, or whose section is over.
 - A jump that can't be exact needn't leave the smallest gap.
 - A cap of 100% may fill the viewport, and leave a row that's jumped to out of sight.
 - A jump takes no account of footers. They can cover the row only if the step is more than the viewport's height less twice its cap, or `max_offset` stopped the jump short.

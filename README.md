@@ -43,6 +43,8 @@ Rows, positions and heights are whole numbers in one unit of your choice, such a
 | `outline.layout(offset, viewport)` | Returns two stacks, `headers` and `footers`. Each has its `pins`, outermost first, the `height` that they cover, and the sections that `yielded`. A pin has its `section`, its `top` in the viewport, how much of it is `visible`, and `is_stuck`, which is false while it's still at its own place. |
 | `outline.offset_for(row, viewport, max_offset)` | Returns the offset that puts `row` just below the headers. For a row in a header, that header is still at its own place. It may have joined the stack. If it hasn't, as when it's folded or has yielded, its earlier rows can be out of sight, so jump to the section's `start` to see the header from its top. A jump to a hidden row goes to the start of the outermost folded section that hides it. `max_offset` is optional, and says how far your view can scroll. If it's negative, as for a document that's shorter than the viewport, it counts as 0. |
 
+Several offsets may put a row just below the headers. One is *at rest* for the row if the stack comes down to the row without hiding it, every pinned header shows in full, and the row comes before the end of each pinned section's body. If any offset from 0 to `max_offset` is at rest, a jump takes the least of those, which has the most above the row. Only if none is may it end under a header that's sliding, or whose section is over.
+
 ## Folding
 A folded section keeps its header and footer. Its body, with every section in it, is hidden and takes no room. Layouts and jumps are those of the same document with the folded bodies cut out, so a folded or hidden section is never pinned or listed as having yielded. Sections keep their numbers, and `outline.sections` keeps the extents that you gave.
 
@@ -168,7 +170,7 @@ For every outline, viewport and offset, at both edges:
 For every jump by `offset_for`:
 - The offset is between 0 and `max_offset`, or is 0 if that's negative. The row isn't above the viewport, or behind a header that has left its own place.
 - The offset is a stop. If the exact offset is a stop, you get that. Otherwise you get the last stop before it at which no header hides the row.
-- With a step of 1, there's no gap above the row if some offset up to `max_offset` puts it just below a stack *at rest*. That's a stack whose headers all show in full, and whose sections all have the row in their bodies. The jump may still pick another offset with no gap, at which the header of a section that has just ended is sliding away.
+- If any offset from 0 to `max_offset` is [at rest](#the-calls) for the row, the exact offset is the least of those. So a step of 1 then leaves no gap above the row.
 - Otherwise a step of 1 leaves a gap only if scrolling one unit further would hide the row or pass `max_offset`. It needn't be the smallest gap that any offset leaves.
 - The row is behind a footer or below the viewport only if the step is more than `height - 2 * cap`, or `max_offset` stopped the jump. With a step of 1, the first means a cap of half the viewport or more.
 
@@ -197,8 +199,7 @@ No proof compares one offset with the next. These are tested with a step of 1, a
 - Where something is too tall, the other pins and every jump are exactly those of a document that has ordinary content in its place.
 - Ties are broken as described. Those that yielded are listed outermost first, and none twice.
 - The order of the sections changes only their numbers.
-- A jump leaves no gap whenever any offset avoids one. That includes a row in a header, and a stack in which a header is sliding, which the proof leaves out. Generated documents seldom need the search for a sliding stack, so it mostly rests on examples.
-- Of several exact offsets, a jump never passes over a taller stack that's at rest.
+- A jump leaves no gap whenever any offset avoids one. That includes a row for which no offset is at rest, which the proof leaves out. Generated documents seldom need the search for a sliding stack, so it mostly rests on examples.
 
 With folds, a jump is proved to keep its promises, but it's only tested that it picks the very same offset as in a document that was cut by hand. So is that `hiding` lists no section twice. Both are compared with a plain model, at every row of generated documents, after each of several changes.
 

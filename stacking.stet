@@ -333,6 +333,10 @@ pub fn all_yielded(pile: Pile, edge: Edge) -> List<Band> {
 // are tallest first, and the last is 0. A band that row cuts through counts only as far as row.
 pub fn heights_above(row: Position, bands: [Band], cap: Size) -> List<Size> {
   claim every height in result { height <= cap }
+  claim every j in 0..result.size {
+    every i in 0..j { result[j] <= result[i] }
+  }
+
   claim every lowest: Band? {
     height_over(row, bands, lowest) > cap
       or any height in result { height == height_over(row, bands, lowest) }
@@ -342,6 +346,7 @@ pub fn heights_above(row: Position, bands: [Band], cap: Size) -> List<Size> {
   var heights: List<Size> = [0], total = 0
   for at, band in reverse around {
     invariant total == around[at..].sum(it => part_above(row, it))
+    invariant heights.is_sorted() and every height in heights { height <= total }
     invariant every first in at..=around.size {
       any height in heights { height == around[first..].sum(it => part_above(row, it)) }
     }

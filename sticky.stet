@@ -315,8 +315,10 @@ pub fn Outline.layout(self, offset: Int, viewport: Viewport) -> Layout {
   }
 
   // This is for `offset_for`, which tries each height that a stack at rest could have.
-  claim if is_at_rest(result.headers, top_row, @shown) {
-    @can_rest_on(top_row, result.headers.height, viewport.cap)
+  claim every row in offset..=top_row {
+    if is_at_rest(result.headers, row, @shown) and not @is_behind(row, result.headers, offset) {
+      @can_rest_on(row, row - offset, viewport.cap)
+    }
   }
 
   prove height_over(offset, those_that_fit(@headers.bands, viewport.cap), none) == 0
@@ -354,6 +356,9 @@ pub fn Outline.layout(self, offset: Int, viewport: Viewport) -> Layout {
 // Returns the offset that brings row just below the headers. If row is part of a header, that
 // header is still at its own place, and may have joined the stack. If row is hidden, it's the start
 // of the outermost folded section that hides it that's brought there.
+//
+// It's the least offset that's at rest, if any is. That means that each pinned header shows in
+// full, and that row comes before the end of its section's body.
 //
 // Where a header that had yielded returns and the stack grows over row at once, it returns the
 // offset just before that. An offset that isn't a stop goes back to one. Pass max_offset if the
@@ -454,6 +459,13 @@ fn Outline.exact_offset_for(self, target: Size, viewport: Viewport, max_offset: 
     }
   }
 
+  // If any of them is at rest, it's the least of those.
+  claim every offset in 0..=max(max_offset, 0) {
+    if @rests_at(target, offset, viewport) {
+      result <= offset and @rests_at(target, result, viewport)
+    }
+  }
+
   // A footer can cover the row only if the cap is half of the viewport or more, or the jump was cut
   // short.
   claim target < result + viewport.height - @layout(result, viewport).footers.height
@@ -477,22 +489,32 @@ fn Outline.exact_offset_for(self, target: Size, viewport: Viewport, max_offset: 
     }
   }
 
+  prove every offset in 0..=last {
+    if @rests_at(target, offset, viewport) { heights.has(target - offset) }
+  }
+
+  // One that lands under a header that's sliding or over will do only if none is at rest.
+  var first_landing: Int? = none
   for at, height in heights {
-    invariant every offset in 0..=max_offset {
-      if @layout(offset, viewport) returns other {
-        offset + other.headers.height != target or not heights[..at].has(other.headers.height)
-      }
+    invariant every offset in 0..=last {
+      if @rests_at(target, offset, viewport) { not heights[..at].has(target - offset) }
+    }
+
+    invariant if first_landing is some(offset) {
+      offset <= last and @lands(target, offset, viewport)
     }
 
     offset = target - height
-    if offset <= last and @lands(target, offset, viewport) { return offset }
+    if offset > last { continue }
+
+    headers = @layout(offset, viewport).headers
+    if offset + headers.height < target or @hides(target, headers, offset) { continue }
+    if @are_at_rest(headers, target) { return offset }
+    if first_landing is none { first_landing = offset }
   }
 
-  prove every offset in 0..=max_offset {
-    if @layout(offset, viewport) returns other {
-      offset + other.headers.height != target or not is_at_rest(other.headers, target, @shown)
-    }
-  }
+  prove every offset in 0..=last { not @rests_at(target, offset, viewport) }
+  if first_landing is some(offset) { return offset }
 
   // No stack is tall enough to hide target at low. At high it's hidden, or can't be scrolled to.
   var low = min(target - viewport.cap, last), high = last + 1
@@ -542,6 +564,17 @@ fn Outline.offset_while_sliding(self, target: Size, viewport: Viewport, last: Si
 fn Outline.lands(self, target: Int, offset: Int, viewport: Viewport) -> Bool {
   headers = @layout(offset, viewport).headers
   target <= offset + headers.height and not @hides(target, headers, offset)
+}
+
+// Whether each of the headers shows in full, and target comes before the end of its section's body.
+fn Outline.are_at_rest(self, headers: Stack, target: Int) -> Bool {
+  proved require every pin in headers.pins { pin.section < @sections.size }
+  claim result == is_at_rest(headers, target, @shown)
+
+  headers.pins.all(pin => {
+    section = @folds.cut_out(@sections[pin.section])
+    pin.visible == section.header and target < section.body_end()
+  })
 }
 
 // Whether the headers reach below target. A pin that's still at its own place hides nothing.

@@ -206,33 +206,54 @@ proof fn only_an_arrival_blocks(at: Int, next: Band, pile: Pile, edge: Edge, roo
   is_known_already(at, next, pile, edge)
 }
 
-// A pile that has nothing sliding is as tall as the bands around its line that are let in.
-pub proof fn rests_on_all_around(pile: Pile, edge: Edge) {
+// As far as row, a pile that has nothing sliding is as tall as the bands around row that are let
+// in. It may go on past row, with bands that are still at their own places.
+pub proof fn rests_on_all_around(row: Int, pile: Pile, edge: Edge) {
   require are_nested(edge.bands), is_sound(pile, edge), is_stacked(pile, edge)
-  require is_complete(pile, edge), is_ranked(pile)
-  require every it in pile.placed { it.visible == it.band.height and pile.line < it.band.limit }
-  claim pile.line - edge.position == height_over(pile.line, edge.bands, pile.lowest)
+  require is_complete(pile, edge), is_ranked(pile), is_chain(pile)
+  require edge.position <= row <= pile.line
+  require every it in pile.placed { rests_over(row, it) }
+  claim row - edge.position == height_over(row, edge.bands, pile.lowest)
 
   bands = pile.placed.map(it => it.band)
-  stack_up(pile.placed.size, pile, edge)
-  prove every band in bands {
-    is_over(band, pile.line, pile.lowest) and band.start + band.height <= pile.line
+  stack_up(row, pile.placed.size, pile, edge)
+
+  // If the pile goes on past row, then row is in a placed band, and whatever is around it is too.
+  prove every band in edge.bands {
+    if band.start < row < band.limit { pile.line < band.limit }
+  } by {
+    if row < pile.line {
+      last = pile.placed[pile.placed.size - 1]
+      prove last.band.start < pile.line < last.band.limit
+      prove every it in pile.placed { pile.line < it.band.limit }
+    }
   }
 
-  same_height_over(pile.line, bands, edge.bands, pile.lowest)
-  prove height_over(pile.line, bands, pile.lowest) == bands.sum(band => band.height)
+  same_height_over(row, bands, edge.bands, pile.lowest)
+  prove height_over(row, bands, pile.lowest) == bands.sum(band => max(part_above(row, band), 0))
 }
 
-proof fn stack_up(count: Int, pile: Pile, edge: Edge) {
-  require is_stacked(pile, edge), 0 <= count <= pile.placed.size
-  require every it in pile.placed { it.visible == it.band.height }
-  claim line_after(count, pile, edge)
-    == edge.position + pile.placed[..count].sum(it => it.band.height)
+// The band shows in full, isn't over at row, and doesn't hide it.
+spec fn rests_over(row: Int, placed: Placed) -> Bool {
+  placed.visible == placed.band.height
+    and row < placed.band.limit
+    and (placed.position == placed.band.start or placed.position + placed.band.height <= row)
+}
+
+proof fn stack_up(row: Int, count: Int, pile: Pile, edge: Edge) {
+  require is_stacked(pile, edge), 0 <= count <= pile.placed.size, edge.position <= row
+  require every it in pile.placed { rests_over(row, it) and it.band.start <= it.position }
+  claim min(row, line_after(count, pile, edge))
+    == edge.position + pile.placed[..count].sum(it => max(part_above(row, it.band), 0))
+  claim if row < line_after(count, pile, edge) {
+    any it in pile.placed { it.band.start <= row < it.band.start + it.band.height }
+  }
+
   claim every j in 0..count {
     every i in 0..j { pile.placed[i].band.start < pile.placed[j].band.start }
   }
 
-  if count > 0 { stack_up(count - 1, pile, edge) }
+  if count > 0 { stack_up(row, count - 1, pile, edge) }
 }
 
 // Two lists in order of start give the same height if they agree on which bands are over row.

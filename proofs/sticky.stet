@@ -168,19 +168,22 @@ proof fn priorities_match(
   }
 }
 
-// The stack's pins are whole, and their sections go on past the row where it ends.
+// A stack that's at rest for a row is as tall, as far as that row, as some of the headers around
+// it.
 proof fn rests_on_sections(outline: Outline, stack: Stack, pile: Pile, edge: Edge, cap: Size) {
   require shows(stack, pile, edge, :top, edge.position), are_from(edge.bands, :top, outline.shown)
   require are_nested(edge.bands), is_sound(pile, edge), is_stacked(pile, edge)
-  require is_complete(pile, edge), is_ranked(pile)
+  require is_complete(pile, edge), is_ranked(pile), is_chain(pile)
   require is_near(edge, outline.headers.bands, cap), pile.reserved <= cap
-  claim if is_at_rest(stack, pile.line, outline.shown) {
-    outline.can_rest_on(pile.line, stack.height, cap)
-  }
-
-  if is_at_rest(stack, pile.line, outline.shown) {
-    rests_on_all_around(pile, edge)
-    same_height_over(pile.line, edge.bands, those_that_fit(outline.headers.bands, cap), pile.lowest)
+  claim every row in edge.position..=pile.line {
+    if is_at_rest(stack, row, outline.shown) and not outline.is_behind(row, stack, edge.position) {
+      outline.can_rest_on(row, row - edge.position, cap)
+    }
+  } by {
+    if is_at_rest(stack, row, outline.shown) and not outline.is_behind(row, stack, edge.position) {
+      rests_on_all_around(row, pile, edge)
+      same_height_over(row, edge.bands, those_that_fit(outline.headers.bands, cap), pile.lowest)
+    }
   }
 }
 
