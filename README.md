@@ -146,7 +146,7 @@ Folds don't slow those calls. With 140,000 of the million sections folded, or al
 
 A layout goes over those sections each time that it lets in a header or footer, which is usually once for each pin. If the stack covers many sections that all have different priorities, it may let in each of them in turn. That took 0.4 ms for 500 sections, and 1.6 s for 33,000.
 
-A jump may try a layout for each header that could be pinned. With 50 headers and 50 footers pinned it took 6 ms, and with 500 of each it took 5 s. A jump to a row in a header or at a body's end also tries one for each nearby change in either stack, if no stack at rest ends there. At 1,000 deep, that took 12 ms.
+A jump may try a layout for each header that could be pinned. With 50 headers and 50 footers pinned it took 6 ms, and with 500 of each it took 5 s. It tries them all if no offset is at rest, as at a section's end when inner sections come first. At 1,000 deep, that took 3 ms with 21 headers pinned, and 2 s with 500. A jump to a row in a header or at a body's end also tries one for each nearby change in either stack, if none of those comes down to the row. At 1,000 deep, that took 12 ms.
 
 A step of 1 adds no time. With another, a jump or a kept place takes one more layout for each stop that it tries. That's usually one, and at most one for each step in the cap, and two more. In a small outline, going back past 500 stops took 0.1 ms, and past a million 0.14 s.
 

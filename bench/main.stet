@@ -115,6 +115,13 @@ fn measure_sliding(depth: Size) {
   measure_jump("sliding, {depth} deep", sections, end, viewport)
 }
 
+// Inner sections come first, so no offset is at rest for the row after the innermost. The first
+// stack that a jump tries comes down to that row, but it has to try all the others too.
+fn measure_restless(depth: Size, view: Viewport) {
+  sections = chain(depth).map(section => Section { ..section, footer: 0 })
+  measure_jump("nothing at rest, {depth} deep", sections, 60 * (depth + 1), view)
+}
+
 // A header has room only between two footers. It hides the row at every stop from the exact offset
 // back to the first footer, so a jump tries them all.
 fn measure_going_back(stops: Size) {
@@ -175,6 +182,8 @@ fn main() {
   measure_crowded(100)
   measure_crowded(1000)
   measure_sliding(1000)
+  measure_restless(1000, viewport)
+  measure_restless(1000, Viewport(10_000, 100))
   measure_going_back(500)
   measure_going_back(1_000_000)
   measure_covering(8)
