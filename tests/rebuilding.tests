@@ -1,0 +1,42 @@
+// A place outlives the outline that it was noted in, as when an editor rebuilds that.
+
+import sticky { Outline, Place, Section, Viewport }
+import ./cutting { folded_outline }
+
+const whole = Section { start: 0, end: 2000, header: 30, footer: 25 }
+const first = Section { start: 100, end: 600, header: 20 }
+const second = Section { start: 600, end: 1975, header: 20 }
+
+fn place_at(offset: Int) -> Place {
+  Outline.new([whole, first, second]).place_at(offset, Viewport { height: 400, cap: 100 })
+}
+
+test "a section that has taken a pinned one's number isn't my anchor" {
+  expect folded_outline([whole, second, first], [1]).offset_keeping(place_at(300)) == 300
+  expect folded_outline([whole, second, first], [2]).offset_keeping(place_at(300)) == 70
+}
+
+test "an outline with fewer sections takes my place" {
+  expect Outline.new([whole]).offset_keeping(place_at(300)) == 300
+  expect Outline.new([]).offset_keeping(place_at(1000)) == 1000
+}
+
+test "so does one with more" {
+  sections = [whole, first, second, Section { start: 2000, end: 2500, header: 20 }]
+  expect Outline.new(sections).offset_keeping(place_at(1000)) == 1000
+  expect folded_outline(sections, [1]).offset_keeping(place_at(1000)) == 520
+}
+
+test "a pinned header is my anchor only if its extent, header and footer are the same" {
+  // At 555 the first part's header is sliding away, 25 below the top, with row 600 just below it.
+  (rebuilt, offset): (Section, Int) = each(
+    (first, 70),
+    (Section { ..first, priority: 1 }, 70),
+    (Section { ..first, start: 90 }, 65),
+    (Section { ..first, end: 590 }, 85),
+    (Section { ..first, header: 25 }, 80),
+    (Section { ..first, footer: 10 }, 85),
+  )
+
+  expect folded_outline([whole, rebuilt, second], [1]).offset_keeping(place_at(555)) == offset
+}
