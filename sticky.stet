@@ -71,10 +71,14 @@ pub type Place {
   pub readonly headers: Stack,
   pub readonly row: Int,
   pub readonly section_count: Size,
+
+  // Each pin's section, since its number may mean another in an outline that has been rebuilt.
+  pub readonly pinned: List<Section>,
 }
   claim @row >= 0 and @headers.height <= @viewport.cap and every pin in @headers.pins {
     pin.section < @section_count and -max_size <= pin.top <= @viewport.cap
   }
+  claim @pinned.size == @headers.pins.size
 
 // A row to keep in sight, and how far it was below the top of the viewport.
 data Anchor { row: Int, top: Int }
@@ -599,6 +603,7 @@ pub fn Outline.place_at(self, offset: Int, viewport: Viewport) -> Place {
 
   spec position = min(max(offset, 0), @position_of(Int.max_value()))
   claim result.headers == @layout(position, viewport).headers
+  claim every at, pin in result.headers.pins { result.pinned[at] == @sections[pin.section] }
   claim @shows_row(result.row) and @position_of(result.row) == position + result.headers.height
 
   start = offset.clamp(0, @position_of(Int.max_value()))  // There's no row beyond that.
@@ -606,6 +611,7 @@ pub fn Outline.place_at(self, offset: Int, viewport: Viewport) -> Place {
   Place {
     viewport,
     row: @folds.row_at(start + headers.height),
+    pinned: headers.pins.map(pin => @sections[pin.section]),
     headers,
     section_count: @sections.size,
   }
@@ -616,7 +622,6 @@ pub fn Outline.place_at(self, offset: Int, viewport: Viewport) -> Place {
 // would be out of sight there, it's the offset of a jump to the anchor. Like a jump, it goes back
 // to a stop of the place's viewport.
 pub fn Outline.offset_keeping(self, place: Place, max_offset: Int? = none) -> Int {
-  require place.section_count == @sections.size
   claim never panics
   claim terminates
 
@@ -658,11 +663,10 @@ pub fn Outline.offset_keeping(self, place: Place, max_offset: Int? = none) -> In
 // The anchor is a pinned header that's now folded and still shows, or else the row below them all.
 // A folded section is never pinned, so one that's folded now wasn't before.
 fn Outline.anchor_of(self, place: Place) -> Anchor {
-  require place.section_count == @sections.size
-  claim if any pin in place.headers.pins { @shows_folded(pin.section) } {
-    any pin in place.headers.pins {
-      @shows_folded(pin.section)
-        and result.row == @sections[pin.section].start
+  claim if any at, pin in place.headers.pins { @shows_folded(pin.section, place.pinned[at]) } {
+    any at, pin in place.headers.pins {
+      @shows_folded(pin.section, place.pinned[at])
+        and result.row == place.pinned[at].start
         and result.top == pin.top
     }
   } else {
@@ -867,9 +871,14 @@ spec fn is_index_of(index: Index, side: Side, sections: [Section]) -> Bool {
 
 spec fn Outline.shows_row(self, row: Int) -> Bool { not is_hidden(row, @sections, @folds.folded) }
 
-// The section is folded, and its first row isn't hidden.
-spec fn Outline.shows_folded(self, id: Int) -> Bool {
-  @folds.folded.get(id) == true and @sections.get(id) is some(section) and @shows_row(section.start)
+// The section has the extent, header and footer that were noted. It's folded, and its first row
+// isn't hidden.
+spec fn Outline.shows_folded(self, id: Int, noted: Section) -> Bool {
+  @sections.get(id) is some(section)
+    and (section.start, section.end) == (noted.start, noted.end)
+    and (section.header, section.footer) == (noted.header, noted.footer)
+    and @folds.folded.get(id) == true
+    and @shows_row(section.start)
 }
 
 // The position isn't above the viewport, or behind a header that has left its own place.

@@ -2,8 +2,7 @@
 
 import sticky { Outline, Section, Viewport }
 import ./cutting {
-  chapter, cut_by_hand, folded_outline, hiders, numbers_of, positions_of_rows, rows_that_show,
-  some_folded,
+  chapter, cut_by_hand, folded_outline, numbers_of, positions_of_rows, rows_that_show, some_folded,
 }
 import ./documents { Room, Step, document, height_of }
 
@@ -128,6 +127,51 @@ fn Plain.is_in_sight(self, position: Int, offset: Int, view: Viewport) -> Bool {
   })
 }
 
+// A row may be beyond this document, if it's from another.
+fn Plain.position_of(self, row: Int) -> Int {
+  last = @positions.size - 1
+  if row <= last { @positions[row] } else { @positions[last] + row - last }
+}
+
+fn Plain.hides(self, row: Int) -> Bool { row < @positions.size and not @rows.has(row) }
+
+fn shape_of(section: Section) -> [Size; 4] {
+  [section.start, section.end, section.header, section.footer]
+}
+
+fn plain_of(outline: Outline) -> Plain {
+  Plain(outline.sections, List<Bool>.filled_by(outline.sections.size, id => outline.is_folded(id)))
+}
+
+// Notes the place at each offset of the first outline, and keeps it in the second.
+fn expect_three_rules(first: Outline, second: Outline, view: Viewport, limit: i8?) {
+  max_offset = if limit is some(it) { Int(it) / 4 } else { Int.max_value() }
+  (before, after) = (plain_of(first), plain_of(second))
+  for offset in -1..before.rows.size {
+    stack = before.outline.layout(max(offset, 0), view).headers
+    var row = before.rows[max(offset, 0) + stack.height], top: Int = stack.height
+    for pin in stack.pins {
+      id = before.numbers[pin.section]
+      if after.numbers.has(id)
+          and second.is_folded(id)
+          and shape_of(second.sections[id]) == shape_of(first.sections[id]) {
+        row = first.sections[id].start
+        top = pin.top
+      }
+    }
+
+    position = after.position_of(row)
+    steady = max(min(position - top, max_offset), 0)
+    found = second.offset_keeping(first.place_at(offset, view), max_offset)
+    expect 0 <= found <= max(max_offset, 0) and after.is_in_sight(position, found, view)
+    if not after.hides(row) and after.is_in_sight(position, steady, view) {
+      expect found == steady
+    } else {
+      expect found == after.outline.offset_for(position, view, max_offset)
+    }
+  }
+}
+
 test "the next offset follows the three rules, and never loses my anchor" (
   steps: List<Step>,
   choices: (u64, u64),
@@ -136,33 +180,24 @@ test "the next offset follows the three rules, and never loses my anchor" (
   limit: i8?,
 ) {
   sections = document(steps)
-  view = Viewport { height: cap + rest, cap }
-  max_offset = if limit is some(it) { Int(it) / 4 } else { Int.max_value() }
   (was, now) = (some_folded(sections, choices.0), some_folded(sections, choices.1))
-  (before, after) = (Plain(sections, was), Plain(sections, now))
   first = folded_outline(sections, numbers_of(was))
   var second = copy first
   second.change(fold: numbers_of(now), unfold: numbers_of(was))
+  expect_three_rules(first, second, Viewport { height: cap + rest, cap }, limit)
+}
 
-  for offset in -1..before.rows.size {
-    stack = before.outline.layout(max(offset, 0), view).headers
-    var row = before.rows[max(offset, 0) + stack.height], top: Int = stack.height
-    for pin in stack.pins {
-      id = before.numbers[pin.section]
-      if now[id] and not was[id] and after.numbers.has(id) {
-        row = sections[id].start
-        top = pin.top
-      }
-    }
-
-    position = after.positions[row]
-    steady = max(min(position - top, max_offset), 0)
-    found = second.offset_keeping(first.place_at(offset, view), max_offset)
-    expect 0 <= found <= max(max_offset, 0) and after.is_in_sight(position, found, view)
-    if hiders(sections, now, row).is_empty() and after.is_in_sight(position, steady, view) {
-      expect found == steady
-    } else {
-      expect found == after.outline.offset_for(position, view, max_offset)
-    }
-  }
+// The two documents begin alike, so some of their sections are the same and others only nearly.
+test "so does it in an outline that was rebuilt" (
+  steps: List<Step>,
+  endings: (List<Step>, List<Step>),
+  choices: (u64, u64),
+  cap: Room,
+  rest: Room,
+  limit: i8?,
+) {
+  (sections, rebuilt) = (document(steps + endings.0), document(steps + endings.1))
+  first = folded_outline(sections, numbers_of(some_folded(sections, choices.0)))
+  second = folded_outline(rebuilt, numbers_of(some_folded(rebuilt, choices.1)))
+  expect_three_rules(first, second, Viewport { height: cap + rest, cap }, limit)
 }
