@@ -18,6 +18,7 @@ There are none.
 12. With a step of 1, every answer is the exact one, as if there were no steps.
 13. The step never changes what's pinned at an offset.
 14. If some offset that's allowed is at rest for my row, a jump with a step of 1 ends at the least of those.
+15. No place stops my program or leaves its anchor behind a header that has left its own place, whichever outline it came from.
 
 ## Other rules
 - A header or footer is too tall if its own height is more than the viewport's cap. It's never pinned, and scrolls by like ordinary content. The rest are pinned, slide and yield as if it had never asked for a place, and jumps follow those stacks.
@@ -47,6 +48,7 @@ There are none.
 - Rows and positions go on beyond both ends of the document, as far as a row fits in an Int. An offset before a change that's beyond the last of those counts as the last.
 - If two folded sections have the same extent and neither has a header or footer, each hides the other's rows, and they're listed in order of number.
 - After a change, my anchor is the first row of the pinned header that it folded and didn't hide, or else the row that was just below the headers. It keeps its height in the viewport, as nearly as 0 and the greatest offset allow. If it's then hidden, above the viewport or behind a header that has left its own place, I jump to it. A negative offset counts as 0.
+- A pinned header can be my anchor only if this outline's section of that number has the same extent, header and footer as when I noted the place. Its priority may differ. Rows aren't adjusted for edits to the text.
 - A viewport's step is a whole number of 1 or more, and is 1 unless I give it. Anything less is refused by its type, as a percent over 100 is.
 - The stops are 0, the multiples of the step, and the greatest offset if I give one. A negative one counts as 0.
 - A jump or a kept place is first worked out exactly, as with a step of 1. If that's a stop, it stands. Otherwise it goes back to the last stop at which the row isn't behind a header that has left its own place. By rules 6 and 10, that may not be the nearest one.

@@ -93,12 +93,14 @@ its first row, 100, is still at 30
 | `outline.row_at(position)` | Returns the row that shows there. Both conversions go on beyond either end of the document, so long as the row fits in an Int. |
 | `outline.hiding(row)` | Returns the folded sections that hide a row, outermost first. So a search shows its match with `outline.change(unfold: outline.hiding(row))`. |
 | `outline.place_at(offset, viewport)` | Notes where the reader is, before a change. A negative offset counts as 0. |
-| `outline.offset_keeping(place, max_offset)` | Returns the offset to use after the change. The place has to come from the same outline. `max_offset` is optional, and is the limit after the change. |
+| `outline.offset_keeping(place, max_offset)` | Returns the offset to use after the change. The place may come from any outline. `max_offset` is optional, and is the limit after the change. |
 
 `offset_keeping` keeps an *anchor* in sight:
 1. If the change folded a section whose header was pinned, and didn't hide it, the anchor is that header's first row, where it was drawn. Otherwise it's the row that was just below the headers.
 2. The anchor stays at the same height in the viewport, as nearly as 0 and `max_offset` allow.
 3. But if it's now hidden, or would be above the viewport or behind a header that has left its own place, the offset is that of a jump to it.
+
+Any outline takes any place, so you can note one, rebuild your outline, and keep it in the new one. A header that was pinned can then be the anchor only if the new outline's section of that number has the same extent, header and footer as when you noted the place. Otherwise the anchor is the row that was just below the headers. **Rows aren't adjusted for edits to the text.** If you've added or removed rows above the anchor, it's whatever now has its old row number.
 
 A folded section with no header has no first row to keep. If it's just below the stack, the anchor is a row after its body, so unfolding it scrolls past that body. To show the body instead, jump to the section's `start`.
 
@@ -179,10 +181,10 @@ For folding:
 - A layout equals that of a new outline in which the folded bodies were cut out by hand, and hidden sections left empty. So it can't depend on the order of changes. A section that's folded, or inside a folded one, is never pinned or listed as having yielded.
 - The position of a row that shows is the number of rows that show before it. It leads back to that row, and rows keep their order. A position always gives a row that shows. A hidden row has the position where the outermost folded section that hides it starts.
 - `hiding` lists just the folded sections that have the row in their bodies, outermost first.
-- `offset_keeping` follows the three rules under [Folding](#folding), and then goes back to a stop just as a jump does. Its offset is a stop between 0 and `max_offset`, or is 0 if that's negative.
+- For a place from any outline, `offset_keeping` follows the three rules under [Folding](#folding), with a pinned header as the anchor only if its section is the same. It then goes back to a stop just as a jump does. Its offset is a stop between 0 and `max_offset`, or is 0 if that's negative.
 - It never leaves the anchor above the viewport, or behind a header that has left its own place. It leaves it behind a footer or below the viewport only if the step is more than `height - 2 * cap`, or the offset is the greatest allowed. If the anchor is now hidden, this holds for the start of the outermost folded section that hides it.
 
-`layout`, `offset_for` and the calls for folding always return, and never panic, unless memory runs out, `row_at` is asked for a row that no Int can hold, or a place comes from an outline with a different number of sections.
+`layout`, `offset_for` and the calls for folding always return, and never panic, unless memory runs out, or `row_at` is asked for a row that no Int can hold.
 
 All of this is about arguments that fit their types. One that doesn't fit won't compile, or panics in your own code, so check these first:
 - A row that you jump to, a section's number, and every extent and height must be from 0 to 2^56. So a section number of -1 panics, and doesn't fail with `UnknownSection`. So does a jump to the negative row that `row_at` gives while a view bounces. `Size.of(n)` returns none for those.

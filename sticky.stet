@@ -70,7 +70,7 @@ pub type Place {
   pub readonly viewport: Viewport,
   pub readonly headers: Stack,
   pub readonly row: Int,
-  pub readonly section_count: Size,
+  pub readonly section_count: Size,  // Of the outline that it was noted in.
 
   // Each pin's section, since its number may mean another in an outline that has been rebuilt.
   pub readonly pinned: List<Section>,
@@ -617,10 +617,12 @@ pub fn Outline.place_at(self, offset: Int, viewport: Viewport) -> Place {
   }
 }
 
-// Returns the offset to use after a change, given this outline's place before it. That keeps the
-// anchor at the same height in the viewport, as nearly as 0 and max_offset allow. If the anchor
-// would be out of sight there, it's the offset of a jump to the anchor. Like a jump, it goes back
-// to a stop of the place's viewport.
+// Returns the offset to use after a change, given the place before it. That keeps the anchor at
+// the same height in the viewport, as nearly as 0 and max_offset allow. If the anchor would be out
+// of sight there, it's the offset of a jump to the anchor. Like a jump, it goes back to a stop of
+// the place's viewport.
+//
+// The place may come from any outline, but its rows aren't adjusted for edits to the text.
 pub fn Outline.offset_keeping(self, place: Place, max_offset: Int? = none) -> Int {
   claim never panics
   claim terminates
@@ -661,7 +663,8 @@ pub fn Outline.offset_keeping(self, place: Place, max_offset: Int? = none) -> In
 }
 
 // The anchor is a pinned header that's now folded and still shows, or else the row below them all.
-// A folded section is never pinned, so one that's folded now wasn't before.
+// A folded section is never pinned, so one that's folded now wasn't before. The place may be from
+// another outline, so a pin counts only if its section here is the same, apart from its priority.
 fn Outline.anchor_of(self, place: Place) -> Anchor {
   claim if any at, pin in place.headers.pins { @shows_folded(pin.section, place.pinned[at]) } {
     any at, pin in place.headers.pins {
@@ -673,10 +676,11 @@ fn Outline.anchor_of(self, place: Place) -> Anchor {
     result.row == place.row and result.top == place.headers.height
   }
 
-  for pin in place.headers.pins {
-    row = @sections[pin.section].start
-    if @folds.folded[pin.section] and not @folds.is_hidden(row) {
-      return Anchor { row, top: pin.top }
+  for at, pin in place.headers.pins {
+    section = @sections.get(pin.section) else continue
+    is_same = Section { ..section, priority: 0 } == Section { ..place.pinned[at], priority: 0 }
+    if is_same and @folds.folded[pin.section] and not @folds.is_hidden(section.start) {
+      return Anchor { row: section.start, top: pin.top }
     }
   }
 
