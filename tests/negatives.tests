@@ -1,7 +1,8 @@
 // A negative row or section number gets an answer, and doesn't stop the program.
 
 import sticky { Outline, UnknownSection, Viewport }
-import ./cutting { chapter }
+import ./cutting { chapter, folded_outline, numbers_of, some_folded }
+import ./documents { Room, Step, document }
 
 const viewport = Viewport { height: 400, cap: 100 }
 
@@ -23,4 +24,30 @@ test "a change with a negative number is refused whole" {
   expect outline.change(fold: [1, section]) fails UnknownSection { section }
   expect outline.change(unfold: [section]) fails UnknownSection { section }
   expect not outline.is_folded(1)
+}
+
+type Negative = Int where it < 0
+
+test "every call that takes a row, a position or a section has an answer for any negative one" (
+  steps: List<Step>,
+  choice: u64,
+  cap: Room,
+  step: sticky.Step,
+  max_offset: Int?,
+  number: Negative,
+) {
+  sections = document(steps)
+  folded = some_folded(sections, choice)
+  var outline = folded_outline(sections, numbers_of(folded))
+  view = Viewport { height: 12, cap, step }
+  expect outline.row_at(number) == number and outline.position_of(number) == number
+  expect outline.hiding(number) == [] and outline.layout(number, view).headers.pins == []
+  expect outline.place_at(number, view) == outline.place_at(0, view)
+  expect outline.offset_for(number, view, max_offset) == outline.offset_for(0, view, max_offset)
+
+  all = List<Size>.filled_by(sections.size, id => id)
+  expect outline.is_folded(number) fails UnknownSection { section: number }
+  expect outline.change(fold: [number], unfold: all) fails UnknownSection { section: number }
+  expect outline.change(fold: all, unfold: [number]) fails UnknownSection { section: number }
+  for id, is_folded in folded { expect outline.is_folded(id) == is_folded }
 }
