@@ -41,9 +41,10 @@ There are none.
 - A jump takes no account of footers. They can cover the row only if the step is more than the viewport's height less twice its cap, or `max_offset` stopped the jump short.
 - An offset may be beyond either end of the document, as it is when a view bounces.
 - Stacks of hundreds of pins, or ones that cover thousands of sections or millions of stops, needn't be faster than README.md says they are.
-- A change folds and unfolds sections by number. One with an unknown number is refused whole, and names it. Folding what's folded, or unfolding what isn't, does nothing.
+- A change folds and unfolds sections by number. One with an unknown number is refused whole, and names it. A negative number is unknown, there and when I ask whether a section is folded. Folding what's folded, or unfolding what isn't, does nothing.
 - A change unfolds before it folds, so a section that it names for both ends up folded.
 - A folded section keeps its header and footer, its number and the extent that I gave. A hidden one keeps its own state, and can be folded or unfolded.
+- A jump counts a row below 0 as 0. The conversions don't, so such a row is still its own position. A row that I jump to, and a section's number, can't be more than 2^56.
 - Offsets are positions, and a jump takes a row. A hidden row has the position where the outermost folded section that hides it starts.
 - Rows and positions go on beyond both ends of the document, as far as a row fits in an Int. An offset before a change that's beyond the last of those counts as the last.
 - If two folded sections have the same extent and neither has a header or footer, each hides the other's rows, and they're listed in order of number.

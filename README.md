@@ -41,7 +41,7 @@ Rows, positions and heights are whole numbers in one unit of your choice, such a
 | `Outline.new(sections)` | Takes sections in any order, and finds how they nest. It fails with `:too_short(i)` if one can't hold its header and footer, or `:overlap(i, j)` if two overlap and neither is inside the other's body. Sections are always numbered by where they are in this list. |
 | `Viewport(height, percent, step)` | Caps headers and footers together at a share of the height, rounded down. For an exact cap, write `Viewport { height, cap, step }`. `step` defaults to 1, and is for [scrolling in steps](#scrolling-in-steps). |
 | `outline.layout(offset, viewport)` | Returns two stacks, `headers` and `footers`. Each has its `pins`, outermost first, the `height` that they cover, and the sections that `yielded`. A pin has its `section`, its `top` in the viewport, how much of it is `visible`, and `is_stuck`, which is false while it's still at its own place. |
-| `outline.offset_for(row, viewport, max_offset)` | Returns the offset that puts `row` just below the headers. For a row in a header, that header is still at its own place. It may have joined the stack. If it hasn't, as when it's folded or has yielded, its earlier rows can be out of sight, so jump to the section's `start` to see the header from its top. A jump to a hidden row goes to the start of the outermost folded section that hides it. `max_offset` is optional, and says how far your view can scroll. If it's negative, as for a document that's shorter than the viewport, it counts as 0. |
+| `outline.offset_for(row, viewport, max_offset)` | Returns the offset that puts `row` just below the headers. For a row in a header, that header is still at its own place. It may have joined the stack. If it hasn't, as when it's folded or has yielded, its earlier rows can be out of sight, so jump to the section's `start` to see the header from its top. A row below 0, as `row_at` gives while a view bounces, counts as 0. A jump to a hidden row goes to the start of the outermost folded section that hides it. `max_offset` is optional, and says how far your view can scroll. If it's negative, as for a document that's shorter than the viewport, it counts as 0. |
 
 Several offsets may put a row just below the headers. One is *at rest* for the row if the stack comes down to the row without hiding it, every pinned header shows in full, and the row comes before the end of each pinned section's body. If any offset from 0 to `max_offset` is at rest, a jump takes the least of those, which has the most above the row. Only if none is may it end under a header that's sliding, or whose section is over.
 
@@ -87,7 +87,7 @@ its first row, 100, is still at 30
 
 | Call | What it does |
 |-|-|
-| `outline.change(fold: numbers, unfold: numbers)` | Folds and unfolds sections, even hidden ones. Either list can be left out, and a section that's in both ends up folded. If a number is unknown, it fails with `UnknownSection { section }` and changes nothing. |
+| `outline.change(fold: numbers, unfold: numbers)` | Folds and unfolds sections, even hidden ones. Either list can be left out, and a section that's in both ends up folded. If a number is unknown, as a negative one is, it fails with `UnknownSection { section }` and changes nothing. |
 | `outline.is_folded(section)` | Says whether that section itself is folded, even while it's hidden. It fails in the same way. |
 | `outline.position_of(row)` | Returns a row's position. For a hidden row, that's where the outermost folded section that hides it starts. Pass the document's full height to learn its height with the folds. |
 | `outline.row_at(position)` | Returns the row that shows there. Both conversions go on beyond either end of the document, so long as the row fits in an Int. |
@@ -169,7 +169,7 @@ For every outline, viewport and offset, at both edges:
 - Apart from what's too tall, nothing yields while something of a lower priority is pinned.
 - Apart from what's too tall, a header or footer yields only for lack of room. Either it doesn't fit beside the pins, counted at their full heights, or another of at least its priority doesn't. That other has yielded too or is touching a stack, and is never one that's too tall.
 
-For every jump by `offset_for`:
+For every jump by `offset_for`, with a row below 0 read as 0:
 - The offset is between 0 and `max_offset`, or is 0 if that's negative. The row isn't above the viewport, or behind a header that has left its own place.
 - The offset is a stop. If the exact offset is a stop, you get that. Otherwise you get the last stop before it at which no header hides the row.
 - If any offset from 0 to `max_offset` is [at rest](#the-calls) for the row, the exact offset is the least of those. So a step of 1 then leaves no gap above the row.
@@ -187,7 +187,8 @@ For folding:
 `layout`, `offset_for` and the calls for folding always return, and never panic, unless memory runs out, or `row_at` is asked for a row that no Int can hold.
 
 All of this is about arguments that fit their types. One that doesn't fit won't compile, or panics in your own code, so check these first:
-- A row that you jump to, a section's number, and every extent and height must be from 0 to 2^56. So a section number of -1 panics, and doesn't fail with `UnknownSection`. So does a jump to the negative row that `row_at` gives while a view bounces. `Size.of(n)` returns none for those.
+- Every extent and height must be from 0 to 2^56. `Size.of(n)` returns none for any other.
+- A row that you jump to, and a section's number, may be negative, but can't be more than 2^56. `Row.of(n)` and `SectionNumber.of(n)` return none for those that are.
 - A viewport's cap can't be more than its height, nor its percent outside 0 to 100.
 
 The proofs take Stet's own library, such as its sorts, on trust.

@@ -61,10 +61,11 @@ pub proof fn layouts_ignore_the_step(outline: Outline, offset: Int, viewport: Vi
 // So the offset that a jump goes back from is the one that it gives with a step of 1.
 pub proof fn exact_jumps_ignore_the_step(
   outline: Outline,
-  row: Size,
+  row: Row,
   viewport: Viewport,
   max_offset: Int?,
 ) {
-  claim outline.exact_offset_for(outline.position_of(row), viewport, max_offset else max_size)
+  spec position = outline.position_of(max(row, 0))
+  claim outline.exact_offset_for(position, viewport, max_offset else max_size)
     == outline.offset_for(row, Viewport { ..viewport, step: 1 }, max_offset)
 }

@@ -26,8 +26,12 @@ const max_size = 1 << 56
 pub type Section = sections.Section
 pub type Problem = sections.Problem
 
+// These may be negative, so that a bouncing view's row, or a -1, gets an answer and not a panic.
+pub type Row = Int where it <= max_size
+pub type SectionNumber = Int where it <= max_size
+
 // No section has this number.
-pub data UnknownSection { section: Size }
+pub data UnknownSection { section: SectionNumber }
 
 UnknownSection is Shown {
   fn text(self) -> Text { "there's no section {@section}" }
@@ -124,15 +128,18 @@ pub fn Outline.new(take sections: List<Section>) -> Outline fails Problem {
 
 // Folds and unfolds sections by number. One that's in both lists ends up folded. This takes about
 // as long as building the outline, however many there are, so make one change and not many.
-pub fn Outline.change(edit self, fold: [Size] = [], unfold: [Size] = []) fails UnknownSection {
+pub fn Outline.change(edit self, fold: [Int] = [], unfold: [Int] = []) fails UnknownSection {
+  // The lists are of Ints, since a caller's list of Sizes wouldn't pass for one of SectionNumbers.
+  require every id in fold { id <= max_size }
+  require every id in unfold { id <= max_size }
   claim never panics
   claim terminates
   claim @sections == old @sections
 
   // A change with an unknown number is refused whole, and names it.
-  claim fails == any id in fold + unfold { id >= @sections.size }
+  claim fails == any id in fold + unfold { not @has_section(id) }
   claim if fails UnknownSection { section } {
-    (fold + unfold).has(section) and section >= @sections.size and identical(self, old self)
+    (fold + unfold).has(section) and not @has_section(section) and identical(self, old self)
   }
 
   claim if succeeds {
@@ -146,7 +153,15 @@ pub fn Outline.change(edit self, fold: [Size] = [], unfold: [Size] = []) fails U
 
   var folded = @folds.folded
   for id in unfold { folded[id] = false }
-  for id in fold { folded[id] = true }
+  for at, id in fold {
+    // The prover can do without this, but only by a long search.
+    invariant every other, was_folded in @folds.folded {
+      folded[other] == (fold[..at].has(other) or (was_folded and not unfold.has(other)))
+    }
+
+    folded[id] = true
+  }
+
   if folded == @folds.folded { return }
 
   folds = Folds(@sections, folded)
@@ -160,17 +175,18 @@ pub fn Outline.change(edit self, fold: [Size] = [], unfold: [Size] = []) fails U
 }
 
 // A section that's hidden has a state too, which it's in when it shows again.
-pub fn Outline.is_folded(self, section: Size) -> Bool fails UnknownSection {
+pub fn Outline.is_folded(self, section: SectionNumber) -> Bool fails UnknownSection {
   claim never panics
   claim terminates
-  claim if section < @sections.size { succeeds and result == @folds.folded[section] } else { fails }
+  claim if @has_section(section) { succeeds and result == @folds.folded[section] } else { fails }
+  claim if fails UnknownSection { section: named } { named == section }
 
   @check_number(section)
   @folds.folded[section]
 }
 
-fn Outline.check_number(self, section: Size) fails UnknownSection {
-  if section >= @sections.size { fail UnknownSection { section } }
+fn Outline.check_number(self, section: SectionNumber) fails UnknownSection {
+  if section < 0 or section >= @sections.size { fail UnknownSection { section } }
 }
 
 // Returns where a row is in what's left showing. For a hidden row, that's where the outermost
@@ -369,12 +385,13 @@ pub fn Outline.layout(self, offset: Int, viewport: Viewport) -> Layout {
 // view can't scroll beyond some offset. In each case, row is then lower in the viewport, and is
 // never behind a header.
 //
-// A negative max_offset, as for a document that's shorter than the viewport, counts as 0.
-pub fn Outline.offset_for(self, row: Size, viewport: Viewport, max_offset: Int? = none) -> Int {
+// A negative max_offset, as for a document that's shorter than the viewport, counts as 0. So does
+// a negative row.
+pub fn Outline.offset_for(self, row: Row, viewport: Viewport, max_offset: Int? = none) -> Int {
   claim never panics
   claim terminates
 
-  spec position = @position_of(row)
+  spec position = @position_of(max(row, 0))
   spec limit = max_offset else max_size
 
   // The view can stop there, and the row isn't above it or behind a header that has left its place.
@@ -399,7 +416,7 @@ pub fn Outline.offset_for(self, row: Size, viewport: Viewport, max_offset: Int? 
     or viewport.step > viewport.height - 2 * viewport.cap
     or result == max(limit, 0)
 
-  target: Size = @position_of(row)
+  target: Size = @position_of(max(row, 0))
   exact = @exact_offset_for(target, viewport, max_offset else max_size)
   @back_to_stop(target, exact, viewport, max_offset)
 }
@@ -872,6 +889,8 @@ spec fn is_index_of(index: Index, side: Side, sections: [Section]) -> Bool {
     and has_every_band(index.bands, side, sections)
     and are_nested(index.bands)
 }
+
+spec fn Outline.has_section(self, id: Int) -> Bool { 0 <= id < @sections.size }
 
 spec fn Outline.shows_row(self, row: Int) -> Bool { not is_hidden(row, @sections, @folds.folded) }
 
