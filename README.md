@@ -127,6 +127,7 @@ row 1900 is at 1610, the end
 
 - The *exact* offset is the one that a step of 1 gives, and that the rules above describe. If it's a stop, it stands. Otherwise you get the last stop before it at which the row, or the anchor, isn't behind a header that has left its own place. So the row may sit lower in the viewport.
 - That's usually the nearest stop. But a header that has yielded at the exact offset may cover the row just before it, so don't round an offset yourself.
+- **Keep one place until the reader scrolls, or the view will creep.** A kept place goes back to a stop, and never on to a later one, which could hide the anchor. So a new place before each change can lose a little each time. In the outline under [Folding](#folding), with a step of 50 at offset 1000, folding and unfolding section 1 over and over then gives 500, 950, 450 and 900. Reusing the first place gives 500, 1000, 500 and 1000.
 - **A step of up to `height - 2 * cap` is safe**: it never leaves the row or the anchor behind a footer or below the viewport, unless `max_offset` stops the view short. That's 200 for the viewport above. A larger step may, and with a cap of half the height or more, no step is sure to be safe.
 - A layout doesn't depend on the step. `layout` and `place_at` take any offset, so a view may glide between stops. `offset_keeping` uses the step of the viewport that `place_at` was given.
 - A step is a `Step`, which is a whole number of 1 or more. A viewport can't be made with less: the call doesn't compile, or it panics. Check a number from outside with `Step.of(n)`, which returns none for those.

@@ -28,6 +28,31 @@ test "a header flashes into view between two footers that outrank it" {
     == if offset == 11 { [0, 1][..] } else { [0][..] }
 }
 
+// Folds the second section and unfolds it, twice over, and returns each offset that's kept.
+fn round_trips(is_place_reused: Bool) -> List<Int> {
+  var outline = Outline.new([
+    Section { start: 0, end: 2000, header: 30, footer: 25 },
+    Section { start: 100, end: 600, header: 20 },
+    Section { start: 600, end: 1975, header: 20 },
+  ])
+
+  viewport = Viewport(400, 25, step: 50)
+  var place = outline.place_at(1000, viewport), offsets = List<Int>()
+  for _ in 0..4 {
+    if outline.is_folded(1) { outline.change(unfold: [1]) } else { outline.change(fold: [1]) }
+    offset = outline.offset_keeping(place)
+    offsets.push(offset)
+    if not is_place_reused { place = outline.place_at(offset, viewport) }
+  }
+
+  offsets
+}
+
+test "with a step, the view creeps up unless I keep one place" {
+  expect round_trips(is_place_reused: false) == [500, 950, 450, 900]
+  expect round_trips(is_place_reused: true) == [500, 1000, 500, 1000]
+}
+
 test "with a cap of 100%, a jump can leave the row just below the viewport" {
   outline = Outline.new([
     Section { start: 100, end: 900, header: 30 },
