@@ -138,6 +138,7 @@ The lowest `priority` yields first. Among equals the innermost does, and then a 
 The one exception is a header or footer that's *too tall*, which means taller than the viewport's whole cap. It's never pinned, and scrolls by like ordinary content, whatever its priority. It's listed in `yielded` while the reader is inside its section, and everything else, including a jump, goes on as if it had never asked for a place. Its section's other end can still be pinned, and still stops short of it.
 
 - Headers and footers share one cap. So a footer can make a header yield, and that header can flash back between one section's footer and the next's.
+- Another cost of the shared cap is that an arriving footer can bring back a header that has slid away. Take 0..2000, and in it 100..600 and 965..1500, each with a header of 20 and its depth as its priority, and give the last a footer of 20. With `Viewport(400, 10)`, the header of 100..600 is gone at offset 580. From 586 to 599 it's back in place of the outer one, which has yielded to the footer. This happens when the inner header and the footer both outrank the outer header, as they do when priorities favor inner sections. It doesn't if no section has a higher priority than one around it, as by default.
 - A header that has yielded returns as soon as it fits. If several sections end together, it can replace an inner one that hasn't slid away.
 - A returning header covers some rows at once, so no offset puts those just below the stack. A jump to one leaves a gap above it, which needn't be the smallest that any offset leaves.
 - With a cap of 100%, the pins may fill the viewport, and leave a row that you jump to out of sight. With a cap under 50% and a safe step, it's in sight unless `max_offset` stops the jump.
@@ -200,6 +201,7 @@ A layout can't depend on the way that the reader scrolled, since `layout` only r
 No proof compares one offset with the next. These are tested with a step of 1, at every offset of generated documents, whose sections are shuffled:
 - With room to spare, headers are where CSS's `position: sticky` would put them, and footers mirror them.
 - Only a higher priority pushes a header or footer out. It moves smoothly and slides all the way out, except when one that had yielded returns, or what wants room at the other edge changes. Apart from those changes, one returns only when a section of at least its priority is over.
+- If no section has a higher priority than one around it, a header that has slid away doesn't come back as the reader scrolls on.
 - Where something is too tall, the other pins and every jump are exactly those of a document that has ordinary content in its place.
 - Ties are broken as described. Those that yielded are listed outermost first, and none twice.
 - The order of the sections changes only their numbers.

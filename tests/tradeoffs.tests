@@ -1,7 +1,7 @@
 // Shows the rules in NOTES.md that can look like faults, but are what the owner chose.
 
 import sticky { Outline, Section, Stack, Viewport }
-import ./documents { pinned }
+import ./documents { Room, Step, document, height_of, is_inside, pinned }
 
 test "a returning header covers an inner one whose section ends with the one that left" {
   // A class, its last method, and that method's last block. Two of their headers fit.
@@ -26,6 +26,56 @@ test "a header flashes into view between two footers that outrank it" {
   offset = each(5..15)
   expect pinned(outline.layout(offset, Viewport(10, 20)).headers)
     == if offset == 11 { [0, 1][..] } else { [0][..] }
+}
+
+// Returns the pinned headers, with their tops, and the pinned footers.
+fn pins_at(offset: Int, priorities: [Int]) -> (List<(Size, Int)>, List<Size>) {
+  outline = Outline.new([
+    Section { start: 0, end: 2000, header: 20, priority: priorities[0] },
+    Section { start: 100, end: 600, header: 20, priority: priorities[1] },
+    Section { start: 965, end: 1500, header: 20, footer: 20, priority: priorities[2] },
+  ])
+
+  layout = outline.layout(offset, Viewport { height: 400, cap: 40 })
+  (layout.headers.pins.map(pin => (pin.section, pin.top)), pinned(layout.footers))
+}
+
+test "an arriving footer brings back a header that has slid away, in place of the outer one" {
+  inner_first = [0, 1, 1]
+  expect pins_at(each(580..=585), inner_first) == ([(0, 0)], [])
+  for offset in 586..=599 {
+    expect pins_at(offset, inner_first) == ([(1, 580 - offset)], [2])
+  }
+
+  expect pins_at(600, inner_first) == ([(0, 0)], [2])
+}
+
+test "it does so only if that header and the footer both outrank the outer one" {
+  (inner, footer) = (each(-1..=2), each(-1..=2))
+  expect (pins_at(586, [0, inner, footer]).0 == [(1, -6)]) == (inner > 0 and footer > 0)
+}
+
+test "no header comes back after sliding away, if none outranks a section around it" (
+  steps: List<Step>,
+  cap: Room,
+  rest: Room,
+) {
+  drawn = document(steps)
+  sections = drawn.map(section => {
+    around = drawn.filter(outer => is_inside(section, outer)) + [section]
+    Section { ..section, priority: around.map(it => it.priority).min() else section.priority }
+  })
+
+  outline = Outline.new(sections)
+  var gone = Set<Size>()
+  for offset in 0..=height_of(sections) {
+    stack = outline.layout(offset, Viewport { height: cap + rest, cap }).headers
+    expect not pinned(stack).any(id => gone.has(id))
+    for id, section in sections {
+      is_over = section.end - section.footer <= offset + stack.height
+      if is_over and not pinned(stack).has(id) { gone.add(id) }
+    }
+  }
 }
 
 // Folds the second section and unfolds it, twice over, and returns each offset that's kept.
