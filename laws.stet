@@ -9,6 +9,8 @@ pub proof fn rows_lead_back(outline: Outline, row: Int) {
   claim outline.row_at(outline.position_of(row)) == row
 
   back = outline.row_at(outline.position_of(row))
+
+  // Two rows that show can't have the same number of rows before them.
   rows_between(min(row, back), max(row, back), outline.sections, outline.folds.folded)
 }
 

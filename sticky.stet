@@ -540,6 +540,7 @@ fn Outline.exact_offset_for(self, target: Size, viewport: Viewport, max_offset: 
   // No stack is tall enough to hide target at low. At high it's hidden, or can't be scrolled to.
   var low = min(target - viewport.cap, last), high = last + 1
   while high - low > 1 {
+    // The prover can do without these bounds, but only by a long search.
     invariant min(target - viewport.cap, last) <= low < high <= last + 1
     invariant not @is_behind(target, @layout(low, viewport).headers, low)  // So low is safe.
     invariant high == last + 1 or @is_behind(target, @layout(high, viewport).headers, high)
