@@ -589,13 +589,24 @@ fn Outline.lands(self, target: Int, offset: Int, viewport: Viewport) -> Bool {
 }
 
 // Whether each of the headers shows in full, and target comes before the end of its section's body.
-fn Outline.are_at_rest(self, headers: Stack, target: Int) -> Bool {
-  proved require every pin in headers.pins { pin.section < @sections.size }
+fn Outline.are_at_rest(self, headers: Stack, target: Size) -> Bool {
+  proved require every pin in headers.pins {
+    @shown.get(pin.section) is some(section) and section.start < section.end
+  }
+
   claim result == is_at_rest(headers, target, @shown)
 
+  // Rows keep their order, so finding this one saves finding the position of each body's end.
+  row = @folds.row_at(target)
+  prove every end in 0..=max_size {
+    (row < end) == (target < rows_before(end, @sections, @folds.folded))
+  } by {
+    rows_between(min(row, end), max(row, end), @sections, @folds.folded)
+  }
+
   headers.pins.all(pin => {
-    section = @folds.cut_out(@sections[pin.section])
-    pin.visible == section.header and target < section.body_end()
+    section = @sections[pin.section]
+    pin.visible == section.header and row < section.body_end()
   })
 }
 
