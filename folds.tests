@@ -1,4 +1,4 @@
-import ./tests/documents { Step, document, height_of }
+import ./tests/documents { Piece, document, height_of }
 import ./tests/cutting { positions_of_rows, rows_that_show, some_folded }
 
 test "folded sections with no header can share a position" {
@@ -32,8 +32,8 @@ test "a fold may hide every row that a section can have" {
   expect folds.row_at(0) == 1 << 56 and folds.hiding(each(0, (1 << 56) - 1), sections) == [0]
 }
 
-test "conversions agree with counting the rows that show" (steps: List<Step>, choice: u64) {
-  sections = document(steps)
+test "conversions agree with counting the rows that show" (pieces: List<Piece>, choice: u64) {
+  sections = document(pieces)
   folded = some_folded(sections, choice)
   folds = Folds(sections, folded)
   expect List<Int>.filled_by(height_of(sections) + 3, row => folds.position_of(row))

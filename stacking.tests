@@ -1,5 +1,5 @@
 import ./sections { depths_of }
-import ./tests/documents { Room, Step, document, height_of }
+import ./tests/documents { Piece, Room, document, height_of }
 
 // Which bands the pile has at a position of the edge, and whether one is waiting for room.
 fn shape_at(position: Position, bands: [Band], room: Size) -> (List<Band>, List<Band>, Bool) {
@@ -18,8 +18,8 @@ fn header_bands(sections: [Section]) -> List<Band> {
 }
 
 // A jump relies on this, but only in cases that generated documents seldom reach.
-test "a pile changes only at a turning point" (steps: List<Step>, cap: Room, taken: Room) {
-  sections = document(steps)
+test "a pile changes only at a turning point" (pieces: List<Piece>, cap: Room, taken: Room) {
+  sections = document(pieces)
   bands = header_bands(sections)
   points = turning_points(bands, cap)
   room = max(0, cap - taken)  // The other edge may have taken some.
@@ -30,10 +30,10 @@ test "a pile changes only at a turning point" (steps: List<Step>, cap: Room, tak
 }
 
 test "a band that's too tall is listed just as one of the lowest rank would be" (
-  steps: List<Step>,
+  pieces: List<Piece>,
   cap: Room,
 ) {
-  sections = document(steps, tallest: cap + 1)
+  sections = document(pieces, tallest: cap + 1)
   bands = header_bands(sections)
   demoted = bands.map(it => if it.height > cap { Band { ..it, rank: (-2, it.rank.1) } } else { it })
   fitting = bands.filter(band => band.height <= cap)

@@ -6,21 +6,21 @@ pub type Height = Int where 0 <= it <= 4
 pub type Priority = Int where -1 <= it <= 1
 pub type Room = Int where 0 <= it <= 12
 
-// Sections are listed in order of place, and from the top down where that's the same.
-pub type Place = Int where 0 <= it <= 7
+// Sections are listed in order of this key, and from the top down where it's the same.
+pub type SortKey = Int where 0 <= it <= 7
 
-pub type Step = open(Height, Height, Priority, Place) | text(Height) | close
+pub type Piece = open(Height, Height, Priority, SortKey) | text(Height) | close
 
-// Writes a document from the top down, as an author would, so any steps make a valid one. Then it
+// Writes a document from the top down, as an author would, so any pieces make a valid one. Then it
 // shuffles the sections. A header or footer of 4 gets the height `tallest` instead.
-pub fn document(steps: [Step], tallest: Size = 4) -> List<Section> {
-  var sections = List<Section>(), places = List<Place>(), open = List<Size>(), row = 0
-  for step in steps + List<Step>.filled(steps.size, :close) {
-    match step {
-      :open(top, bottom, priority, place) => {
+pub fn document(pieces: [Piece], tallest: Size = 4) -> List<Section> {
+  var sections = List<Section>(), keys = List<SortKey>(), open = List<Size>(), row = 0
+  for piece in pieces + List<Piece>.filled(pieces.size, :close) {
+    match piece {
+      :open(top, bottom, priority, key) => {
         header = if top == 4 { tallest } else { top }
         footer = if bottom == 4 { tallest } else { bottom }
-        places.push(place)
+        keys.push(key)
         open.push(sections.size)
         sections.push(Section { start: row, end: row, header, footer, priority })
         row += header
@@ -34,7 +34,7 @@ pub fn document(steps: [Step], tallest: Size = 4) -> List<Section> {
   }
 
   ids = List<Size>.filled_by(sections.size, id => id)
-  ids.sorted_by(id => places[id]).map(id => sections[id])
+  ids.sorted_by(id => keys[id]).map(id => sections[id])
 }
 
 pub fn height_of(sections: [Section]) -> Size { sections.map(section => section.end).max() else 0 }

@@ -5,7 +5,7 @@ import ./cutting {
   chapter, cut_by_hand, folded_outline, hiders, numbers_of, positions_of_rows, rows_that_show,
   some_folded,
 }
-import ./documents { Room, Step, document, height_of }
+import ./documents { Piece, Room, document, height_of }
 
 const viewport = Viewport { height: 400, cap: 100 }
 
@@ -138,19 +138,19 @@ fn expect_as_if_cut(outline: Outline, folded: [Bool], view: Viewport, max_offset
 }
 
 test "after any changes, I see what I would if the folded bodies were cut out" (
-  steps: List<Step>,
+  pieces: List<Piece>,
   choices: [(u64, u64); 3],
   cap: Room,
-  rest: Room,
+  spare: Room,
   max_offset: i8,
 ) {
-  sections = document(steps)
+  sections = document(pieces)
   var outline = Outline.new(sections), folded = List.filled(sections.size, false)
   for (one, other) in choices {
     (fold, unfold) = (some_folded(sections, one), some_folded(sections, other))
     outline.change(numbers_of(fold), numbers_of(unfold))
     for id, edit state in folded { state = fold[id] or (state and not unfold[id]) }
-    expect_as_if_cut(outline, folded, Viewport { height: cap + rest, cap }, max_offset)
+    expect_as_if_cut(outline, folded, Viewport { height: cap + spare, cap }, max_offset)
   }
 }
 

@@ -1,5 +1,5 @@
 import sticky { Layout, Outline, Pin, Section, Stack, Viewport }
-import ./documents { Step, document, height_of }
+import ./documents { Piece, document, height_of }
 
 // A statement with a grand total, which holds an account with a subtotal.
 fn statement(account_priority: Int = 0) -> Outline {
@@ -75,8 +75,8 @@ test "the largest document and viewport don't overflow" {
   expect outline.layout(0, viewport).footers.pins[0].top == size - size / 4
 }
 
-test "footers are the headers of a document that's upside down" (steps: List<Step>, cap: u8) {
-  sections = document(steps)
+test "footers are the headers of a document that's upside down" (pieces: List<Piece>, cap: u8) {
+  sections = document(pieces)
   total = height_of(sections)
   upright = Outline.new(sections.map(it => Section { ..it, footer: 0 }))
   flipped = Outline.new(sections.map(it => {

@@ -1,5 +1,5 @@
 import sticky { Outline, Pin, Section, Stack, Viewport }
-import ./documents { Step, document, has_body, height_of, is_inside }
+import ./documents { Piece, document, has_body, height_of, is_inside }
 
 const roomy = Viewport { height: 10_000, cap: 10_000 }
 
@@ -51,8 +51,8 @@ test "a section with no header or no body pins nothing" {
 }
 
 // This is the rule of CSS's `position: sticky`, with `top` set to the height of the outer headers.
-test "with room to spare, each header is where CSS would put it" (steps: List<Step>) {
-  sections = document(steps)
+test "with room to spare, each header is where CSS would put it" (pieces: List<Piece>) {
+  sections = document(pieces)
   outline = Outline.new(sections)
   insets = sections.map(inner => {
     sections.filter(outer => is_inside(inner, outer)).sum(outer => outer.header)

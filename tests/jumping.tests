@@ -1,5 +1,5 @@
 import sticky { Outline, Section, Stack, Viewport }
-import ./documents { Room, Step, document, height_of, ranked_by_depth }
+import ./documents { Piece, Room, document, height_of, ranked_by_depth }
 
 const viewport = Viewport { height: 200, cap: 50 }
 
@@ -98,29 +98,29 @@ fn expect_best_offsets(sections: [Section], view: Viewport, max_offset: Int = 1 
   }
 }
 
-test "a row lands exactly if any offset lets it" (steps: List<Step>, cap: Room, rest: Room) {
-  expect_best_offsets(document(steps), Viewport { height: cap + rest, cap })
+test "a row lands exactly if any offset lets it" (pieces: List<Piece>, cap: Room, spare: Room) {
+  expect_best_offsets(document(pieces), Viewport { height: cap + spare, cap })
 }
 
-test "so does a row among headers that are too tall" (steps: List<Step>, cap: Room, rest: Room) {
-  expect_best_offsets(document(steps, tallest: cap + 1), Viewport { height: cap + rest, cap })
+test "so does a row among headers that are too tall" (pieces: List<Piece>, cap: Room, spare: Room) {
+  expect_best_offsets(document(pieces, tallest: cap + 1), Viewport { height: cap + spare, cap })
 }
 
-test "so does a row when inner sections come first" (steps: List<Step>, cap: Room, rest: Room) {
-  expect_best_offsets(ranked_by_depth(document(steps)), Viewport { height: cap + rest, cap })
+test "so does a row when inner sections come first" (pieces: List<Piece>, cap: Room, spare: Room) {
+  expect_best_offsets(ranked_by_depth(document(pieces)), Viewport { height: cap + spare, cap })
 }
 
 test "a row lands exactly if any offset within a limit lets it" (
-  steps: List<Step>,
+  pieces: List<Piece>,
   cap: Room,
   limit: u8,
 ) {
-  sections = document(steps)
+  sections = document(pieces)
   expect_best_offsets(sections, Viewport { height: 12, cap }, limit % (height_of(sections) + 1))
 }
 
-test "any number will do as a limit" (steps: List<Step>, cap: Room, max_offset: Int) {
-  expect_best_offsets(document(steps), Viewport { height: 12, cap }, max_offset)
+test "any number will do as a limit" (pieces: List<Piece>, cap: Room, max_offset: Int) {
+  expect_best_offsets(document(pieces), Viewport { height: 12, cap }, max_offset)
 }
 
 // Generated documents seldom reach the next six cases.
@@ -217,8 +217,8 @@ test "nor does it when they all yield to a header that fits the cap only alone" 
   expect Outline.new(nested + [outer, blocker]).offset_for(end - 1, viewport) == end - 22
 }
 
-test "with room to spare, every row lands exactly" (steps: List<Step>) {
-  sections = document(steps)
+test "with room to spare, every row lands exactly" (pieces: List<Piece>) {
+  sections = document(pieces)
   outline = Outline.new(sections)
   roomy = Viewport { height: 10_000, cap: 10_000 }
   for row in 0..=height_of(sections) {
@@ -228,8 +228,8 @@ test "with room to spare, every row lands exactly" (steps: List<Step>) {
   }
 }
 
-test "a limit on scrolling never hides the row" (steps: List<Step>, cap: Room, max_offset: Room) {
-  sections = document(steps)
+test "a limit on scrolling never hides the row" (pieces: List<Piece>, cap: Room, max_offset: Room) {
+  sections = document(pieces)
   outline = Outline.new(sections)
   view = Viewport { height: 12, cap }
   for row in 0..=height_of(sections) {

@@ -4,7 +4,7 @@ import sticky { Outline, Section, Viewport }
 import ./cutting {
   chapter, cut_by_hand, folded_outline, numbers_of, positions_of_rows, rows_that_show, some_folded,
 }
-import ./documents { Room, Step, document, height_of }
+import ./documents { Piece, Room, document, height_of }
 
 const viewport = Viewport { height: 400, cap: 100 }
 const short = Viewport { height: 400, cap: 40 }
@@ -99,8 +99,12 @@ test "an offset may be far beyond the document" {
   expect after_unfolding(chapter(), [1], Int.max_value()) == Int.max_value()
 }
 
-test "a change that does nothing leaves me where I am" (steps: List<Step>, choice: u64, cap: Room) {
-  sections = document(steps)
+test "a change that does nothing leaves me where I am" (
+  pieces: List<Piece>,
+  choice: u64,
+  cap: Room,
+) {
+  sections = document(pieces)
   outline = folded_outline(sections, numbers_of(some_folded(sections, choice)))
   for offset in 0..=height_of(sections) {
     expect outline.offset_keeping(outline.place_at(offset, Viewport { height: 12, cap })) == offset
@@ -173,31 +177,31 @@ fn expect_three_rules(first: Outline, second: Outline, view: Viewport, limit: i8
 }
 
 test "the next offset follows the three rules, and never loses my anchor" (
-  steps: List<Step>,
+  pieces: List<Piece>,
   choices: (u64, u64),
   cap: Room,
-  rest: Room,
+  spare: Room,
   limit: i8?,
 ) {
-  sections = document(steps)
+  sections = document(pieces)
   (was, now) = (some_folded(sections, choices.0), some_folded(sections, choices.1))
   first = folded_outline(sections, numbers_of(was))
   var second = copy first
   second.change(fold: numbers_of(now), unfold: numbers_of(was))
-  expect_three_rules(first, second, Viewport { height: cap + rest, cap }, limit)
+  expect_three_rules(first, second, Viewport { height: cap + spare, cap }, limit)
 }
 
 // The two documents begin alike, so some of their sections are the same and others only nearly.
 test "so does it in an outline that was rebuilt" (
-  steps: List<Step>,
-  endings: (List<Step>, List<Step>),
+  pieces: List<Piece>,
+  endings: (List<Piece>, List<Piece>),
   choices: (u64, u64),
   cap: Room,
-  rest: Room,
+  spare: Room,
   limit: i8?,
 ) {
-  (sections, rebuilt) = (document(steps + endings.0), document(steps + endings.1))
+  (sections, rebuilt) = (document(pieces + endings.0), document(pieces + endings.1))
   first = folded_outline(sections, numbers_of(some_folded(sections, choices.0)))
   second = folded_outline(rebuilt, numbers_of(some_folded(rebuilt, choices.1)))
-  expect_three_rules(first, second, Viewport { height: cap + rest, cap }, limit)
+  expect_three_rules(first, second, Viewport { height: cap + spare, cap }, limit)
 }

@@ -1,8 +1,8 @@
 // A negative row or section number gets an answer, and doesn't stop the program.
 
-import sticky { Outline, UnknownSection, Viewport }
+import sticky { Outline, Step, UnknownSection, Viewport }
 import ./cutting { chapter, folded_outline, numbers_of, some_folded }
-import ./documents { Room, Step, document }
+import ./documents { Piece, Room, document }
 
 const viewport = Viewport { height: 400, cap: 100 }
 
@@ -29,14 +29,14 @@ test "a change with a negative number is refused whole" {
 type Negative = Int where it < 0
 
 test "every call that takes a row, a position or a section has an answer for any negative one" (
-  steps: List<Step>,
+  pieces: List<Piece>,
   choice: u64,
   cap: Room,
-  step: sticky.Step,
+  step: Step,
   max_offset: Int?,
   number: Negative,
 ) {
-  sections = document(steps)
+  sections = document(pieces)
   folded = some_folded(sections, choice)
   var outline = folded_outline(sections, numbers_of(folded))
   view = Viewport { height: 12, cap, step }

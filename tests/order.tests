@@ -1,5 +1,5 @@
 import sticky { Outline, Pin, Stack, Viewport }
-import ./documents { Room, Step, document, height_of }
+import ./documents { Piece, Room, document, height_of }
 
 // Names each section by its position in the reversed list.
 fn renumbered(stack: Stack, count: Size) -> Stack {
@@ -10,8 +10,8 @@ fn renumbered(stack: Stack, count: Size) -> Stack {
   }
 }
 
-test "the order of the sections changes only their numbers" (steps: List<Step>, cap: Room) {
-  sections = document(steps)
+test "the order of the sections changes only their numbers" (pieces: List<Piece>, cap: Room) {
+  sections = document(pieces)
   given = Outline.new(sections)
   reversed = Outline.new(sections.reversed())
   viewport = Viewport { height: 15, cap }

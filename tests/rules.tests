@@ -2,13 +2,17 @@
 
 import sticky { Layout, Outline, Section, Viewport }
 import ./documents {
-  Room, Side, Step, View, document, has_body, height_of, is_inside, pinned, scroll_through,
+  Piece, Room, Side, View, document, has_body, height_of, is_inside, pinned, scroll_through,
 }
 
-test "pins stay in their sections, and under the cap" (steps: List<Step>, cap: Room, rest: Room) {
-  sections = document(steps)
+test "pins stay in their sections, and under the cap" (
+  pieces: List<Piece>,
+  cap: Room,
+  spare: Room,
+) {
+  sections = document(pieces)
   outline = Outline.new(sections)
-  viewport = Viewport { height: cap + rest, cap }
+  viewport = Viewport { height: cap + spare, cap }
   for offset in -viewport.height..=height_of(sections) {
     layout = outline.layout(offset, viewport)
     var top = 0, bottom = viewport.height
@@ -54,16 +58,16 @@ fn expect_enclosing_sections(view: View) {
   }
 }
 
-test "each stack is the sections that I'm inside" (steps: List<Step>, cap: Room, rest: Room) {
+test "each stack is the sections that I'm inside" (pieces: List<Piece>, cap: Room, spare: Room) {
   for side in Side.all {
-    for view in scroll_through(document(steps), side, Viewport { height: cap + rest, cap }) {
+    for view in scroll_through(document(pieces), side, Viewport { height: cap + spare, cap }) {
       expect_enclosing_sections(view)
     }
   }
 }
 
-test "that includes those that are too tall, outermost first" (steps: List<Step>, cap: Room) {
-  sections = document(steps, tallest: cap + 1)
+test "that includes those that are too tall, outermost first" (pieces: List<Piece>, cap: Room) {
+  sections = document(pieces, tallest: cap + 1)
   for side in Side.all {
     for view in scroll_through(sections, side, Viewport { height: 15, cap }) {
       expect_enclosing_sections(view)
@@ -77,8 +81,11 @@ fn entries(sections: [Section], ids: [Size], height: fn(Section) -> Size) -> Lis
   ids.map(id => (sections[id].priority, height(sections[id])))
 }
 
-test "only the lowest priorities yield, and only for lack of room" (steps: List<Step>, cap: Room) {
-  sections = document(steps)
+test "only the lowest priorities yield, and only for lack of room" (
+  pieces: List<Piece>,
+  cap: Room,
+) {
+  sections = document(pieces)
   outline = Outline.new(sections)
   for offset in -15..=height_of(sections) {
     layout = outline.layout(offset, Viewport { height: 15, cap })
@@ -109,8 +116,8 @@ fn standing(sections: [Section], id: Size, is_header: Bool) -> (Int, Int, Bool) 
   (sections[id].priority, -sections.count(outer => is_inside(sections[id], outer)), is_header)
 }
 
-test "among equals the innermost yields, and then a footer" (steps: List<Step>, cap: Room) {
-  sections = document(steps)
+test "among equals the innermost yields, and then a footer" (pieces: List<Piece>, cap: Room) {
+  sections = document(pieces)
   outline = Outline.new(sections)
   for offset in -15..=height_of(sections) {
     Layout { headers, footers } = outline.layout(offset, Viewport { height: 15, cap })

@@ -1,7 +1,7 @@
 // Compares each offset with the next, when space is short.
 
 import sticky { Pin, Viewport }
-import ./documents { Room, Side, Step, View, document, pinned, scroll_through }
+import ./documents { Piece, Room, Side, View, document, pinned, scroll_through }
 
 fn View.pin_of(self, id: Size) -> Pin? { @stack.pins.first_where(pin => pin.section == id) }
 
@@ -53,12 +53,12 @@ fn expect_whole_or_pushed(view: View) {
 }
 
 test "only a return or the other edge makes a stack jump" (
-  steps: List<Step>,
+  pieces: List<Piece>,
   cap: Room,
-  rest: Room,
+  spare: Room,
 ) {
   for side in Side.all {
-    views = scroll_through(document(steps), side, Viewport { height: cap + rest, cap })
+    views = scroll_through(document(pieces), side, Viewport { height: cap + spare, cap })
     for at in 1..views.size {
       (before, after) = (views[at - 1], views[at])
       expect_whole_or_pushed(after)

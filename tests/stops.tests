@@ -1,14 +1,14 @@
 // A view that scrolls in steps is only ever sent to an offset that it can stop at.
 
 import sim
-import sticky { Outline, Section, Viewport }
+import sticky { Outline, Section, Step, Viewport }
 import tasks
 import ./cutting { chapter, folded_outline, numbers_of, some_folded }
-import ./documents { Room, Step, document, height_of }
+import ./documents { Piece, Room, document, height_of }
 
 type Notch = Int where 1 <= it <= 15
 
-fn stepping(step: sticky.Step) -> Viewport { Viewport { height: 400, cap: 100, step } }
+fn stepping(step: Step) -> Viewport { Viewport { height: 400, cap: 100, step } }
 
 fn is_refused(make: fn() -> Viewport) -> Bool {
   sim.allow_panics(1)
@@ -23,7 +23,7 @@ test "the step is 1 unless I give it" {
 
 test "a step of less than 1 is refused" {
   step = each(0, -40)
-  expect sticky.Step.of(step) is none
+  expect Step.of(step) is none
   expect is_refused(() => Viewport(400, 25, step))
   expect is_refused(() => Viewport { height: 400, cap: 100, step })
 }
@@ -65,7 +65,7 @@ test "stops are positions" {
   expect outline.offset_for(300, stepping(40)) == 40
 }
 
-fn after_folding(id: Size, offset: Int, step: sticky.Step, max_offset: Int? = none) -> Int {
+fn after_folding(id: Size, offset: Int, step: Step, max_offset: Int? = none) -> Int {
   place = Outline.new(chapter()).place_at(offset, stepping(step))
   folded_outline(chapter(), [id]).offset_keeping(place, max_offset)
 }
@@ -137,16 +137,16 @@ fn plain_stop(outline: Outline, position: Int, exact: Int, view: Viewport, limit
 }
 
 test "a jump is at the last stop that shows the row, up to the exact offset" (
-  steps: List<Step>,
+  pieces: List<Piece>,
   choice: u64,
   cap: Room,
-  rest: Room,
+  spare: Room,
   step: Notch,
   limit: i8?,
 ) {
-  sections = document(steps)
+  sections = document(pieces)
   outline = folded_outline(sections, numbers_of(some_folded(sections, choice)))
-  smooth = Viewport { height: cap + rest, cap }
+  smooth = Viewport { height: cap + spare, cap }
   view = Viewport { ..smooth, step }
   max_offset = limit.map(it => Int(it) / 4)
   for row in 0..=height_of(sections) {
@@ -157,18 +157,18 @@ test "a jump is at the last stop that shows the row, up to the exact offset" (
 }
 
 test "a place is kept at the last stop that shows my anchor, up to the exact offset" (
-  steps: List<Step>,
+  pieces: List<Piece>,
   choices: (u64, u64),
   cap: Room,
-  rest: Room,
+  spare: Room,
   step: Notch,
   limit: i8?,
 ) {
-  sections = document(steps)
+  sections = document(pieces)
   (was, now) = (some_folded(sections, choices.0), some_folded(sections, choices.1))
   before = folded_outline(sections, numbers_of(was))
   after = folded_outline(sections, numbers_of(now))
-  smooth = Viewport { height: cap + rest, cap }
+  smooth = Viewport { height: cap + spare, cap }
   view = Viewport { ..smooth, step }
   max_offset = limit.map(it => Int(it) / 4)
   for offset in 0..=height_of(sections) {

@@ -1,7 +1,7 @@
 // A header or footer that's taller than the whole cap is never pinned, and costs no other its pin.
 
 import sticky { Outline, Pin, Section, Stack, Viewport }
-import ./documents { Room, Side, Step, document, height_of, stack_at }
+import ./documents { Piece, Room, Side, document, height_of, stack_at }
 
 const viewport = Viewport { height: 400, cap: 100 }
 
@@ -111,14 +111,14 @@ fn trimmed(section: Section, cap: Size) -> Section {
 }
 
 test "the rest go on as if it had never asked for a place" (
-  steps: List<Step>,
+  pieces: List<Piece>,
   cap: Room,
-  rest: Room,
+  spare: Room,
 ) {
-  sections = document(steps, tallest: cap + 1)
+  sections = document(pieces, tallest: cap + 1)
   outline = Outline.new(sections)
   without = Outline.new(sections.map(section => trimmed(section, cap)))
-  view = Viewport { height: cap + rest, cap }
+  view = Viewport { height: cap + spare, cap }
   for offset in -view.height..=height_of(sections) {
     var found = outline.layout(offset, view)
     found.headers.yielded.retain(id => sections[id].header <= cap)

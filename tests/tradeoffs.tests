@@ -1,7 +1,7 @@
 // Shows the rules in NOTES.md that can look like faults, but are what the owner chose.
 
 import sticky { Outline, Section, Stack, Viewport }
-import ./documents { Room, Step, document, height_of, is_inside, pinned }
+import ./documents { Piece, Room, document, height_of, is_inside, pinned }
 
 test "a returning header covers an inner one whose section ends with the one that left" {
   // A class, its last method, and that method's last block. Two of their headers fit.
@@ -56,11 +56,11 @@ test "it does so only if that header and the footer both outrank the outer one" 
 }
 
 test "no header comes back after sliding away, if none outranks a section around it" (
-  steps: List<Step>,
+  pieces: List<Piece>,
   cap: Room,
-  rest: Room,
+  spare: Room,
 ) {
-  drawn = document(steps)
+  drawn = document(pieces)
   sections = drawn.map(section => {
     around = drawn.filter(outer => is_inside(section, outer)) + [section]
     Section { ..section, priority: around.map(it => it.priority).min() else section.priority }
@@ -69,7 +69,7 @@ test "no header comes back after sliding away, if none outranks a section around
   outline = Outline.new(sections)
   var gone = Set<Size>()
   for offset in 0..=height_of(sections) {
-    stack = outline.layout(offset, Viewport { height: cap + rest, cap }).headers
+    stack = outline.layout(offset, Viewport { height: cap + spare, cap }).headers
     expect not pinned(stack).any(id => gone.has(id))
     for id, section in sections {
       is_over = section.end - section.footer <= offset + stack.height
