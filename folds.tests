@@ -1,5 +1,6 @@
+import ./tests/cutting { positions_of_rows, rows_that_show }
 import ./tests/documents { Piece, document, height_of }
-import ./tests/cutting { positions_of_rows, rows_that_show, some_folded }
+import ./tests/helpers { some_folded }
 
 test "folded sections with no header can share a position" {
   sections = [

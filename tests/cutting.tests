@@ -1,15 +1,8 @@
-// A slow and plain model of folding, which works a row at a time, and helpers for tests that fold.
+// A slow and plain model of folding, which works a row at a time.
 
-import random
-import sticky { Outline, Section }
+import sticky { Section }
 import ./documents { height_of, is_inside }
-
-// Folds about one section in two, four or eight, since a fold near the top hides all the rest.
-pub fn some_folded(sections: [Section], choice: u64) -> List<Bool> {
-  var rng = random.new(choice)
-  odds = 2 << rng.below(3)
-  sections.map(_ => rng.below(odds) == 0)
-}
+import ./helpers { numbers_of }
 
 // Returns the folded sections with row in their bodies, outermost first.
 pub fn hiders(sections: [Section], folded: [Bool], row: Int) -> List<Size> {
@@ -50,24 +43,4 @@ pub fn cut_by_hand(sections: [Section], folded: [Bool]) -> (List<Section>, List<
   })
 
   (left, numbers)
-}
-
-pub fn numbers_of(folded: [Bool]) -> List<Size> {
-  List<Size>.filled_by(folded.size, id => id).filter(id => folded[id])
-}
-
-pub fn folded_outline(sections: [Section], ids: [Size]) -> Outline {
-  var outline = Outline.new(sections)
-  outline.change(fold: ids)
-  outline
-}
-
-// The sections A to D of the examples.
-pub fn chapter(priorities: [Int] = [0, 0, 0, 0]) -> List<Section> {
-  [
-    Section { start: 0, end: 2000, header: 30, footer: 25, priority: priorities[0] },
-    Section { start: 100, end: 600, header: 20, priority: priorities[1] },
-    Section { start: 200, end: 500, header: 10, priority: priorities[2] },
-    Section { start: 600, end: 1975, header: 20, priority: priorities[3] },
-  ]
 }

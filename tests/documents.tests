@@ -1,6 +1,7 @@
 // Builds documents for the tests that take generated input.
 
 import sticky { Layout, Outline, Pin, Section, Stack, Viewport }
+import ./helpers { pinned }
 
 pub type Height = Int where 0 <= it <= 4
 pub type Priority = Int where -1 <= it <= 1
@@ -60,8 +61,6 @@ pub data View { sections: List<Section>, offset: Int, stack: Stack, opposite: Cl
 
 // The sections that want room at an edge.
 pub data Claimants { pinned: List<Size>, yielded: List<Size>, touching: List<Section> }
-
-pub fn pinned(stack: Stack) -> List<Size> { stack.pins.map(pin => pin.section) }
 
 fn claimants(stack: Stack, take touching: List<Section>) -> Claimants {
   Claimants { pinned: pinned(stack), yielded: stack.yielded, touching }

@@ -1,15 +1,12 @@
 // A folded section keeps its header and footer, and its body takes no room.
 
-import sticky { Layout, Outline, Pin, Section, Stack, UnknownSection, Viewport }
-import ./cutting {
-  chapter, cut_by_hand, folded_outline, hiders, numbers_of, positions_of_rows, rows_that_show,
-  some_folded,
-}
+import sticky { Layout, Outline, Section, UnknownSection, Viewport }
+import ./cutting { cut_by_hand, hiders, positions_of_rows, rows_that_show }
 import ./documents { Piece, Room, document, height_of }
+import ./examples { chapter }
+import ./helpers { folded_outline, numbers_of, renumbered, some_folded, tops }
 
 const viewport = Viewport { height: 400, cap: 100 }
-
-fn tops(stack: Stack) -> List<(Size, Int)> { stack.pins.map(pin => (pin.section, pin.top)) }
 
 test "rows after a fold move up, and hidden ones go to the start of their section" {
   outline = folded_outline(chapter(), [1])
@@ -104,14 +101,6 @@ test "a section that covers nothing can be folded, wherever it is" {
   outline = folded_outline(chapter() + [Section { start, end: start, header: 0 }], [1, 4])
   expect outline.is_folded(4) and outline.position_of(3000) == 2520
   expect outline.layout(200, viewport) == folded_outline(chapter(), [1]).layout(200, viewport)
-}
-
-fn renumbered(stack: Stack, numbers: [Size]) -> Stack {
-  Stack {
-    pins: stack.pins.map(pin => Pin { ..pin, section: numbers[pin.section] }),
-    height: stack.height,
-    yielded: stack.yielded.map(id => numbers[id]),
-  }
 }
 
 fn expect_as_if_cut(outline: Outline, folded: [Bool], view: Viewport, max_offset: Int) {

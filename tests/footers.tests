@@ -1,5 +1,6 @@
 import sticky { Layout, Outline, Pin, Section, Stack, Viewport }
 import ./documents { Piece, document, height_of }
+import ./helpers { pinned }
 
 // A statement with a grand total, which holds an account with a subtotal.
 fn statement(account_priority: Int = 0) -> Outline {
@@ -50,7 +51,7 @@ test "headers and footers share the cap, and a footer yields before a header of 
 
 test "a header yields to a footer of a higher priority" {
   found = layout(statement(account_priority: 1), 400, cap: 40)
-  expect found.footers.pins.map(pin => pin.section) == [1]
+  expect pinned(found.footers) == [1]
   expect found.headers == Stack { yielded: [0] }
 }
 

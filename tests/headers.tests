@@ -1,5 +1,6 @@
 import sticky { Outline, Pin, Section, Stack, Viewport }
 import ./documents { Piece, document, has_body, height_of, is_inside }
+import ./helpers { pinned, tops }
 
 const roomy = Viewport { height: 10_000, cap: 10_000 }
 
@@ -32,7 +33,7 @@ test "a header joins the stack as it touches it" {
 test "the next section pushes a header under its parent's" {
   expect headers_at(255) == Stack { pins: [stuck(0, 0, 30), stuck(1, 25, 15)], height: 45 }
   expect headers_at(269).pins == [stuck(0, 0, 30), stuck(1, 11, 1)]
-  expect headers_at(270).pins.map(pin => pin.section) == [0, 2]
+  expect pinned(headers_at(270)) == [0, 2]
 }
 
 test "sections that end together leave one at a time, innermost first" {
@@ -70,7 +71,7 @@ test "with room to spare, each header is where CSS would put it" (pieces: List<P
     }
 
     expected.sort_by(((id, _)) => sections[id].start)
-    expect outline.layout(offset, roomy).headers.pins.map(pin => (pin.section, pin.top)) == expected
+    expect tops(outline.layout(offset, roomy).headers) == expected
   }
 }
 

@@ -3,7 +3,8 @@ import ./documents { Piece, Room, document, height_of, ranked_by_depth }
 
 const viewport = Viewport { height: 200, cap: 50 }
 
-fn chapter(part_priority: Int = 0) -> Outline {
+// A chapter with a single part.
+fn one_part(part_priority: Int = 0) -> Outline {
   Outline.new([
     Section { start: 100, end: 900, header: 30 },
     Section { start: 200, end: 500, header: 20, priority: part_priority },
@@ -11,42 +12,42 @@ fn chapter(part_priority: Int = 0) -> Outline {
 }
 
 test "a row lands just below the headers of its own sections" {
-  expect chapter().offset_for(50, viewport) == 50
-  expect chapter().offset_for(150, viewport) == 120
-  expect chapter().offset_for(400, viewport) == 350
-  expect chapter().offset_for(500, viewport) == 470
-  expect chapter().offset_for(1 << 56, viewport) == 1 << 56
+  expect one_part().offset_for(50, viewport) == 50
+  expect one_part().offset_for(150, viewport) == 120
+  expect one_part().offset_for(400, viewport) == 350
+  expect one_part().offset_for(500, viewport) == 470
+  expect one_part().offset_for(1 << 56, viewport) == 1 << 56
 }
 
 test "a row in a header lands with that header below its parent's" {
-  expect chapter().offset_for(each(200..=220), viewport) == 170
+  expect one_part().offset_for(each(200..=220), viewport) == 170
 }
 
 test "a row in a header that isn't pinned lands like any other, below the rest of that header" {
-  expect chapter().offset_for(210, Viewport { height: 200, cap: 30 }) == 180
+  expect one_part().offset_for(210, Viewport { height: 200, cap: 30 }) == 180
   expect Outline.new([Section { start: 100, end: 120, header: 20 }]).offset_for(110, viewport)
     == 110
 }
 
 test "a header that yields leaves no gap" {
   short = Viewport { height: 200, cap: 30 }
-  expect chapter().offset_for(400, short) == 370
-  expect chapter(part_priority: 1).offset_for(400, short) == 380
+  expect one_part().offset_for(400, short) == 370
+  expect one_part(part_priority: 1).offset_for(400, short) == 380
 }
 
 test "of two exact offsets, a jump takes the one that shows more above the row" {
   // At 200 the part's header is at the top, and has pushed out the chapter's.
-  expect chapter(part_priority: 1).offset_for(200, Viewport { height: 200, cap: 30 }) == 170
+  expect one_part(part_priority: 1).offset_for(200, Viewport { height: 200, cap: 30 }) == 170
 }
 
 test "a row that a returning header would cover stops short of it" {
-  expect chapter(part_priority: 1).offset_for(510, Viewport { height: 200, cap: 30 }) == 499
+  expect one_part(part_priority: 1).offset_for(510, Viewport { height: 200, cap: 30 }) == 499
 }
 
 test "the offset stops where the view does" {
-  expect chapter().offset_for(890, viewport, max_offset: 700) == 700
-  expect chapter().offset_for(400, viewport, max_offset: 700) == 350
-  expect chapter().offset_for(150, viewport, max_offset: 0) == 0
+  expect one_part().offset_for(890, viewport, max_offset: 700) == 700
+  expect one_part().offset_for(400, viewport, max_offset: 700) == 350
+  expect one_part().offset_for(150, viewport, max_offset: 0) == 0
 }
 
 test "a document that's shorter than the viewport stays at its top" {

@@ -1,21 +1,13 @@
 // After a change, the reader's anchor stays where it was in the viewport, or else is jumped to.
 
 import sticky { Outline, Section, Viewport }
-import ./cutting {
-  chapter, cut_by_hand, folded_outline, numbers_of, positions_of_rows, rows_that_show, some_folded,
-}
+import ./cutting { cut_by_hand, positions_of_rows, rows_that_show }
 import ./documents { Piece, Room, document, height_of }
+import ./examples { chapter }
+import ./helpers { after_folding, folded_outline, numbers_of, some_folded, tops }
 
 const viewport = Viewport { height: 400, cap: 100 }
 const short = Viewport { height: 400, cap: 40 }
-
-fn tops(outline: Outline, offset: Int, view: Viewport) -> List<(Size, Int)> {
-  outline.layout(offset, view).headers.pins.map(pin => (pin.section, pin.top))
-}
-
-fn after_folding(sections: [Section], ids: [Size], offset: Int, view: Viewport = viewport) -> Int {
-  folded_outline(sections, ids).offset_keeping(Outline.new(sections).place_at(offset, view))
-}
 
 fn after_unfolding(sections: [Section], ids: [Size], offset: Int) -> Int {
   var outline = folded_outline(sections, ids)
@@ -25,16 +17,16 @@ fn after_unfolding(sections: [Section], ids: [Size], offset: Int) -> Int {
 }
 
 test "a pinned header that I fold stays where it was drawn" {
-  expect tops(Outline.new(chapter()), 300, viewport) == [(0, 0), (1, 30), (2, 50)]
-  expect after_folding(chapter(), [1], 300) == 70
-  expect after_folding(chapter(), [2], 300) == 150
-  expect after_folding(chapter(), [3], 300) == 300
-  expect after_folding(chapter(), [0, 1, 2, 3], 300) == 0
+  expect tops(Outline.new(chapter()).layout(300, viewport).headers) == [(0, 0), (1, 30), (2, 50)]
+  expect after_folding(chapter(), [1], 300, viewport) == 70
+  expect after_folding(chapter(), [2], 300, viewport) == 150
+  expect after_folding(chapter(), [3], 300, viewport) == 300
+  expect after_folding(chapter(), [0, 1, 2, 3], 300, viewport) == 0
   expect after_unfolding(chapter(), [1], 70) == 70
 }
 
 test "a change above me leaves me at the same row" {
-  expect after_folding(chapter(), [1], 1000) == 520
+  expect after_folding(chapter(), [1], 1000, viewport) == 520
   expect after_unfolding(chapter(), [1], 520) == 1000
 }
 
@@ -49,13 +41,13 @@ test "the offset stops where the shorter document does" {
 }
 
 test "if my anchor is hidden, I jump to the section that stands for it" {
-  expect tops(Outline.new(chapter()), 300, short) == [(0, 0)]
+  expect tops(Outline.new(chapter()).layout(300, short).headers) == [(0, 0)]
   expect after_folding(chapter(), [2], 300, short) == 170
 }
 
 test "a folded header stays where it was, though one around it had yielded" {
   sections = chapter(priorities: [0, 1, 2, 1])
-  expect tops(Outline.new(sections), 300, short) == [(1, 0), (2, 20)]
+  expect tops(Outline.new(sections).layout(300, short).headers) == [(1, 0), (2, 20)]
   expect after_folding(sections, [2], 300, short) == 180
 }
 
@@ -64,14 +56,14 @@ test "if a returning header would cover the one that I folded, I jump to it" {
 }
 
 test "a pinned header that the change hides isn't the anchor" {
-  // A has yielded, so the anchor is row 330. Folding A hides that too.
+  // The chapter has yielded, so the anchor is row 330. Folding the chapter hides that too.
   expect after_folding(chapter(priorities: [0, 1, 2, 1]), [0, 1], 300, short) == 0
 }
 
 test "a header that was sliding off the top comes back into sight when I fold it" {
   sections = [Section { start: 100, end: 600, header: 20 }]
-  expect tops(Outline.new(sections), 590, viewport) == [(0, -10)]
-  expect after_folding(sections, [0], 590) == 100
+  expect tops(Outline.new(sections).layout(590, viewport).headers) == [(0, -10)]
+  expect after_folding(sections, [0], 590, viewport) == 100
 }
 
 test "unfolding a section with no header, just below the stack, scrolls past its body" {
@@ -88,13 +80,13 @@ test "a negative offset counts as 0" {
   // At 0 the first header is pinned. Below it is row 30, or row 90 if the second section is folded.
   sections = [Section { start: 0, end: 900, header: 30 }, Section { start: 30, end: 90, header: 0 }]
   offset = each(Int.min_value(), -50, 0)
-  expect after_folding(sections, [each(0, 1)], offset) == 0
+  expect after_folding(sections, [each(0, 1)], offset, viewport) == 0
   expect after_unfolding(sections, [1], offset) == 60
 }
 
 test "an offset may be far beyond the document" {
   offset = each(5000, 1 << 56, 1 << 62, Int.max_value())
-  expect after_folding(chapter(), [1], offset) == offset - 480
+  expect after_folding(chapter(), [1], offset, viewport) == offset - 480
   expect after_unfolding(chapter(), [1], offset - 480) == offset
   expect after_unfolding(chapter(), [1], Int.max_value()) == Int.max_value()
 }

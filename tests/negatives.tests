@@ -1,8 +1,9 @@
 // A negative row or section number gets an answer, and doesn't stop the program.
 
 import sticky { Outline, Step, UnknownSection, Viewport }
-import ./cutting { chapter, folded_outline, numbers_of, some_folded }
 import ./documents { Piece, Room, document }
+import ./examples { chapter }
+import ./helpers { folded_outline, numbers_of, some_folded }
 
 const viewport = Viewport { height: 400, cap: 100 }
 

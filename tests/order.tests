@@ -1,25 +1,18 @@
-import sticky { Outline, Pin, Stack, Viewport }
+import sticky { Outline, Viewport }
 import ./documents { Piece, Room, document, height_of }
-
-// Names each section by its position in the reversed list.
-fn renumbered(stack: Stack, count: Size) -> Stack {
-  Stack {
-    pins: stack.pins.map(pin => Pin { ..pin, section: count - 1 - pin.section }),
-    height: stack.height,
-    yielded: stack.yielded.map(id => Size(count - 1 - id)),
-  }
-}
+import ./helpers { renumbered }
 
 test "the order of the sections changes only their numbers" (pieces: List<Piece>, cap: Room) {
   sections = document(pieces)
   given = Outline.new(sections)
   reversed = Outline.new(sections.reversed())
+  numbers = List<Size>.filled_by(sections.size, id => id).reversed()
   viewport = Viewport { height: 15, cap }
   for offset in -15..=height_of(sections) {
     one = given.layout(offset, viewport)
     other = reversed.layout(offset, viewport)
-    expect renumbered(one.headers, sections.size) == other.headers
-    expect renumbered(one.footers, sections.size) == other.footers
+    expect renumbered(one.headers, numbers) == other.headers
+    expect renumbered(one.footers, numbers) == other.footers
   }
 
   for row in 0..=height_of(sections) {

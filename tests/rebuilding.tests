@@ -1,14 +1,15 @@
 // A place outlives the outline that it was noted in, as when an editor rebuilds that.
 
 import sticky { Outline, Place, Section, Viewport }
-import ./cutting { folded_outline }
+import ./examples { two_parts }
+import ./helpers { folded_outline }
 
-const whole = Section { start: 0, end: 2000, header: 30, footer: 25 }
-const first = Section { start: 100, end: 600, header: 20 }
-const second = Section { start: 600, end: 1975, header: 20 }
+const whole = two_parts()[0]
+const first = two_parts()[1]
+const second = two_parts()[2]
 
 fn place_at(offset: Int) -> Place {
-  Outline.new([whole, first, second]).place_at(offset, Viewport { height: 400, cap: 100 })
+  Outline.new(two_parts()).place_at(offset, Viewport { height: 400, cap: 100 })
 }
 
 test "a section that has taken a pinned one's number isn't my anchor" {

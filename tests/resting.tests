@@ -1,8 +1,7 @@
 // A jump ends at the least offset that's at rest for its row, if there is one.
 
 import sticky { Outline, Section, Viewport }
-import ./cutting { folded_outline }
-import ./documents { pinned }
+import ./helpers { folded_outline, pinned, tops }
 
 test "a jump passes over a header that hangs half slid away above the row" {
   outline = Outline.new([
@@ -27,7 +26,7 @@ test "a stack is at rest with the row's own header in it" {
 
   viewport = Viewport { height: 400, cap: 40 }
   expect outline.offset_for(600, Viewport { ..viewport, step: each(1, 50) }) == 600
-  expect outline.layout(600, viewport).headers.pins.map(pin => (pin.section, pin.top)) == [(2, 0)]
+  expect tops(outline.layout(600, viewport).headers) == [(2, 0)]
   expect outline.offset_for(600, viewport, max_offset: 590) == 580  // Nothing is at rest up to 590.
 }
 

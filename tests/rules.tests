@@ -2,8 +2,9 @@
 
 import sticky { Layout, Outline, Section, Viewport }
 import ./documents {
-  Piece, Room, Side, View, document, has_body, height_of, is_inside, pinned, scroll_through,
+  Piece, Room, Side, View, document, has_body, height_of, is_inside, scroll_through,
 }
+import ./helpers { pinned }
 
 test "pins stay in their sections, and under the cap" (
   pieces: List<Piece>,

@@ -1,7 +1,8 @@
 // Compares each offset with the next, when space is short.
 
 import sticky { Pin, Viewport }
-import ./documents { Piece, Room, Side, View, document, pinned, scroll_through }
+import ./documents { Piece, Room, Side, View, document, scroll_through }
+import ./helpers { pinned }
 
 fn View.pin_of(self, id: Size) -> Pin? { @stack.pins.first_where(pin => pin.section == id) }
 

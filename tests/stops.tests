@@ -3,8 +3,9 @@
 import sim
 import sticky { Outline, Section, Step, Viewport }
 import tasks
-import ./cutting { chapter, folded_outline, numbers_of, some_folded }
 import ./documents { Piece, Room, document, height_of }
+import ./examples { chapter }
+import ./helpers { after_folding, folded_outline, numbers_of, some_folded, tops }
 
 type Notch = Int where 1 <= it <= 15
 
@@ -30,8 +31,8 @@ test "a step of less than 1 is refused" {
 
 test "a layout can be asked for between stops" {
   layout = Outline.new(chapter()).layout(555, stepping(40))
-  expect layout.headers.pins.map(pin => (pin.section, pin.top)) == [(0, 0), (1, 25)]
-  expect layout.footers.pins.map(pin => (pin.section, pin.top)) == [(0, 375)]
+  expect tops(layout.headers) == [(0, 0), (1, 25)]
+  expect tops(layout.footers) == [(0, 375)]
   expect layout == Outline.new(chapter()).layout(555, Viewport { height: 400, cap: 100 })
 }
 
@@ -65,25 +66,20 @@ test "stops are positions" {
   expect outline.offset_for(300, stepping(40)) == 40
 }
 
-fn after_folding(id: Size, offset: Int, step: Step, max_offset: Int? = none) -> Int {
-  place = Outline.new(chapter()).place_at(offset, stepping(step))
-  folded_outline(chapter(), [id]).offset_keeping(place, max_offset)
-}
-
 test "my place is kept at a stop" {
-  expect after_folding(1, offset: 1000, step: 50) == 500
-  expect after_folding(1, offset: 1000, step: 40) == 520
-  expect after_folding(1, offset: 320, step: 40) == 40
-  expect after_folding(3, offset: 1000, step: 40) == 560
-  expect after_folding(3, offset: 1000, step: 40, max_offset: 245) == 245
-  expect after_folding(3, offset: 1000, step: 40, max_offset: -5) == 0
+  expect after_folding(chapter(), [1], 1000, stepping(50)) == 500
+  expect after_folding(chapter(), [1], 1000, stepping(40)) == 520
+  expect after_folding(chapter(), [1], 320, stepping(40)) == 40
+  expect after_folding(chapter(), [3], 1000, stepping(40)) == 560
+  expect after_folding(chapter(), [3], 1000, stepping(40), max_offset: 245) == 245
+  expect after_folding(chapter(), [3], 1000, stepping(40), max_offset: -5) == 0
 
   place = folded_outline(chapter(), [1]).place_at(520, stepping(40))
   expect Outline.new(chapter()).offset_keeping(place) == 1000
 }
 
 test "the offset before a change needn't be a stop" {
-  expect after_folding(3, offset: 310, step: 40) == 280
+  expect after_folding(chapter(), [3], 310, stepping(40)) == 280
 }
 
 test "with no greatest offset, a place at the last offset there can be is kept at a multiple" {

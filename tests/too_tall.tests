@@ -2,10 +2,9 @@
 
 import sticky { Outline, Pin, Section, Stack, Viewport }
 import ./documents { Piece, Room, Side, document, height_of, stack_at }
+import ./helpers { tops }
 
 const viewport = Viewport { height: 400, cap: 100 }
-
-fn tops(stack: Stack) -> List<(Size, Int)> { stack.pins.map(pin => (pin.section, pin.top)) }
 
 // A function with a long signature, and a block inside it.
 fn function() -> Outline {

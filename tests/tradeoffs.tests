@@ -1,7 +1,9 @@
-// Shows the rules in NOTES.md that can look like faults, but are what the owner chose.
+// Shows the rules in README.md that can look like faults, but are what the owner chose.
 
 import sticky { Outline, Section, Stack, Viewport }
-import ./documents { Piece, Room, document, height_of, is_inside, pinned }
+import ./documents { Piece, Room, document, height_of, is_inside }
+import ./examples { two_parts }
+import ./helpers { pinned, tops }
 
 test "a returning header covers an inner one whose section ends with the one that left" {
   // A class, its last method, and that method's last block. Two of their headers fit.
@@ -37,7 +39,7 @@ fn pins_at(offset: Int, priorities: [Int]) -> (List<(Size, Int)>, List<Size>) {
   ])
 
   layout = outline.layout(offset, Viewport { height: 400, cap: 40 })
-  (layout.headers.pins.map(pin => (pin.section, pin.top)), pinned(layout.footers))
+  (tops(layout.headers), pinned(layout.footers))
 }
 
 test "an arriving footer brings back a header that has slid away, in place of the outer one" {
@@ -80,12 +82,7 @@ test "no header comes back after sliding away, if none outranks a section around
 
 // Folds the second section and unfolds it, twice over, and returns each offset that's kept.
 fn round_trips(is_place_reused: Bool) -> List<Int> {
-  var outline = Outline.new([
-    Section { start: 0, end: 2000, header: 30, footer: 25 },
-    Section { start: 100, end: 600, header: 20 },
-    Section { start: 600, end: 1975, header: 20 },
-  ])
-
+  var outline = Outline.new(two_parts())
   viewport = Viewport(400, 25, step: 50)
   var place = outline.place_at(1000, viewport), offsets = List<Int>()
   for _ in 0..4 {

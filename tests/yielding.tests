@@ -1,5 +1,6 @@
 import sticky { Outline, Section, Stack, Viewport }
 import ./documents { Side, stack_at }
+import ./helpers { pinned, tops }
 
 // Three sections, each inside the one before.
 fn nest(priorities: [Int], heights: [Size] = [20, 20, 20]) -> Outline {
@@ -15,10 +16,6 @@ fn headers(outline: Outline, offset: Int, cap: Size) -> Stack {
   outline.layout(offset, Viewport { height: 200, cap }).headers
 }
 
-fn pinned(outline: Outline, offset: Int, cap: Size) -> List<Size> {
-  headers(outline, offset, cap).pins.map(pin => pin.section)
-}
-
 test "the cap is a share of the viewport, rounded down" {
   expect Viewport(599, 25).cap == 149
   expect Viewport(600, 0).cap == 0
@@ -27,9 +24,9 @@ test "the cap is a share of the viewport, rounded down" {
 
 test "at equal priority, the innermost yields first" {
   outline = nest([0, 0, 0])
-  expect pinned(outline, 500, cap: 60) == [0, 1, 2]
-  expect pinned(outline, 500, cap: 59) == [0, 1]
-  expect pinned(outline, 500, cap: 20) == [0]
+  expect pinned(headers(outline, 500, cap: 60)) == [0, 1, 2]
+  expect pinned(headers(outline, 500, cap: 59)) == [0, 1]
+  expect pinned(headers(outline, 500, cap: 20)) == [0]
   expect headers(outline, 500, cap: 0) == Stack { yielded: [0, 1, 2] }
 }
 
@@ -40,28 +37,28 @@ test "a header is listed as having yielded as soon as it touches a full stack" {
 
 test "the lowest priority yields first, and the rest close up" {
   stack = headers(nest([Int.max_value(), Int.min_value(), 0]), 500, cap: 50)
-  expect stack.pins.map(pin => (pin.section, pin.top)) == [(0, 0), (2, 20)]
+  expect tops(stack) == [(0, 0), (2, 20)]
   expect stack.yielded == [1] and stack.height == 40
 }
 
 test "a short header doesn't stay in place of a taller one that outranks it" {
-  expect pinned(nest([3, 2, 1], heights: [20, 40, 5]), 500, cap: 50) == [0]
-  expect pinned(nest([1, 2, 1], heights: [20, 50, 5]), 500, cap: 50) == [1]
+  expect pinned(headers(nest([3, 2, 1], heights: [20, 40, 5]), 500, cap: 50)) == [0]
+  expect pinned(headers(nest([1, 2, 1], heights: [20, 50, 5]), 500, cap: 50)) == [1]
 }
 
 test "unless the taller one could never fit" {
-  expect pinned(nest([1, 2, 1], heights: [20, 60, 5]), 500, cap: 50) == [0, 2]
+  expect pinned(headers(nest([1, 2, 1], heights: [20, 60, 5]), 500, cap: 50)) == [0, 2]
 }
 
 test "a header that has yielded doesn't flash back as its section ends" {
-  expect pinned(nest([0, 0, 0]), each(730..770), cap: 50) == [0, 1]
+  expect pinned(headers(nest([0, 0, 0]), each(730..770), cap: 50)) == [0, 1]
 }
 
 test "a header slides all the way out before the one that yielded to it returns" {
   outline = nest([0, 1, 2])
   expect headers(outline, 779, cap: 40).pins.map(pin => (pin.section, pin.visible))
     == [(1, 20), (2, 1)]
-  expect pinned(outline, 780, cap: 40) == [0, 1]
+  expect pinned(headers(outline, 780, cap: 40)) == [0, 1]
 }
 
 test "a header that has yielded doesn't flash back between two adjacent sections" {
@@ -72,7 +69,7 @@ test "a header that has yielded doesn't flash back between two adjacent sections
   ])
 
   offset = each(250..350)
-  expect pinned(outline, offset, cap: 20) == [if offset < 300 { 1 } else { 2 }]
+  expect pinned(headers(outline, offset, cap: 20)) == [if offset < 300 { 1 } else { 2 }]
 }
 
 test "an arriving header pushes out the one that yields to it" {
@@ -81,15 +78,14 @@ test "an arriving header pushes out the one that yields to it" {
   stack = headers(outline, 160 + hidden, cap: 40)
   expect stack.pins.map(pin => (pin.section, pin.top, pin.visible))
     == [(0, 0, 20), (1, 20 - hidden, 20 - hidden)]
-  expect pinned(outline, 180, cap: 40) == [0, 2]
+  expect pinned(headers(outline, 180, cap: 40)) == [0, 2]
 }
 
 test "a tall header pushes out several, lowest priority first" {
   outline = nest([0, 1, 2], heights: [20, 20, 40])
-  expect headers(outline, 165, cap: 40).pins.map(pin => (pin.section, pin.top))
-    == [(0, -5), (1, 15)]
-  expect headers(outline, 185, cap: 40).pins.map(pin => (pin.section, pin.top)) == [(1, -5)]
-  expect pinned(outline, 200, cap: 40) == [2]
+  expect tops(headers(outline, 165, cap: 40)) == [(0, -5), (1, 15)]
+  expect tops(headers(outline, 185, cap: 40)) == [(1, -5)]
+  expect pinned(headers(outline, 200, cap: 40)) == [2]
 }
 
 test "a header that's being pushed out doesn't snap back over a short section" {
@@ -123,7 +119,7 @@ test "a header that covers very many short sections doesn't take their square" {
 
   outline = Outline.new(short + [Section { start: 0, end: 9 * count, header: 2 * count }])
   stack = outline.layout(3 * count - 1, Viewport(8 * count, 50)).headers
-  expect stack.pins.map(pin => (pin.section, pin.top)) == [(count, 0), (count - 1, 2 * count)]
+  expect tops(stack) == [(count, 0), (count - 1, 2 * count)]
 }
 
 test "nor does a header or a footer, however those sections nest and rank" {
@@ -143,5 +139,5 @@ test "nor does a header or a footer, however those sections nest and rank" {
   sections = short + [Section { start: 0, end: 9 * tall, header: tall }]
   stack = stack_at(sections, side, 2 * tall - width, Viewport(4 * tall, 50))
   last_nest = List<(Size, Int)>.filled_by(depth, at => (count - depth + at, tall + at))
-  expect stack.pins.map(pin => (pin.section, pin.top)) == [(count, 0)] + last_nest
+  expect tops(stack) == [(count, 0)] + last_nest
 }
