@@ -1,8 +1,8 @@
 // A slow and plain model of folding, which works a row at a time.
 
-import sticky { Section }
+import sticky { Outline, Section, Viewport }
 import ./documents { height_of, is_inside }
-import ./helpers { numbers_of }
+import ./helpers { is_behind, numbers_of }
 
 // Returns the folded sections with row in their bodies, outermost first.
 pub fn hiders(sections: [Section], folded: [Bool], row: Int) -> List<Size> {
@@ -44,3 +44,31 @@ pub fn cut_by_hand(sections: [Section], folded: [Bool]) -> (List<Section>, List<
 
   (left, numbers)
 }
+
+// A document that was cut by hand, with no folds for the package to know of.
+pub data Plain { outline: Outline, numbers: List<Size>, rows: List<Size>, positions: List<Int> }
+
+pub fn Plain.new(outline: Outline) -> Plain {
+  sections = outline.sections
+  folded = List<Bool>.filled_by(sections.size, id => outline.is_folded(id))
+  (left, numbers) = cut_by_hand(sections, folded)
+  Plain {
+    outline: Outline.new(left),
+    numbers,
+    rows: rows_that_show(sections, folded),
+    positions: positions_of_rows(sections, folded),
+  }
+}
+
+pub fn Plain.is_in_sight(self, position: Int, offset: Int, view: Viewport) -> Bool {
+  offset <= position
+    and not is_behind(@outline, position, @outline.layout(offset, view).headers, offset)
+}
+
+// A row may be beyond this document, if it's from another.
+pub fn Plain.position_of(self, row: Int) -> Int {
+  last = @positions.size - 1
+  if row <= last { @positions[row] } else { @positions[last] + row - last }
+}
+
+pub fn Plain.is_hidden(self, row: Int) -> Bool { row < @positions.size and not @rows.has(row) }

@@ -8,6 +8,15 @@ pub fn pinned(stack: Stack) -> List<Size> { stack.pins.map(pin => pin.section) }
 // Returns each pin's section, and where it's drawn.
 pub fn tops(stack: Stack) -> List<(Size, Int)> { stack.pins.map(pin => (pin.section, pin.top)) }
 
+// Whether a header that has left its own place is drawn over the position, or anywhere below it.
+pub fn is_behind(outline: Outline, position: Int, headers: Stack, offset: Int) -> Bool {
+  headers.pins.any(pin => {
+    section = outline.sections[pin.section]
+    offset + pin.top != outline.position_of(section.start)
+      and position < offset + pin.top + section.header
+  })
+}
+
 // Calls section i by numbers[i].
 pub fn renumbered(stack: Stack, numbers: [Size]) -> Stack {
   Stack {

@@ -1,5 +1,6 @@
 import sticky { Outline, Section, Stack, Viewport }
 import ./documents { Piece, Room, document, height_of, ranked_by_depth }
+import ./helpers { is_behind }
 
 const viewport = Viewport { height: 200, cap: 50 }
 
@@ -56,20 +57,13 @@ test "a document that's shorter than the viewport stays at its top" {
   expect Outline.new(sections).offset_for(100, viewport, max_offset) == 0
 }
 
-// Whether a header that has left its own place is drawn over a row, or anywhere below it.
-fn hides(sections: [Section], stack: Stack, offset: Int, row: Int) -> Bool {
-  stack.pins.any(pin => {
-    section = sections[pin.section]
-    offset + pin.top != section.start and row < offset + pin.top + section.header
-  })
-}
-
-// Whether the stack comes down to row without hiding it, with nothing in it sliding or over.
-fn rests_at(sections: [Section], stack: Stack, offset: Int, row: Int) -> Bool {
+// Whether the stack comes down to row without covering it, with nothing in it sliding or over. The
+// outline has no folds, so a row is its own position.
+fn is_at_rest(outline: Outline, row: Int, stack: Stack, offset: Int) -> Bool {
   row <= offset + stack.height
-    and not hides(sections, stack, offset, row)
+    and not is_behind(outline, row, stack, offset)
     and stack.pins.all(pin => {
-      section = sections[pin.section]
+      section = outline.sections[pin.section]
       pin.visible == section.header and row < section.end - section.footer
     })
 }
@@ -81,20 +75,20 @@ fn expect_best_offsets(sections: [Section], view: Viewport, max_offset: Int = 1 
   for row in 0..=height_of(sections) {
     found = outline.offset_for(row, view, max_offset)
     last = max_offset.clamp(0, row)
-    expect 0 <= found <= last and not hides(sections, stacks[found], found, row)
+    expect 0 <= found <= last and not is_behind(outline, row, stacks[found], found)
 
     for offset in 0..=last {
-      if rests_at(sections, stacks[offset], offset, row) {
-        expect found <= offset and rests_at(sections, stacks[found], found, row)
+      if is_at_rest(outline, row, stacks[offset], offset) {
+        expect found <= offset and is_at_rest(outline, row, stacks[found], found)
       }
     }
 
     if row <= found + stacks[found].height { continue }
 
-    // There's a gap, so one more step has to hide the row, and no offset may do better.
-    expect found == last or hides(sections, stacks[found + 1], found + 1, row)
+    // There's a gap, so one more step has to cover the row, and no offset may do better.
+    expect found == last or is_behind(outline, row, stacks[found + 1], found + 1)
     for offset in 0..=last {
-      expect offset + stacks[offset].height < row or hides(sections, stacks[offset], offset, row)
+      expect offset + stacks[offset].height < row or is_behind(outline, row, stacks[offset], offset)
     }
   }
 }
@@ -225,7 +219,7 @@ test "with room to spare, every row lands exactly" (pieces: List<Piece>) {
   for row in 0..=height_of(sections) {
     found = outline.offset_for(row, roomy)
     stack = outline.layout(found, roomy).headers
-    expect 0 <= found <= row <= found + stack.height and not hides(sections, stack, found, row)
+    expect 0 <= found <= row <= found + stack.height and not is_behind(outline, row, stack, found)
   }
 }
 
@@ -236,6 +230,6 @@ test "a limit on scrolling never hides the row" (pieces: List<Piece>, cap: Room,
   for row in 0..=height_of(sections) {
     found = outline.offset_for(row, view, max_offset)
     expect 0 <= found <= min(row, max_offset)
-    expect not hides(sections, outline.layout(found, view).headers, found, row)
+    expect not is_behind(outline, row, outline.layout(found, view).headers, found)
   }
 }

@@ -1,7 +1,7 @@
 // After a change, the reader's anchor stays where it was in the viewport, or else is jumped to.
 
 import sticky { Outline, Section, Viewport }
-import ./cutting { cut_by_hand, positions_of_rows, rows_that_show }
+import ./cutting { Plain }
 import ./documents { Piece, Room, document, height_of }
 import ./examples { chapter }
 import ./helpers { after_folding, folded_outline, numbers_of, some_folded, tops }
@@ -103,46 +103,14 @@ test "a change that does nothing leaves me where I am" (
   }
 }
 
-// A document that was cut by hand, with no folds for the package to know of.
-type Plain { outline: Outline, numbers: List<Size>, rows: List<Size>, positions: List<Int> }
-
-fn Plain.new(sections: [Section], folded: [Bool]) -> Plain {
-  (left, numbers) = cut_by_hand(sections, folded)
-  Plain {
-    outline: Outline.new(left),
-    numbers,
-    rows: rows_that_show(sections, folded),
-    positions: positions_of_rows(sections, folded),
-  }
-}
-
-fn Plain.is_in_sight(self, position: Int, offset: Int, view: Viewport) -> Bool {
-  offset <= position and not @outline.layout(offset, view).headers.pins.any(pin => {
-    bottom = offset + pin.top + @outline.sections[pin.section].header
-    pin.is_stuck and bottom - pin.visible <= position < bottom
-  })
-}
-
-// A row may be beyond this document, if it's from another.
-fn Plain.position_of(self, row: Int) -> Int {
-  last = @positions.size - 1
-  if row <= last { @positions[row] } else { @positions[last] + row - last }
-}
-
-fn Plain.hides(self, row: Int) -> Bool { row < @positions.size and not @rows.has(row) }
-
 fn shape_of(section: Section) -> [Size; 4] {
   [section.start, section.end, section.header, section.footer]
-}
-
-fn plain_of(outline: Outline) -> Plain {
-  Plain(outline.sections, List<Bool>.filled_by(outline.sections.size, id => outline.is_folded(id)))
 }
 
 // Notes the place at each offset of the first outline, and keeps it in the second.
 fn expect_three_rules(first: Outline, second: Outline, view: Viewport, limit: i8?) {
   max_offset = if limit is some(it) { Int(it) / 4 } else { Int.max_value() }
-  (before, after) = (plain_of(first), plain_of(second))
+  (before, after) = (Plain(first), Plain(second))
   for offset in -1..before.rows.size {
     stack = before.outline.layout(max(offset, 0), view).headers
     var row = before.rows[max(offset, 0) + stack.height], top: Int = stack.height
@@ -160,7 +128,7 @@ fn expect_three_rules(first: Outline, second: Outline, view: Viewport, limit: i8
     steady = max(min(position - top, max_offset), 0)
     found = second.offset_keeping(first.place_at(offset, view), max_offset)
     expect 0 <= found <= max(max_offset, 0) and after.is_in_sight(position, found, view)
-    if not after.hides(row) and after.is_in_sight(position, steady, view) {
+    if not after.is_hidden(row) and after.is_in_sight(position, steady, view) {
       expect found == steady
     } else {
       expect found == after.outline.offset_for(position, view, max_offset)

@@ -5,7 +5,7 @@ import sticky { Outline, Section, Step, Viewport }
 import tasks
 import ./documents { Piece, Room, document, height_of }
 import ./examples { chapter }
-import ./helpers { after_folding, folded_outline, numbers_of, some_folded, tops }
+import ./helpers { after_folding, folded_outline, is_behind, numbers_of, some_folded, tops }
 
 type Notch = Int where 1 <= it <= 15
 
@@ -117,18 +117,11 @@ test "a step of more than the height less twice the cap can leave the row behind
   expect outline.layout(0, stepping(201)).footers.pins.map(pin => pin.top) == [300]
 }
 
-// Whether the position is behind a header that has left its own place.
-fn is_behind(outline: Outline, position: Int, offset: Int, view: Viewport) -> Bool {
-  outline.layout(offset, view).headers.pins.any(pin => {
-    bottom = offset + pin.top + outline.sections[pin.section].header
-    pin.is_stuck and bottom - pin.visible <= position < bottom
-  })
-}
-
 // Tries every offset up to the exact one, and returns the last stop that shows the position.
 fn plain_stop(outline: Outline, position: Int, exact: Int, view: Viewport, limit: Int?) -> Int? {
   List<Int>.filled_by(exact + 1, offset => offset).last_where(offset => {
-    (offset % view.step == 0 or offset == limit) and not is_behind(outline, position, offset, view)
+    (offset % view.step == 0 or offset == limit)
+      and not is_behind(outline, position, outline.layout(offset, view).headers, offset)
   })
 }
 
