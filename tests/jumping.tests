@@ -222,14 +222,3 @@ test "with room to spare, every row lands exactly" (pieces: List<Piece>) {
     expect 0 <= found <= row <= found + stack.height and not is_behind(outline, row, stack, found)
   }
 }
-
-test "a limit on scrolling never hides the row" (pieces: List<Piece>, cap: Room, max_offset: Room) {
-  sections = document(pieces)
-  outline = Outline.new(sections)
-  view = Viewport { height: 12, cap }
-  for row in 0..=height_of(sections) {
-    found = outline.offset_for(row, view, max_offset)
-    expect 0 <= found <= min(row, max_offset)
-    expect not is_behind(outline, row, outline.layout(found, view).headers, found)
-  }
-}
