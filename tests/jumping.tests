@@ -30,7 +30,7 @@ test "a row in a header that isn't pinned lands like any other, below the rest o
     == 110
 }
 
-test "a header that yields leaves no gap" {
+test "a header that yields leaves no gap above a row that's jumped to" {
   short = Viewport { height: 200, cap: 30 }
   expect one_part().offset_for(400, short) == 370
   expect one_part(part_priority: 1).offset_for(400, short) == 380
@@ -45,7 +45,7 @@ test "a row that a returning header would cover stops short of it" {
   expect one_part(part_priority: 1).offset_for(510, Viewport { height: 200, cap: 30 }) == 499
 }
 
-test "the offset stops where the view does" {
+test "a jump goes no further than the view can scroll" {
   expect one_part().offset_for(890, viewport, max_offset: 700) == 700
   expect one_part().offset_for(400, viewport, max_offset: 700) == 350
   expect one_part().offset_for(150, viewport, max_offset: 0) == 0
@@ -97,11 +97,19 @@ test "a row lands exactly if any offset lets it" (pieces: List<Piece>, cap: Room
   expect_best_offsets(document(pieces), Viewport { height: cap + spare, cap })
 }
 
-test "so does a row among headers that are too tall" (pieces: List<Piece>, cap: Room, spare: Room) {
+test "a row among headers that are too tall lands exactly if any offset lets it" (
+  pieces: List<Piece>,
+  cap: Room,
+  spare: Room,
+) {
   expect_best_offsets(document(pieces, tallest: cap + 1), Viewport { height: cap + spare, cap })
 }
 
-test "so does a row when inner sections come first" (pieces: List<Piece>, cap: Room, spare: Room) {
+test "when inner sections come first, a row lands exactly if any offset lets it" (
+  pieces: List<Piece>,
+  cap: Room,
+  spare: Room,
+) {
   expect_best_offsets(ranked_by_depth(document(pieces)), Viewport { height: cap + spare, cap })
 }
 
@@ -114,7 +122,7 @@ test "a row lands exactly if any offset within a limit lets it" (
   expect_best_offsets(sections, Viewport { height: 12, cap }, limit % (height_of(sections) + 1))
 }
 
-test "any number will do as a limit" (pieces: List<Piece>, cap: Room, max_offset: Int) {
+test "any number will do as a jump's limit" (pieces: List<Piece>, cap: Room, max_offset: Int) {
   expect_best_offsets(document(pieces), Viewport { height: 12, cap }, max_offset)
 }
 
@@ -201,7 +209,7 @@ test "a jump to where very many sections end together doesn't take their square"
   expect Outline.new(nested + [tall]).offset_for(end - 1, viewport) == end - 41
 }
 
-test "nor does it when they all yield to a header that fits the cap only alone" {
+test "a jump to where very many yield to one that fits only alone doesn't take their square" {
   depth = 30_000
   end = 20 * depth + 100
   nested = List<Section>.filled_by(depth, id => Section { start: 20 + 20 * id, end, header: 20 })

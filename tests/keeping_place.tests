@@ -30,7 +30,7 @@ test "a change above me leaves me at the same row" {
   expect after_unfolding(chapter(), [1], 520) == 1000
 }
 
-test "the offset stops where the shorter document does" {
+test "a kept place goes no further than the shorter document can scroll" {
   var outline = Outline.new(chapter())
   place = outline.place_at(1000, viewport)
   outline.change(fold: [3])
@@ -76,7 +76,7 @@ test "unfolding a section with no header, just below the stack, scrolls past its
   expect Outline.new(sections).offset_for(200, viewport) == 170
 }
 
-test "a negative offset counts as 0" {
+test "a place's negative offset counts as 0" {
   // At 0 the first header is pinned. Below it is row 30, or row 90 if the second section is folded.
   sections = [Section { start: 0, end: 900, header: 30 }, Section { start: 30, end: 90, header: 0 }]
   offset = each(Int.min_value(), -50, 0)
@@ -84,7 +84,7 @@ test "a negative offset counts as 0" {
   expect after_unfolding(sections, [1], offset) == 60
 }
 
-test "an offset may be far beyond the document" {
+test "a place may be far beyond the document" {
   offset = each(5000, 1 << 56, 1 << 62, Int.max_value())
   expect after_folding(chapter(), [1], offset, viewport) == offset - 480
   expect after_unfolding(chapter(), [1], offset - 480) == offset
@@ -136,7 +136,7 @@ fn expect_three_rules(first: Outline, second: Outline, view: Viewport, limit: i8
   }
 }
 
-test "the next offset follows the three rules, and never loses my anchor" (
+test "a kept place follows the three rules, and never loses my anchor" (
   pieces: List<Piece>,
   choices: (u64, u64),
   cap: Room,
@@ -152,7 +152,7 @@ test "the next offset follows the three rules, and never loses my anchor" (
 }
 
 // The two documents begin alike, so some of their sections are the same and others only nearly.
-test "so does it in an outline that was rebuilt" (
+test "a place that's kept in a rebuilt outline follows the three rules" (
   pieces: List<Piece>,
   endings: (List<Piece>, List<Piece>),
   choices: (u64, u64),

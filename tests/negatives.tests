@@ -53,7 +53,7 @@ test "every call that takes a row, a position or a section has an answer for any
   for id, is_folded in folded { expect outline.is_folded(id) == is_folded }
 }
 
-test "a row or a section's number still can't be more than 2^56" {
+test "a row or a section's number can't be more than 2^56" {
   most = 1 << 56
   expect sticky.Row.of(most) == most and sticky.Row.of(most + 1) is none
   expect sticky.SectionNumber.of(most) == most and sticky.SectionNumber.of(most + 1) is none

@@ -22,7 +22,7 @@ test "an outline with fewer sections takes my place" {
   expect Outline.new([]).offset_keeping(place_at(1000)) == 1000
 }
 
-test "so does one with more" {
+test "an outline with more sections takes my place" {
   sections = [whole, first, second, Section { start: 2000, end: 2500, header: 20 }]
   expect Outline.new(sections).offset_keeping(place_at(1000)) == 1000
   expect folded_outline(sections, [1]).offset_keeping(place_at(1000)) == 520

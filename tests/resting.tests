@@ -49,7 +49,7 @@ test "a jump passes over a stack that names a section that's over, even in full"
   expect outline.offset_for(700, two_headers) == 660
 }
 
-test "if nothing is at rest, a jump may still end under a section that's over" {
+test "if nothing is at rest, a jump may end under a section that's over" {
   expect folded_outline(methods(), [3]).offset_for(700, two_headers) == 560
 }
 
@@ -58,7 +58,7 @@ test "where a body ends is a position, when something above it is folded" {
   expect outline.offset_for(600, two_headers) == 530
 }
 
-test "a kept place that jumps ends at rest too" {
+test "a kept place that jumps ends at rest" {
   // The anchor is hidden, and the section that stands for it starts where the first method ends.
   var sections = methods() + [Section { start: 600, end: 700, header: 0 }]
   sections[3].start = 700

@@ -67,7 +67,10 @@ test "each stack is the sections that I'm inside" (pieces: List<Piece>, cap: Roo
   }
 }
 
-test "that includes those that are too tall, outermost first" (pieces: List<Piece>, cap: Room) {
+test "a stack lists the sections that are too tall with the others, outermost first" (
+  pieces: List<Piece>,
+  cap: Room,
+) {
   sections = document(pieces, tallest: cap + 1)
   for side in Side.all {
     for view in scroll_through(sections, side, Viewport { height: 15, cap }) {

@@ -46,7 +46,7 @@ test "a jump that's at a stop stands, and any other goes back to one" {
   expect outline.offset_for(60, stepping(40)) == 0
 }
 
-test "the greatest offset is a stop too" {
+test "the greatest offset is a stop" {
   outline = Outline.new(chapter())
   expect outline.offset_for(each(1900, 1660), stepping(40), max_offset: 1610) == 1610
   expect outline.offset_for(1655, stepping(40), max_offset: 1610) == 1600
@@ -98,14 +98,14 @@ fn flashing() -> Outline {
   ])
 }
 
-test "a jump goes back past each stop at which a header would hide the row" {
+test "a jump goes back past each stop at which a header would cover the row" {
   heights = [200, 201, 225, 226].map(it => flashing().layout(it, stepping(10)).headers.height)
   expect heights == [0, 60, 60, 0]
   expect flashing().offset_for(226, stepping(1)) == 226
   expect flashing().offset_for(226, stepping(10)) == 200
 }
 
-test "so does a kept place" {
+test "a kept place goes back past each stop at which a header would cover the anchor" {
   expect flashing().offset_keeping(flashing().place_at(226, stepping(1))) == 226
   expect flashing().offset_keeping(flashing().place_at(226, stepping(10))) == 200
 }

@@ -109,7 +109,7 @@ fn trimmed(section: Section, cap: Size) -> Section {
   rest
 }
 
-test "the rest go on as if it had never asked for a place" (
+test "layouts and jumps go on as if what's too tall had never asked for a place" (
   pieces: List<Piece>,
   cap: Room,
   spare: Room,
@@ -130,7 +130,7 @@ test "the rest go on as if it had never asked for a place" (
   }
 }
 
-test "it's listed in its usual order, from when it touches the stack until its body is over" {
+test "one that's too tall is listed in order, from touching the stack until its body is over" {
   sections = [
     Section { start: 0, end: 2000, header: 30 },
     Section { start: 100, end: 1900, header: 80 },
@@ -144,7 +144,7 @@ test "it's listed in its usual order, from when it touches the stack until its b
   expect stack_at(sections, each(Side.all), offset, viewport).yielded == yielded
 }
 
-test "while a header slides away, one that ends with it is still listed, and the next isn't yet" {
+test "as a header slides away, a too tall one that ends with it is listed, and the next isn't yet" {
   sections = [
     Section { start: 0, end: 500, header: 101 },
     Section { start: 200, end: 500, header: 20 },
@@ -156,7 +156,7 @@ test "while a header slides away, one that ends with it is still listed, and the
     == [if offset < 500 { 0 } else { 2 }]
 }
 
-test "very many that are too tall don't take their square" {
+test "very many headers that are too tall don't take their square" {
   depth = 100_000
   tall = List<Section>.filled_by(depth, id => {
     Section { start: 101 * id, end: 101 * (2 * depth - id) + 500, header: 101, footer: 101 }

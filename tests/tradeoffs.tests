@@ -52,7 +52,7 @@ test "an arriving footer brings back a header that has slid away, in place of th
   expect pins_at(600, inner_first) == ([(0, 0)], [2])
 }
 
-test "it does so only if that header and the footer both outrank the outer one" {
+test "a footer brings back a header only if they both outrank the outer header" {
   (inner, footer) = (each(-1..=2), each(-1..=2))
   expect (pins_at(586, [0, inner, footer]).0 == [(1, -6)]) == (inner > 0 and footer > 0)
 }

@@ -46,7 +46,7 @@ test "a short header doesn't stay in place of a taller one that outranks it" {
   expect pinned(headers(nest([1, 2, 1], heights: [20, 50, 5]), 500, cap: 50)) == [1]
 }
 
-test "unless the taller one could never fit" {
+test "a short header stays in place of one that outranks it but could never fit" {
   expect pinned(headers(nest([1, 2, 1], heights: [20, 60, 5]), 500, cap: 50)) == [0, 2]
 }
 
@@ -99,7 +99,7 @@ test "a header that's being pushed out doesn't snap back over a short section" {
     == [(0, 60 - hidden)]
 }
 
-test "nor does it when the short section is inside one that fits" {
+test "a header being pushed out doesn't snap back over a short section inside one that fits" {
   outline = Outline.new([
     Section { start: 0, end: 900, header: 60 },
     Section { start: 200, end: 230, header: 10, priority: 1 },
@@ -122,7 +122,7 @@ test "a header that covers very many short sections doesn't take their square" {
   expect tops(stack) == [(count, 0), (count - 1, 2 * count)]
 }
 
-test "nor does a header or a footer, however those sections nest and rank" {
+test "covering very many short sections doesn't take their square, at any edge, depth or rank" {
   side = each(Side.all)
   depth = each(1, 4)
   priority = each(-1, 1)
