@@ -3,7 +3,7 @@
 import sticky { Layout, Outline, Section, UnknownSection, Viewport }
 import ./cutting { cut_by_hand, hiders, positions_of_rows, rows_that_show }
 import ./documents { Piece, Room, document, height_of }
-import ./examples { chapter }
+import ./examples { chapter, two_parts }
 import ./helpers { folded_outline, numbers_of, renumbered, some_folded, tops }
 
 const viewport = Viewport { height: 400, cap: 100 }
@@ -23,6 +23,13 @@ test "a layout keeps the sections' numbers, and a jump still takes a row" {
   expect tops(layout.headers) == [(0, 0), (3, 30)] and tops(layout.footers) == [(0, 375)]
   expect layout.headers.yielded == [] and layout.footers.yielded == []
   expect outline.offset_for(900, viewport) == 370 and outline.offset_for(300, viewport) == 70
+}
+
+test "folding the outermost section leaves just its header and footer, and pins neither" {
+  outline = folded_outline(two_parts(), [0])
+  expect outline.position_of(2000) == 55 and outline.row_at(30) == 1975
+  expect outline.layout(10, viewport) == Layout {}
+  expect outline.offset_for(1990, viewport) == 45 and outline.offset_for(900, viewport) == 0
 }
 
 test "a row is hidden by each folded section that has it in its body, outermost first" {

@@ -3,8 +3,8 @@
 import sticky { Outline, Section, Viewport }
 import ./cutting { Plain }
 import ./documents { Piece, Room, document, height_of }
-import ./examples { chapter }
-import ./helpers { after_folding, folded_outline, numbers_of, some_folded, tops }
+import ./examples { chapter, two_parts }
+import ./helpers { after_folding, folded_outline, numbers_of, pinned, some_folded, tops }
 
 const viewport = Viewport { height: 400, cap: 100 }
 const short = Viewport { height: 400, cap: 40 }
@@ -14,6 +14,20 @@ fn after_unfolding(sections: [Section], ids: [Size], offset: Int) -> Int {
   place = outline.place_at(offset, viewport)
   outline.change(unfold: ids)
   outline.offset_keeping(place)
+}
+
+test "a place has the pinned headers, their sections, and the row below them" {
+  sections = two_parts()
+  place = Outline.new(sections).place_at(555, viewport)
+  expect place.row == 600 and place.headers.height == 45 and place.section_count == 3
+  expect pinned(place.headers) == [0, 1] and place.pinned == [sections[0], sections[1]]
+}
+
+test "a place among folds has a row and the extents that I gave, and not positions" {
+  sections = two_parts()
+  place = folded_outline(sections, [1]).place_at(200, viewport)
+  expect place.row == 730 and place.headers.height == 50
+  expect place.pinned == [sections[0], sections[2]]
 }
 
 test "a pinned header that I fold stays where it was drawn" {

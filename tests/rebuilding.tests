@@ -41,3 +41,18 @@ test "a pinned header is my anchor only if its extent, header and footer are the
 
   expect folded_outline([whole, rebuilt, second], [1]).offset_keeping(place_at(555)) == offset
 }
+
+test "my place's row isn't adjusted when every section has moved down" {
+  moved = two_parts().map(it => Section { ..it, start: it.start + 100, end: it.end + 100 })
+  expect Outline.new(moved).offset_keeping(place_at(1000)) == 1000
+}
+
+test "a place keeps its step in another outline, and is jumped to if that one hides its row" {
+  place = Outline.new(two_parts()).place_at(1000, Viewport { height: 400, cap: 100, step: 40 })
+  var outline = Outline.new([Section { start: 900, end: 1500, header: 20 }])
+  expect outline.offset_keeping(place) == 1000
+
+  outline.change(fold: [0])
+  expect outline.offset_keeping(place) == 880
+  expect outline.offset_keeping(place, max_offset: 890) == 890
+}

@@ -133,3 +133,18 @@ test "a priority belongs to a section, so two at one depth can rank differently"
   expect pinned(outline.layout(250, Viewport(200, 10)).headers) == [1]
   expect pinned(outline.layout(550, Viewport(200, 10)).headers) == [0]
 }
+
+test "a section with no header or footer counts toward depth in a tie" {
+  sections = [
+    Section { start: 0, end: 300, header: 30 },
+    Section { start: 300, end: 900, header: 0, footer: 30 },
+  ]
+
+  viewport = Viewport { height: 400, cap: 40 }
+  level = Outline.new(sections).layout(100, viewport)
+  expect tops(level.headers) == [(0, 0)] and level.footers == Stack { yielded: [1] }
+
+  wrapper = Section { start: 0, end: 300, header: 0 }
+  wrapped = Outline.new(sections + [wrapper]).layout(100, viewport)
+  expect wrapped.headers == Stack { yielded: [0] } and tops(wrapped.footers) == [(1, 370)]
+}
