@@ -1,0 +1,223 @@
+// Finds the offset that brings a row just below the headers.
+
+part of sticky
+
+// Returns the offset that brings row just below the headers. If row is part of a header, that
+// header is still at its own place, and may have joined the stack. If row is hidden, it's the start
+// of the outermost folded section that hides it that's brought there.
+//
+// It's the least offset that's at rest, if any is. That means that each pinned header shows in
+// full, and that row comes before the end of its section's body.
+//
+// Where a header that had yielded returns and the stack grows over row at once, it returns the
+// offset just before that. An offset that isn't a stop goes back to one. Pass max_offset if the
+// view can't scroll beyond some offset. In each case, row is then lower in the viewport, and is
+// never behind a header.
+//
+// A negative max_offset, as for a document that's shorter than the viewport, counts as 0. So does
+// a negative row.
+pub fn Outline.offset_for(self, row: Row, viewport: Viewport, max_offset: Int? = none) -> Int {
+  claim never panics
+  claim terminates
+
+  spec position = @position_of(max(row, 0))
+  spec limit = max_offset else max_size
+
+  // The view can stop there, and the row isn't above it or behind a header that has left its place.
+  claim 0 <= result <= max(limit, 0) and is_stop(result, viewport, max_offset)
+  claim @is_in_sight(position, result, viewport)
+
+  // It's the exact offset, or no further back than it has to be.
+  spec wanted = @exact_offset_for(position, viewport, limit)
+  claim if is_stop(wanted, viewport, max_offset) { result == wanted }
+  claim @is_last_stop(result, position, wanted, viewport, max_offset)
+
+  // If any offset that's allowed is at rest for the row, the exact one is the least of those.
+  claim every offset in 0..=max(limit, 0) {
+    if @rests_at(position, offset, viewport) {
+      wanted <= offset and @rests_at(position, wanted, viewport)
+    }
+  }
+
+  // A footer can cover the row only if the step is large for the viewport, or the jump was cut
+  // short.
+  claim @is_above_footers(position, result, viewport)
+    or viewport.step > viewport.height - 2 * viewport.cap
+    or result == max(limit, 0)
+
+  target: Size = @position_of(max(row, 0))
+  exact = @exact_offset_for(target, viewport, max_offset else max_size)
+  @back_to_stop(target, exact, viewport, max_offset)
+}
+
+// Returns the offset of a jump to a position, for a view that can stop anywhere.
+fn Outline.exact_offset_for(self, target: Size, viewport: Viewport, max_offset: Int) -> Int {
+  spec stack = @layout(result, viewport).headers
+
+  // The row isn't above the viewport, or behind a header that has left its own place.
+  claim 0 <= result <= target and result <= max(max_offset, 0)
+  claim every pin in stack.pins {
+    section = @shown[pin.section]
+    result + pin.top == section.start or result + pin.top + section.header <= target
+  }
+
+  // There's no gap above the row, unless scrolling any further is ruled out or would hide it.
+  claim target <= result + stack.height
+    or result == max(max_offset, 0)
+    or @is_behind(target, @layout(result + 1, viewport).headers, result + 1)
+
+  // Nor is there a gap if a stack at rest ends just at the row, at any offset that's allowed.
+  claim every offset in 0..=max_offset {
+    if @layout(offset, viewport) returns other {
+      if offset + other.headers.height == target and is_at_rest(other.headers, target, @shown) {
+        target <= result + stack.height
+      }
+    }
+  }
+
+  // If any of them is at rest, it's the least of those.
+  claim every offset in 0..=max(max_offset, 0) {
+    if @rests_at(target, offset, viewport) {
+      result <= offset and @rests_at(target, result, viewport)
+    }
+  }
+
+  // A footer can cover the row only if the cap is half of the viewport or more, or the jump was cut
+  // short.
+  claim target < result + viewport.height - @layout(result, viewport).footers.height
+    or 2 * viewport.cap >= viewport.height
+    or result == max(max_offset, 0)
+
+  last: Size = max_offset.clamp(0, target)  // Any further, and target would be above the viewport.
+
+  // The stack's height depends on the offset, so try each that it could have. The tallest comes
+  // first, since it shows the most.
+  around = @headers.fitting(target, target, viewport.cap)
+  heights = heights_above(target, around, viewport.cap)
+  prove every height in 0..=viewport.cap {
+    if @can_rest_on(target, height, viewport.cap) { heights.has(height) }
+  } by {
+    fitting = those_that_fit(@headers.bands, viewport.cap)
+    prove every lowest: Band? {
+      height_over(target, around, lowest) == height_over(target, fitting, lowest)
+    } by {
+      same_height_over(target, around, fitting, lowest)
+    }
+  }
+
+  prove every offset in 0..=last {
+    if @rests_at(target, offset, viewport) { heights.has(target - offset) }
+  }
+
+  // One that lands under a header that's sliding or over will do only if none is at rest.
+  var first_landing: Int? = none
+  for at, height in heights {
+    invariant every offset in 0..=last {
+      if @rests_at(target, offset, viewport) { not heights[..at].has(target - offset) }
+    }
+
+    invariant if first_landing is some(offset) {
+      offset <= last and @lands(target, offset, viewport)
+    }
+
+    offset = target - height
+    if offset > last { continue }
+
+    headers = @layout(offset, viewport).headers
+    if offset + headers.height < target or @hides(target, headers, offset) { continue }
+    if @are_at_rest(headers, target) { return offset }
+    if first_landing is none { first_landing = offset }
+  }
+
+  prove every offset in 0..=last { not @rests_at(target, offset, viewport) }
+  if first_landing is some(offset) { return offset }
+
+  // No stack is tall enough to hide target at low. At high it's hidden, or can't be scrolled to.
+  var low = min(target - viewport.cap, last), high = last + 1
+  while high - low > 1 {
+    // The prover can do without these bounds, but only by a long search.
+    invariant min(target - viewport.cap, last) <= low < high <= last + 1
+    invariant not @is_behind(target, @layout(low, viewport).headers, low)  // So low is safe.
+    invariant high == last + 1 or @is_behind(target, @layout(high, viewport).headers, high)
+
+    middle = low + (high - low) / 2
+    is_covered = @hides(target, @layout(middle, viewport).headers, middle)
+    if is_covered { high = middle } else { low = middle }
+  }
+
+  if @lands(target, low, viewport) { return low }
+  @offset_while_sliding(target, viewport, last) else low
+}
+
+// Looks for an offset that brings target up to a stack in which a header is sliding away. A footer
+// can take that header's room partway, so this tries the last offset before each change at either
+// edge.
+fn Outline.offset_while_sliding(self, target: Size, viewport: Viewport, last: Size) -> Int? {
+  claim if result is some(offset) { offset <= last and @lands(target, offset, viewport) }
+
+  cap = viewport.cap
+
+  // A header is pushed only by the end of its section's body, or by another header.
+  near = @headers.fitting(target - 1, target, cap)
+  if not near.any(band => target == band.limit or target < band.start + band.height) { return none }
+
+  bottom = -(target + viewport.height)
+  at_top =
+    turning_points(@headers.fitting(target - cap, target + cap, cap), cap).map(point => point - 1)
+  at_bottom = turning_points(@footers.fitting(bottom - 1, bottom + 2 * cap, cap), cap)
+    .map(point => -point - viewport.height)
+
+  var offsets = (at_top + at_bottom + [last]).filter(it => target - cap <= it <= last)
+  offsets.sort()
+  offsets.dedup()
+  for offset in offsets {
+    if @lands(target, offset, viewport) { return offset }
+  }
+
+  none
+}
+
+// Whether the headers come down to target at this offset, without hiding it.
+fn Outline.lands(self, target: Int, offset: Int, viewport: Viewport) -> Bool {
+  headers = @layout(offset, viewport).headers
+  target <= offset + headers.height and not @hides(target, headers, offset)
+}
+
+// Whether each of the headers shows in full, and target comes before the end of its section's body.
+fn Outline.are_at_rest(self, headers: Stack, target: Size) -> Bool {
+  proved require every pin in headers.pins {
+    @shown.get(pin.section) is some(section) and section.start < section.end
+  }
+
+  claim result == is_at_rest(headers, target, @shown)
+
+  // Rows keep their order, so finding this one saves finding the position of each body's end.
+  row = @folds.row_at(target)
+  prove every end in 0..=max_size {
+    (row < end) == (target < rows_before(end, @sections, @folds.folded))
+  } by {
+    rows_between(min(row, end), max(row, end), @sections, @folds.folded)
+  }
+
+  headers.pins.all(pin => {
+    section = @sections[pin.section]
+    pin.visible == section.header and row < section.body_end()
+  })
+}
+
+// The offset is at rest for the position: the headers come down to it without hiding it, they all
+// show in full, and it comes before the end of each one's body.
+spec fn Outline.rests_at(self, position: Int, offset: Int, viewport: Viewport) -> Bool {
+  @is_in_sight(position, offset, viewport)
+    and position <= offset + @layout(offset, viewport).headers.height
+    and is_at_rest(@layout(offset, viewport).headers, position, @shown)
+}
+
+// No pin is sliding, or belongs to a section whose body is over at row.
+spec fn is_at_rest(stack: Stack, row: Int, sections: [Section]) -> Bool {
+  every pin in stack.pins {
+    sections.get(pin.section) is some(section)
+      and pin.visible == section.header
+      and row < section.end - section.footer
+  }
+}

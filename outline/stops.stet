@@ -1,0 +1,90 @@
+// What a jump and a kept place share: where the view can stop, and whether a position is in sight
+// there.
+
+part of sticky
+
+// Returns offset if it's a stop, or else the last stop before it at which target isn't hidden. That
+// needn't be the nearest, since a header that has yielded at offset may be pinned just before it.
+fn Outline.back_to_stop(
+  self,
+  target: Int,
+  offset: Int,
+  viewport: Viewport,
+  max_offset: Int?,
+) -> Int {
+  proved require @is_in_sight(target, offset, viewport) and offset <= max(max_offset else offset, 0)
+  claim is_stop(result, viewport, max_offset) and @is_in_sight(target, result, viewport)
+  claim if is_stop(offset, viewport, max_offset) { result == offset }
+  claim @is_last_stop(result, target, offset, viewport, max_offset)
+  claim result > min(offset, target - viewport.cap) - viewport.step
+
+  step = viewport.step
+  if step == 1 or offset == max_offset or offset % step == 0 { return offset }
+
+  // This can't go far, since no header hides target at 0, or from more than the cap above it.
+  var stop = offset - offset % step
+  while @hides(target, @layout(stop, viewport).headers, stop) {
+    invariant 0 <= stop <= offset and stop % step == 0
+    invariant every later in stop + 1..=offset {
+      later % step != 0 or not @is_in_sight(target, later, viewport)
+    }
+
+    decreases stop
+
+    stop -= step
+  }
+
+  stop
+}
+
+// Whether the headers reach below target. A pin that's still at its own place hides nothing.
+fn Outline.hides(self, target: Int, headers: Stack, offset: Int) -> Bool {
+  proved require every pin in headers.pins {
+    @shown.get(pin.section) is some(section) and section.start <= offset + pin.top < section.end
+  }
+
+  claim result == @is_behind(target, headers, offset)
+
+  headers.pins.any(
+    pin => pin.is_stuck and target < offset + pin.top + @sections[pin.section].header
+  )
+}
+
+// Whether a header that has left its own place reaches below row.
+spec fn Outline.is_behind(self, row: Int, headers: Stack, offset: Int) -> Bool {
+  any pin in headers.pins {
+    pin.is_stuck
+      and @shown.get(pin.section) is some(section)
+      and row < offset + pin.top + section.header
+  }
+}
+
+// The position isn't above the viewport, or behind a header that has left its own place.
+spec fn Outline.is_in_sight(self, position: Int, offset: Int, viewport: Viewport) -> Bool {
+  0 <= offset <= position <= Int.max_value()
+    and not @is_behind(position, @layout(offset, viewport).headers, offset)
+}
+
+// The position isn't behind a footer or below the viewport.
+spec fn Outline.is_above_footers(self, position: Int, offset: Int, viewport: Viewport) -> Bool {
+  Int.min_value() <= offset <= Int.max_value()
+    and position < offset + viewport.height - @layout(offset, viewport).footers.height
+}
+
+spec fn is_stop(offset: Int, viewport: Viewport, max_offset: Int?) -> Bool {
+  offset >= 0 and (offset % viewport.step == 0 or (max_offset is some(last) and offset == last))
+}
+
+// The offset isn't past the one that's wanted, and no stop between them has the position in sight.
+spec fn Outline.is_last_stop(
+  self,
+  offset: Int,
+  position: Int,
+  wanted: Int,
+  viewport: Viewport,
+  max_offset: Int?,
+) -> Bool {
+  offset <= wanted and every later in offset + 1..=wanted {
+    not (is_stop(later, viewport, max_offset) and @is_in_sight(position, later, viewport))
+  }
+}
