@@ -3,10 +3,18 @@
 // Rows, positions and heights are whole numbers in any one unit, such as pixels or lines of text,
 // and grow downward from the top of the document. A row is a place in the whole document, and a
 // position is a place in what folding has left showing. An offset is a position.
+//
+// This file has the public types, and `Outline.new`. The other public calls are at the top of these
+// parts, each of which ends with the spec functions that its claims use:
+//
+//   outline/layout.stet         layout
+//   outline/jumping.stet        offset_for
+//   outline/folding.stet        change, is_folded, position_of, row_at, hiding
+//   outline/keeping_place.stet  place_at, offset_keeping
 
 pub module
 
-part outline/jumping, outline/layout, outline/stops
+part outline/folding, outline/jumping, outline/keeping_place, outline/layout, outline/stops
 part laws, proofs/sticky
 
 must only panic explicitly
@@ -85,9 +93,6 @@ pub type Place {
   }
   claim @pinned.size == @headers.pins.size
 
-// A row to keep in sight, and how far it was below the top of the viewport.
-data Anchor { row: Int, top: Int }
-
 // A document's sections, checked and ready for any viewport and offset.
 pub type Outline {
   pub readonly sections: List<Section>,  // As they were given, whatever is folded.
@@ -127,200 +132,6 @@ pub fn Outline.new(take sections: List<Section>) -> Outline fails Problem {
   Outline { shown: proof_only(sections), sections, folds, headers, footers }
 }
 
-// Folds and unfolds sections by number. One that's in both lists ends up folded. This takes about
-// as long as building the outline, however many there are, so make one change and not many.
-pub fn Outline.change(edit self, fold: [Int] = [], unfold: [Int] = []) fails UnknownSection {
-  // The lists are of Ints, since a caller's list of Sizes wouldn't pass for one of SectionNumbers.
-  require every id in fold { id <= max_size }
-  require every id in unfold { id <= max_size }
-  claim never panics
-  claim terminates
-  claim @sections == old @sections
-
-  // A change with an unknown number is refused whole, and names it.
-  claim fails == any id in fold + unfold { not @has_section(id) }
-  claim if fails UnknownSection { section } {
-    (fold + unfold).has(section) and not @has_section(section) and identical(self, old self)
-  }
-
-  claim if succeeds {
-    every id, was_folded in old @folds.folded {
-      @folds.folded[id] == (fold.has(id) or (was_folded and not unfold.has(id)))
-    }
-  }
-
-  for id in fold { @check_number(id) }
-  for id in unfold { @check_number(id) }
-
-  var folded = @folds.folded
-  for id in unfold { folded[id] = false }
-  for at, id in fold {
-    // The prover can do without this, but only by a long search.
-    invariant every other, was_folded in @folds.folded {
-      folded[other] == (fold[..at].has(other) or (was_folded and not unfold.has(other)))
-    }
-
-    folded[id] = true
-  }
-
-  if folded == @folds.folded { return }
-
-  folds = Folds(@sections, folded)
-  shown = @sections.map(section => folds.cut_out(section))
-  proof what_is_left_nests(shown, @sections, folds.folded)
-  (headers, footers) = indexes_of(shown) catch _ { panic("what's left of sections still nests") }
-  @folds = folds
-  @shown = proof_only(shown)
-  @headers = headers
-  @footers = footers
-}
-
-// A section that's hidden has a state too, which it's in when it shows again.
-pub fn Outline.is_folded(self, section: SectionNumber) -> Bool fails UnknownSection {
-  claim never panics
-  claim terminates
-  claim if @has_section(section) { succeeds and result == @folds.folded[section] } else { fails }
-  claim if fails UnknownSection { section: named } { named == section }
-
-  @check_number(section)
-  @folds.folded[section]
-}
-
-fn Outline.check_number(self, section: SectionNumber) fails UnknownSection {
-  if section < 0 or section >= @sections.size { fail UnknownSection { section } }
-}
-
-// Returns where a row is in what's left showing. For a hidden row, that's where the outermost
-// folded section that hides it starts. The document's end gives the height of what's left.
-pub fn Outline.position_of(self, row: Int) -> Int {
-  claim never panics
-  claim terminates
-  claim is_position_of(result, row, @sections, @folds.folded)
-
-  @folds.position_of(row)
-}
-
-// Returns the row that shows at a position.
-pub fn Outline.row_at(self, position: Int) -> Int {
-  require position <= @position_of(Int.max_value())  // Or the row wouldn't fit in an Int.
-  claim never panics
-  claim terminates
-  claim @shows_row(result) and rows_before(result, @sections, @folds.folded) == position
-
-  @folds.row_at(position)
-}
-
-// Returns the folded sections that hide a row, outermost first. Unfolding just those shows it.
-pub fn Outline.hiding(self, row: Int) -> List<Size> {
-  claim never panics
-  claim terminates
-  claim every id in result { hides(id, row, @sections, @folds.folded) }
-  claim every id in 0..@sections.size {
-    if hides(id, row, @sections, @folds.folded) { result.has(id) }
-  }
-
-  claim every j in 0..result.size {
-    every i in 0..j {
-      result[i] == result[j] or encloses(@sections[result[i]], @sections[result[j]])
-    }
-  }
-
-  @folds.hiding(row, @sections)
-}
-
-// Notes where the reader is. Call it before a change, and pass the result to `offset_keeping`
-// after. A negative offset counts as 0.
-pub fn Outline.place_at(self, offset: Int, viewport: Viewport) -> Place {
-  claim never panics
-  claim terminates
-  claim result.viewport == viewport and result.section_count == @sections.size
-
-  spec position = min(max(offset, 0), @position_of(Int.max_value()))
-  claim result.headers == @layout(position, viewport).headers
-  claim every at, pin in result.headers.pins { result.pinned[at] == @sections[pin.section] }
-  claim @shows_row(result.row) and @position_of(result.row) == position + result.headers.height
-
-  start = offset.clamp(0, @position_of(Int.max_value()))  // There's no row beyond that.
-  headers = @layout(start, viewport).headers
-  Place {
-    viewport,
-    row: @folds.row_at(start + headers.height),
-    pinned: headers.pins.map(pin => @sections[pin.section]),
-    headers,
-    section_count: @sections.size,
-  }
-}
-
-// Returns the offset to use after a change, given the place before it. That keeps the anchor at
-// the same height in the viewport, as nearly as 0 and max_offset allow. If the anchor would be out
-// of sight there, it's the offset of a jump to the anchor. Like a jump, it goes back to a stop of
-// the place's viewport.
-//
-// The place may come from any outline, but its rows aren't adjusted for edits to the text.
-pub fn Outline.offset_keeping(self, place: Place, max_offset: Int? = none) -> Int {
-  claim never panics
-  claim terminates
-
-  spec kept = @anchor_of(place)
-  spec target = @position_of(kept.row)
-  spec limit = max_offset else Int.max_value()
-
-  // The anchor, or the folded section that stands for it, is never left out of sight at the top.
-  claim 0 <= result <= max(limit, 0) and is_stop(result, place.viewport, max_offset)
-  claim @is_in_sight(target, result, place.viewport)
-
-  // Nor is it behind a footer, unless the step is large for the viewport, or the view is at its
-  // end.
-  claim @is_above_footers(target, result, place.viewport)
-    or place.viewport.step > place.viewport.height - 2 * place.viewport.cap
-    or result == max(limit, 0)
-
-  // It keeps its height if it can, as nearly as the stops allow, and otherwise it's jumped to.
-  spec steady = max(min(target - kept.top, limit), 0)
-  claim if @shows_row(kept.row) and @is_in_sight(target, steady, place.viewport) {
-    @is_last_stop(result, target, steady, place.viewport, max_offset)
-      and (result == steady or not is_stop(steady, place.viewport, max_offset))
-  } else {
-    kept.row <= max_size and result == @offset_for(kept.row, place.viewport, max_offset)
-  }
-
-  anchor = @anchor_of(place)
-  position = @position_of(anchor.row)
-  proof sections_end_by(self, anchor.row)
-  offset = (position - anchor.top).clamp(0, max(max_offset else Int.max_value(), 0))
-  is_lost = @folds.is_hidden(anchor.row)
-    or position < offset
-    or @hides(position, @layout(offset, place.viewport).headers, offset)
-
-  if is_lost { return @offset_for(anchor.row, place.viewport, max_offset) }
-  @back_to_stop(position, offset, place.viewport, max_offset)
-}
-
-// The anchor is a pinned header that's now folded and still shows, or else the row below them all.
-// A folded section is never pinned, so one that's folded now wasn't before. The place may be from
-// another outline, so a pin counts only if its section here is the same, apart from its priority.
-fn Outline.anchor_of(self, place: Place) -> Anchor {
-  claim if any at, pin in place.headers.pins { @shows_folded(pin.section, place.pinned[at]) } {
-    any at, pin in place.headers.pins {
-      @shows_folded(pin.section, place.pinned[at])
-        and result.row == place.pinned[at].start
-        and result.top == pin.top
-    }
-  } else {
-    result.row == place.row and result.top == place.headers.height
-  }
-
-  for at, pin in place.headers.pins {
-    section = @sections.get(pin.section) else continue
-    is_same = Section { ..section, priority: 0 } == Section { ..place.pinned[at], priority: 0 }
-    if is_same and @folds.folded[pin.section] and not @folds.is_hidden(section.start) {
-      return Anchor { row: section.start, top: pin.top }
-    }
-  }
-
-  Anchor { row: place.row, top: place.headers.height }
-}
-
 // Returns the index of the headers, and that of the footers.
 fn indexes_of(sections: [Section]) -> (Index, Index) fails Problem {
   claim succeeds == do_nest(sections)
@@ -354,20 +165,6 @@ spec fn is_index_of(index: Index, side: Side, sections: [Section]) -> Bool {
   are_from(index.bands, side, sections)
     and has_every_band(index.bands, side, sections)
     and are_nested(index.bands)
-}
-
-spec fn Outline.has_section(self, id: Int) -> Bool { 0 <= id < @sections.size }
-
-spec fn Outline.shows_row(self, row: Int) -> Bool { not is_hidden(row, @sections, @folds.folded) }
-
-// The section has the extent, header and footer that were noted. It's folded, and its first row
-// isn't hidden.
-spec fn Outline.shows_folded(self, id: Int, noted: Section) -> Bool {
-  @sections.get(id) is some(section)
-    and (section.start, section.end) == (noted.start, noted.end)
-    and (section.header, section.footer) == (noted.header, noted.footer)
-    and @folds.folded.get(id) == true
-    and @shows_row(section.start)
 }
 
 spec fn has_every_band(bands: [Band], side: Side, sections: [Section]) -> Bool {
