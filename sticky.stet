@@ -15,7 +15,7 @@
 pub module
 
 part outline/folding, outline/jumping, outline/keeping_place, outline/layout, outline/stops
-part laws, proofs/sticky
+part laws, proofs/layout, proofs/sticky
 
 must only panic explicitly
 
@@ -159,30 +159,4 @@ fn bands_on(side: Side, sections: [Section], depths: [Size]) -> List<Band> {
   }
 
   bands
-}
-
-spec fn is_index_of(index: Index, side: Side, sections: [Section]) -> Bool {
-  are_from(index.bands, side, sections)
-    and has_every_band(index.bands, side, sections)
-    and are_nested(index.bands)
-}
-
-spec fn has_every_band(bands: [Band], side: Side, sections: [Section]) -> Bool {
-  every id, section in sections {
-    if (side == :top and has_header(section)) or (side == :bottom and has_footer(section)) {
-      any band in bands { band.section == id }
-    }
-  }
-}
-
-spec fn is_from(band: Band, side: Side, sections: [Section]) -> Bool {
-  section = sections.get(band.section) else return false
-  band.rank.0 == section.priority and match side {
-    :top => band.height == section.header
-      and band.start == section.start
-      and band.limit == section.end - section.footer
-    :bottom => band.height == section.footer
-      and band.start == -section.end
-      and band.limit == -(section.start + section.header)
-  }
 }
