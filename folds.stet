@@ -72,7 +72,7 @@ fn cuts_of(ids: [Size], sections: [Section]) -> List<Cut> {
   }
 
   claim every id in ids {
-    any cut in result { cut.covers(sections[id]) }
+    any cut in result { cut.holds(sections[id]) }
   }
 
   var cuts = List<Cut>()
@@ -84,7 +84,7 @@ fn cuts_of(ids: [Size], sections: [Section]) -> List<Cut> {
 
     // A section that was skipped is inside one that has a cut.
     invariant every i in 0..at {
-      any cut in cuts { cut.covers(sections[ids[i]]) }
+      any cut in cuts { cut.holds(sections[ids[i]]) }
     }
 
     section = sections[id]

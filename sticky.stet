@@ -2,7 +2,8 @@
 //
 // Rows, positions and heights are whole numbers in any one unit, such as pixels or lines of text,
 // and grow downward from the top of the document. A row is a place in the whole document, and a
-// position is a place in what folding has left showing. An offset is a position.
+// position is a place in what folding has left showing. An offset is a position. Only a fold
+// hides a row. A pin that's drawn over one covers it, and the row is then behind that pin.
 //
 // This file has the public types, and `Outline.new`. The other public calls are at the top of these
 // parts, each of which ends with the spec functions that its claims use:

@@ -122,7 +122,7 @@ fn measure_restless(depth: Size, view: Viewport) {
   measure_jump("nothing at rest, {depth} deep", sections, 60 * (depth + 1), view)
 }
 
-// A header has room only between two footers. It hides the row at every stop from the exact offset
+// A header has room only between two footers. It covers the row at every stop from the exact offset
 // back to the first footer, so a jump tries them all.
 fn measure_going_back(stops: Size) {
   size = 2 * stops

@@ -61,7 +61,7 @@ fn Outline.exact_offset_for(self, target: Size, viewport: Viewport, max_offset: 
     result + pin.top == section.start or result + pin.top + section.header <= target
   }
 
-  // There's no gap above the row, unless scrolling any further is ruled out or would hide it.
+  // There's no gap above the row, unless scrolling any further is ruled out or would cover it.
   claim target <= result + stack.height
     or result == max(max_offset, 0)
     or @is_behind(target, @layout(result + 1, viewport).headers, result + 1)
@@ -124,7 +124,7 @@ fn Outline.exact_offset_for(self, target: Size, viewport: Viewport, max_offset: 
     if offset > last { continue }
 
     headers = @layout(offset, viewport).headers
-    if offset + headers.height < target or @hides(target, headers, offset) { continue }
+    if offset + headers.height < target or @covers(target, headers, offset) { continue }
     if @are_at_rest(headers, target) { return offset }
     if first_landing is none { first_landing = offset }
   }
@@ -132,7 +132,7 @@ fn Outline.exact_offset_for(self, target: Size, viewport: Viewport, max_offset: 
   prove every offset in 0..=last { not @rests_at(target, offset, viewport) }
   if first_landing is some(offset) { return offset }
 
-  // No stack is tall enough to hide target at low. At high it's hidden, or can't be scrolled to.
+  // No stack is tall enough to cover target at low. At high it's covered, or can't be scrolled to.
   var low = min(target - viewport.cap, last), high = last + 1
   while high - low > 1 {
     // The prover can do without these bounds, but only by a long search.
@@ -141,7 +141,7 @@ fn Outline.exact_offset_for(self, target: Size, viewport: Viewport, max_offset: 
     invariant high == last + 1 or @is_behind(target, @layout(high, viewport).headers, high)
 
     middle = low + (high - low) / 2
-    is_covered = @hides(target, @layout(middle, viewport).headers, middle)
+    is_covered = @covers(target, @layout(middle, viewport).headers, middle)
     if is_covered { high = middle } else { low = middle }
   }
 
@@ -177,10 +177,10 @@ fn Outline.offset_while_sliding(self, target: Size, viewport: Viewport, last: Si
   none
 }
 
-// Whether the headers come down to target at this offset, without hiding it.
+// Whether the headers come down to target at this offset, without covering it.
 fn Outline.lands(self, target: Int, offset: Int, viewport: Viewport) -> Bool {
   headers = @layout(offset, viewport).headers
-  target <= offset + headers.height and not @hides(target, headers, offset)
+  target <= offset + headers.height and not @covers(target, headers, offset)
 }
 
 // Whether each of the headers shows in full, and target comes before the end of its section's body.
@@ -205,7 +205,7 @@ fn Outline.are_at_rest(self, headers: Stack, target: Size) -> Bool {
   })
 }
 
-// The offset is at rest for the position: the headers come down to it without hiding it, they all
+// The offset is at rest for the position: the headers come down to it without covering it, they all
 // show in full, and it comes before the end of each one's body.
 spec fn Outline.rests_at(self, position: Int, offset: Int, viewport: Viewport) -> Bool {
   @is_in_sight(position, offset, viewport)

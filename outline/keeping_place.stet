@@ -64,7 +64,7 @@ pub fn Outline.offset_keeping(self, place: Place, max_offset: Int? = none) -> In
   offset = (position - anchor.top).clamp(0, max(max_offset else Int.max_value(), 0))
   is_lost = @folds.is_hidden(anchor.row)
     or position < offset
-    or @hides(position, @layout(offset, place.viewport).headers, offset)
+    or @covers(position, @layout(offset, place.viewport).headers, offset)
 
   if is_lost { return @offset_for(anchor.row, place.viewport, max_offset) }
   @back_to_stop(position, offset, place.viewport, max_offset)

@@ -3,7 +3,7 @@
 
 part of sticky
 
-// Returns offset if it's a stop, or else the last stop before it at which target isn't hidden. That
+// Returns offset if it's a stop, or else the last stop before it at which target is in sight. That
 // needn't be the nearest, since a header that has yielded at offset may be pinned just before it.
 fn Outline.back_to_stop(
   self,
@@ -21,9 +21,9 @@ fn Outline.back_to_stop(
   step = viewport.step
   if step == 1 or offset == max_offset or offset % step == 0 { return offset }
 
-  // This can't go far, since no header hides target at 0, or from more than the cap above it.
+  // This can't go far, since no header covers target at 0, or from more than the cap above it.
   var stop = offset - offset % step
-  while @hides(target, @layout(stop, viewport).headers, stop) {
+  while @covers(target, @layout(stop, viewport).headers, stop) {
     invariant 0 <= stop <= offset and stop % step == 0
     invariant every later in stop + 1..=offset {
       later % step != 0 or not @is_in_sight(target, later, viewport)
@@ -37,8 +37,8 @@ fn Outline.back_to_stop(
   stop
 }
 
-// Whether the headers reach below target. A pin that's still at its own place hides nothing.
-fn Outline.hides(self, target: Int, headers: Stack, offset: Int) -> Bool {
+// Whether the headers reach below target. A pin that's still at its own place covers nothing.
+fn Outline.covers(self, target: Int, headers: Stack, offset: Int) -> Bool {
   proved require every pin in headers.pins {
     @shown.get(pin.section) is some(section) and section.start <= offset + pin.top < section.end
   }

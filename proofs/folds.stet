@@ -15,7 +15,7 @@ spec fn are_outermost_first(ids: [Size], sections: [Section]) -> Bool {
 }
 
 // The section is the cut's own, or one inside it.
-spec fn Cut.covers(self, section: Section) -> Bool {
+spec fn Cut.holds(self, section: Section) -> Bool {
   @section == section or encloses(@section, section)
 }
 
@@ -29,14 +29,14 @@ spec fn are_in_order(cuts: [Cut]) -> Bool {
   }
 }
 
-// Each cut is of a folded section, and between them they cover all that hide anything.
+// Each cut is of a folded section, and between them they hold all that hide anything.
 spec fn are_cuts_of(cuts: [Cut], sections: [Section], folded: [Bool]) -> Bool {
   (every cut in cuts {
     any id, section in sections { folded.get(id) == true and cut.section == section }
   })
     and every id, section in sections {
       if folded.get(id) == true and has_body(section) {
-        any cut in cuts { cut.covers(section) }
+        any cut in cuts { cut.holds(section) }
       }
     }
 }

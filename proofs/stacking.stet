@@ -233,7 +233,7 @@ pub proof fn rests_on_all_around(row: Int, pile: Pile, edge: Edge) {
   prove height_over(row, bands, pile.lowest) == bands.sum(band => max(part_above(row, band), 0))
 }
 
-// The band shows in full, isn't over at row, and doesn't hide it.
+// The band shows in full, isn't over at row, and doesn't cover it.
 spec fn rests_over(row: Int, placed: Placed) -> Bool {
   placed.visible == placed.band.height
     and row < placed.band.limit
