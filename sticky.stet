@@ -26,7 +26,7 @@ import ./sections { are_depths, depths_of, do_clash, do_nest, encloses, is_too_s
 import ./stacking {
   Band, Edge, Pile, Position, Side, all_yielded, are_nested, arrange, band_of, can_nest,
   height_over, heights_above, is_chain, is_complete, is_passed_over, is_ranked, is_sound,
-  is_stacked, is_whole_or_pushed, rests_on_all_around, same_height_over, those_that_fit,
+  is_stacked, is_whole_or_pushed, whole_pile_adds_up, same_height_over, those_that_fit,
   turning_points,
 }
 
@@ -50,8 +50,8 @@ UnknownSection is Shown {
 pub type Percent = Int where 0 <= it <= 100
 pub type Step = Int where it >= 1
 
-// The cap is how much of the height may be covered by what's pinned. The view comes to rest only at
-// a stop, which is 0, a multiple of the step, or the greatest offset that it allows.
+// The cap is how much of the height may be covered by what's pinned. The view can stop only at 0,
+// a multiple of the step, or the greatest offset that it allows.
 pub data Viewport { height: Size, cap: Size, step: Step = 1 } where cap <= height
 
 // Caps what's pinned at a share of the height, rounded down.

@@ -34,8 +34,8 @@ pub fn Outline.offset_for(self, row: Row, viewport: Viewport, max_offset: Int? =
 
   // If any offset that's allowed is at rest for the row, the exact one is the least of those.
   claim every offset in 0..=max(limit, 0) {
-    if @rests_at(position, offset, viewport) {
-      wanted <= offset and @rests_at(position, wanted, viewport)
+    if @is_at_rest(position, offset, viewport) {
+      wanted <= offset and @is_at_rest(position, wanted, viewport)
     }
   }
 
@@ -69,7 +69,8 @@ fn Outline.exact_offset_for(self, target: Size, viewport: Viewport, max_offset: 
   // Nor is there a gap if a stack at rest ends just at the row, at any offset that's allowed.
   claim every offset in 0..=max_offset {
     if @layout(offset, viewport) returns other {
-      if offset + other.headers.height == target and is_at_rest(other.headers, target, @shown) {
+      if offset + other.headers.height == target
+          and are_whole_and_ongoing(other.headers, target, @shown) {
         target <= result + stack.height
       }
     }
@@ -77,8 +78,8 @@ fn Outline.exact_offset_for(self, target: Size, viewport: Viewport, max_offset: 
 
   // If any of them is at rest, it's the least of those.
   claim every offset in 0..=max(max_offset, 0) {
-    if @rests_at(target, offset, viewport) {
-      result <= offset and @rests_at(target, result, viewport)
+    if @is_at_rest(target, offset, viewport) {
+      result <= offset and @is_at_rest(target, result, viewport)
     }
   }
 
@@ -95,7 +96,7 @@ fn Outline.exact_offset_for(self, target: Size, viewport: Viewport, max_offset: 
   around = @headers.fitting(target, target, viewport.cap)
   heights = heights_above(target, around, viewport.cap)
   prove every height in 0..=viewport.cap {
-    if @can_rest_on(target, height, viewport.cap) { heights.has(height) }
+    if @is_candidate_height(target, height, viewport.cap) { heights.has(height) }
   } by {
     fitting = those_that_fit(@headers.bands, viewport.cap)
     prove every lowest: Band? {
@@ -106,14 +107,14 @@ fn Outline.exact_offset_for(self, target: Size, viewport: Viewport, max_offset: 
   }
 
   prove every offset in 0..=last {
-    if @rests_at(target, offset, viewport) { heights.has(target - offset) }
+    if @is_at_rest(target, offset, viewport) { heights.has(target - offset) }
   }
 
   // One that lands under a header that's sliding or over will do only if none is at rest.
   var first_landing: Int? = none
   for at, height in heights {
     invariant every offset in 0..=last {
-      if @rests_at(target, offset, viewport) { not heights[..at].has(target - offset) }
+      if @is_at_rest(target, offset, viewport) { not heights[..at].has(target - offset) }
     }
 
     invariant if first_landing is some(offset) {
@@ -125,11 +126,11 @@ fn Outline.exact_offset_for(self, target: Size, viewport: Viewport, max_offset: 
 
     headers = @layout(offset, viewport).headers
     if offset + headers.height < target or @covers(target, headers, offset) { continue }
-    if @are_at_rest(headers, target) { return offset }
+    if not @is_any_sliding_or_ended(headers, target) { return offset }
     if first_landing is none { first_landing = offset }
   }
 
-  prove every offset in 0..=last { not @rests_at(target, offset, viewport) }
+  prove every offset in 0..=last { not @is_at_rest(target, offset, viewport) }
   if first_landing is some(offset) { return offset }
 
   // No stack is tall enough to cover target at low. At high it's covered, or can't be scrolled to.
@@ -183,13 +184,13 @@ fn Outline.lands(self, target: Int, offset: Int, viewport: Viewport) -> Bool {
   target <= offset + headers.height and not @covers(target, headers, offset)
 }
 
-// Whether each of the headers shows in full, and target comes before the end of its section's body.
-fn Outline.are_at_rest(self, headers: Stack, target: Size) -> Bool {
+// Whether any of the headers is sliding, or has a section whose body has ended by target.
+fn Outline.is_any_sliding_or_ended(self, headers: Stack, target: Size) -> Bool {
   proved require every pin in headers.pins {
     @shown.get(pin.section) is some(section) and section.start < section.end
   }
 
-  claim result == is_at_rest(headers, target, @shown)
+  claim result != are_whole_and_ongoing(headers, target, @shown)
 
   // Rows keep their order, so finding this one saves finding the position of each body's end.
   row = @folds.row_at(target)
@@ -199,22 +200,22 @@ fn Outline.are_at_rest(self, headers: Stack, target: Size) -> Bool {
     rows_between(min(row, end), max(row, end), @sections, @folds.folded)
   }
 
-  headers.pins.all(pin => {
+  headers.pins.any(pin => {
     section = @sections[pin.section]
-    pin.visible == section.header and row < section.body_end()
+    pin.visible != section.header or section.body_end() <= row
   })
 }
 
 // The offset is at rest for the position: the headers come down to it without covering it, they all
 // show in full, and it comes before the end of each one's body.
-spec fn Outline.rests_at(self, position: Int, offset: Int, viewport: Viewport) -> Bool {
+spec fn Outline.is_at_rest(self, position: Int, offset: Int, viewport: Viewport) -> Bool {
   @is_in_sight(position, offset, viewport)
     and position <= offset + @layout(offset, viewport).headers.height
-    and is_at_rest(@layout(offset, viewport).headers, position, @shown)
+    and are_whole_and_ongoing(@layout(offset, viewport).headers, position, @shown)
 }
 
 // No pin is sliding, or belongs to a section whose body is over at row.
-spec fn is_at_rest(stack: Stack, row: Int, sections: [Section]) -> Bool {
+spec fn are_whole_and_ongoing(stack: Stack, row: Int, sections: [Section]) -> Bool {
   every pin in stack.pins {
     sections.get(pin.section) is some(section)
       and pin.visible == section.header

@@ -112,8 +112,9 @@ pub fn Outline.layout(self, offset: Int, viewport: Viewport) -> Layout {
 
   // This is for `offset_for`, which tries each height that a stack at rest could have.
   claim every row in offset..=top_row {
-    if is_at_rest(result.headers, row, @shown) and not @is_behind(row, result.headers, offset) {
-      @can_rest_on(row, row - offset, viewport.cap)
+    if are_whole_and_ongoing(result.headers, row, @shown)
+        and not @is_behind(row, result.headers, offset) {
+      @is_candidate_height(row, row - offset, viewport.cap)
     }
   }
 
@@ -132,7 +133,7 @@ pub fn Outline.layout(self, offset: Int, viewport: Viewport) -> Layout {
   proof priorities_match(layout.footers, footers, bottom, :bottom, offset, @shown, viewport)
   proof none_does_both(layout.headers, headers, top, :top, offset, @shown, viewport.cap)
   proof none_does_both(layout.footers, footers, bottom, :bottom, offset, @shown, viewport.cap)
-  proof rests_on_sections(self, layout.headers, headers, top, viewport.cap)
+  proof whole_stack_is_a_candidate(self, layout.headers, headers, top, viewport.cap)
   proof none_is_missed(layout.headers, headers, top, :top, offset, @headers.bands, viewport.cap)
   proof none_is_missed(
     layout.footers, footers, bottom, :bottom, offset, @footers.bands, viewport.cap,

@@ -166,25 +166,33 @@ proof fn priorities_match(
 
 // A stack that's at rest for a row is as tall, as far as that row, as some of the headers around
 // it.
-proof fn rests_on_sections(outline: Outline, stack: Stack, pile: Pile, edge: Edge, cap: Size) {
+proof fn whole_stack_is_a_candidate(
+  outline: Outline,
+  stack: Stack,
+  pile: Pile,
+  edge: Edge,
+  cap: Size,
+) {
   require shows(stack, pile, edge, :top, edge.position), are_from(edge.bands, :top, outline.shown)
   require are_nested(edge.bands), is_sound(pile, edge), is_stacked(pile, edge)
   require is_complete(pile, edge), is_ranked(pile), is_chain(pile)
   require is_near(edge, outline.headers.bands, cap), pile.reserved <= cap
   claim every row in edge.position..=pile.line {
-    if is_at_rest(stack, row, outline.shown) and not outline.is_behind(row, stack, edge.position) {
-      outline.can_rest_on(row, row - edge.position, cap)
+    if are_whole_and_ongoing(stack, row, outline.shown)
+        and not outline.is_behind(row, stack, edge.position) {
+      outline.is_candidate_height(row, row - edge.position, cap)
     }
   } by {
-    if is_at_rest(stack, row, outline.shown) and not outline.is_behind(row, stack, edge.position) {
-      rests_on_all_around(row, pile, edge)
+    if are_whole_and_ongoing(stack, row, outline.shown)
+        and not outline.is_behind(row, stack, edge.position) {
+      whole_pile_adds_up(row, pile, edge)
       same_height_over(row, edge.bands, those_that_fit(outline.headers.bands, cap), pile.lowest)
     }
   }
 }
 
 // The height is that of the headers around row that could fit, down to some rank.
-spec fn Outline.can_rest_on(self, row: Int, height: Int, cap: Size) -> Bool {
+spec fn Outline.is_candidate_height(self, row: Int, height: Int, cap: Size) -> Bool {
   any lowest: Band? {
     height == height_over(row, those_that_fit(@headers.bands, cap), lowest)
   }

@@ -208,11 +208,11 @@ proof fn only_an_arrival_blocks(at: Int, next: Band, pile: Pile, edge: Edge, roo
 
 // As far as row, a pile that has nothing sliding is as tall as the bands around row that are let
 // in. It may go on past row, with bands that are still at their own places.
-pub proof fn rests_on_all_around(row: Int, pile: Pile, edge: Edge) {
+pub proof fn whole_pile_adds_up(row: Int, pile: Pile, edge: Edge) {
   require are_nested(edge.bands), is_sound(pile, edge), is_stacked(pile, edge)
   require is_complete(pile, edge), is_ranked(pile), is_chain(pile)
   require edge.position <= row <= pile.line
-  require every it in pile.placed { rests_over(row, it) }
+  require every it in pile.placed { is_whole_and_clear_of(row, it) }
   claim row - edge.position == height_over(row, edge.bands, pile.lowest)
 
   bands = pile.placed.map(it => it.band)
@@ -234,7 +234,7 @@ pub proof fn rests_on_all_around(row: Int, pile: Pile, edge: Edge) {
 }
 
 // The band shows in full, isn't over at row, and doesn't cover it.
-spec fn rests_over(row: Int, placed: Placed) -> Bool {
+spec fn is_whole_and_clear_of(row: Int, placed: Placed) -> Bool {
   placed.visible == placed.band.height
     and row < placed.band.limit
     and (placed.position == placed.band.start or placed.position + placed.band.height <= row)
@@ -242,7 +242,10 @@ spec fn rests_over(row: Int, placed: Placed) -> Bool {
 
 proof fn stack_up(row: Int, count: Int, pile: Pile, edge: Edge) {
   require is_stacked(pile, edge), 0 <= count <= pile.placed.size, edge.position <= row
-  require every it in pile.placed { rests_over(row, it) and it.band.start <= it.position }
+  require every it in pile.placed {
+    is_whole_and_clear_of(row, it) and it.band.start <= it.position
+  }
+
   claim min(row, line_after(count, pile, edge))
     == edge.position + pile.placed[..count].sum(it => max(part_above(row, it.band), 0))
   claim if row < line_after(count, pile, edge) {
