@@ -318,55 +318,58 @@ pub fn all_yielded(pile: Pile, edge: Edge) -> List<Band> {
   claim every band in edge.too_tall { not is_passed_over(band, pile) or result.has(band) }
 
   // While a band slides away, the pile is still in those that end with it, and not yet in the next.
-  row = if pile.placed.last() is some(last) and last.band.limit == pile.line {
+  position = if pile.placed.last() is some(last) and last.band.limit == pile.line {
     Int(last.band.start)
   } else {
     pile.line
   }
 
-  var bands = pile.yielded + edge.too_tall.filter(band => band.start <= row < band.limit)
+  var bands = pile.yielded + edge.too_tall.filter(band => band.start <= position < band.limit)
   bands.sort_by_int(band => band.start)
   bands
 }
 
-// Returns each height that a pile which ends at row could have, if nothing in it is sliding. They
-// are tallest first, and the last is 0. A band that row cuts through counts only as far as row.
-pub fn heights_above(row: Position, bands: [Band], cap: Size) -> List<Size> {
+// Returns each height that a pile which ends at position could have, if nothing in it is sliding.
+// They are tallest first, and the last is 0. A band that position cuts through counts only as far
+// as position.
+pub fn heights_above(position: Position, bands: [Band], cap: Size) -> List<Size> {
   claim every height in result { height <= cap }
   claim every j in 0..result.size {
     every i in 0..j { result[j] <= result[i] }
   }
 
   claim every lowest: Band? {
-    height_over(row, bands, lowest) > cap
-      or any height in result { height == height_over(row, bands, lowest) }
+    height_over(position, bands, lowest) > cap
+      or any height in result { height == height_over(position, bands, lowest) }
   }
 
-  around = bands.filter(band => band.start < row < band.limit).sorted_by(band => band.rank)
+  around = bands.filter(band => band.start < position < band.limit).sorted_by(band => band.rank)
   var heights: List<Size> = [0], total = 0
   for at, band in reverse around {
-    invariant total == around[at..].sum(it => part_above(row, it))
+    invariant total == around[at..].sum(it => part_above(position, it))
     invariant heights.is_sorted() and every height in heights { height <= total }
     invariant every first in at..=around.size {
-      any height in heights { height == around[first..].sum(it => part_above(row, it)) }
+      any height in heights {
+        height == around[first..].sum(it => part_above(position, it))
+      }
     }
 
-    proof more_are_taller(row, around, at)
-    total += min(band.height, row - band.start)
+    proof more_are_taller(position, around, at)
+    total += min(band.height, position - band.start)
     if total > cap { break }
     heights.push(total)
   }
 
   prove every first in 0..=around.size {
-    sum = around[first..].sum(it => part_above(row, it))
+    sum = around[first..].sum(it => part_above(position, it))
     sum > cap or any height in heights { height == sum }
   }
 
   prove every lowest: Band? {
-    height_over(row, bands, lowest) > cap
-      or any height in heights { height == height_over(row, bands, lowest) }
+    height_over(position, bands, lowest) > cap
+      or any height in heights { height == height_over(position, bands, lowest) }
   } by {
-    last_few_are_over(row, bands, around, lowest)
+    last_few_are_over(position, bands, around, lowest)
   }
 
   heights.reversed()
@@ -505,16 +508,16 @@ pub spec fn is_ranked(pile: Pile) -> Bool {
     and every placed in pile.placed { is_let_in(placed.band, pile.lowest) }
 }
 
-// Adds up the bands around row that rank with lowest or above, as far as row.
-pub spec fn height_over(row: Int, bands: [Band], lowest: Band?) -> Int {
-  bands.filter(band => is_over(band, row, lowest)).sum(band => part_above(row, band))
+// Adds up the bands around position that rank with lowest or above, as far as position.
+pub spec fn height_over(position: Int, bands: [Band], lowest: Band?) -> Int {
+  bands.filter(band => is_over(band, position, lowest)).sum(band => part_above(position, band))
 }
 
-spec fn is_over(band: Band, row: Int, lowest: Band?) -> Bool {
-  band.start < row < band.limit and is_let_in(band, lowest)
+spec fn is_over(band: Band, position: Int, lowest: Band?) -> Bool {
+  band.start < position < band.limit and is_let_in(band, lowest)
 }
 
-spec fn part_above(row: Int, band: Band) -> Int { min(band.height, row - band.start) }
+spec fn part_above(position: Int, band: Band) -> Int { min(band.height, position - band.start) }
 
 // Nothing that has yielded in one pile has a higher priority than something placed in the other.
 pub spec fn yields_to(one: Pile, other: Pile) -> Bool {

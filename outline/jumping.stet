@@ -54,19 +54,19 @@ pub fn Outline.offset_for(self, row: Row, viewport: Viewport, max_offset: Int? =
 fn Outline.exact_offset_for(self, target: Size, viewport: Viewport, max_offset: Int) -> Int {
   spec stack = @layout(result, viewport).headers
 
-  // The row isn't above the viewport, or behind a header that has left its own place.
+  // Target isn't above the viewport, or behind a header that has left its own place.
   claim 0 <= result <= target and result <= max(max_offset, 0)
   claim every pin in stack.pins {
     section = @shown[pin.section]
     result + pin.top == section.start or result + pin.top + section.header <= target
   }
 
-  // There's no gap above the row, unless scrolling any further is ruled out or would cover it.
+  // There's no gap above target, unless scrolling any further is ruled out or would cover it.
   claim target <= result + stack.height
     or result == max(max_offset, 0)
     or @is_behind(target, @layout(result + 1, viewport).headers, result + 1)
 
-  // Nor is there a gap if a stack at rest ends just at the row, at any offset that's allowed.
+  // Nor is there a gap if a stack at rest ends just at target, at any offset that's allowed.
   claim every offset in 0..=max_offset {
     if @layout(offset, viewport) returns other {
       if offset + other.headers.height == target
@@ -83,7 +83,7 @@ fn Outline.exact_offset_for(self, target: Size, viewport: Viewport, max_offset: 
     }
   }
 
-  // A footer can cover the row only if the cap is half of the viewport or more, or the jump was cut
+  // A footer can cover target only if the cap is half of the viewport or more, or the jump was cut
   // short.
   claim target < result + viewport.height - @layout(result, viewport).footers.height
     or 2 * viewport.cap >= viewport.height
@@ -214,11 +214,11 @@ spec fn Outline.is_at_rest(self, position: Int, offset: Int, viewport: Viewport)
     and are_whole_and_ongoing(@layout(offset, viewport).headers, position, @shown)
 }
 
-// No pin is sliding, or belongs to a section whose body is over at row.
-spec fn are_whole_and_ongoing(stack: Stack, row: Int, sections: [Section]) -> Bool {
+// No pin is sliding, or belongs to a section whose body has ended by position.
+spec fn are_whole_and_ongoing(stack: Stack, position: Int, sections: [Section]) -> Bool {
   every pin in stack.pins {
     sections.get(pin.section) is some(section)
       and pin.visible == section.header
-      and row < section.end - section.footer
+      and position < section.end - section.footer
   }
 }

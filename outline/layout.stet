@@ -42,30 +42,30 @@ pub fn Outline.layout(self, offset: Int, viewport: Viewport) -> Layout {
 
   // The reader is inside a section if the content that shows next to the stack is. Each such
   // section has a pin or has yielded. No other has, except one that starts or ends just there.
-  spec top_row = offset + result.headers.height
-  spec bottom_row = offset + viewport.height - result.footers.height
+  spec top_position = offset + result.headers.height
+  spec bottom_position = offset + viewport.height - result.footers.height
 
   claim every id, section in @shown {
-    if has_header(section) and section.start < top_row < section.end - section.footer {
+    if has_header(section) and section.start < top_position < section.end - section.footer {
       lists(result.headers, id)
     }
   }
 
   claim every id, section in @shown {
-    if has_footer(section) and section.start + section.header < bottom_row < section.end {
+    if has_footer(section) and section.start + section.header < bottom_position < section.end {
       lists(result.footers, id)
     }
   }
 
   claim every id, section in @shown {
     if lists(result.headers, id) {
-      has_header(section) and section.start <= top_row <= section.end - section.footer
+      has_header(section) and section.start <= top_position <= section.end - section.footer
     }
   }
 
   claim every id, section in @shown {
     if lists(result.footers, id) {
-      has_footer(section) and section.start + section.header <= bottom_row <= section.end
+      has_footer(section) and section.start + section.header <= bottom_position <= section.end
     }
   }
 
@@ -103,18 +103,18 @@ pub fn Outline.layout(self, offset: Int, viewport: Viewport) -> Layout {
       section.priority >= @shown[id].priority
         and ((has_header(section)
             and room < section.header <= viewport.cap
-            and (result.headers.yielded.has(rival) or section.start == top_row))
+            and (result.headers.yielded.has(rival) or section.start == top_position))
           or (has_footer(section)
             and room < section.footer <= viewport.cap
-            and (result.footers.yielded.has(rival) or section.end == bottom_row)))
+            and (result.footers.yielded.has(rival) or section.end == bottom_position)))
     }
   }
 
   // This is for `offset_for`, which tries each height that a stack at rest could have.
-  claim every row in offset..=top_row {
-    if are_whole_and_ongoing(result.headers, row, @shown)
-        and not @is_behind(row, result.headers, offset) {
-      @is_candidate_height(row, row - offset, viewport.cap)
+  claim every position in offset..=top_position {
+    if are_whole_and_ongoing(result.headers, position, @shown)
+        and not @is_behind(position, result.headers, offset) {
+      @is_candidate_height(position, position - offset, viewport.cap)
     }
   }
 

@@ -50,12 +50,12 @@ fn Outline.covers(self, target: Int, headers: Stack, offset: Int) -> Bool {
   )
 }
 
-// Whether a header that has left its own place reaches below row.
-spec fn Outline.is_behind(self, row: Int, headers: Stack, offset: Int) -> Bool {
+// Whether a header that has left its own place reaches below position.
+spec fn Outline.is_behind(self, position: Int, headers: Stack, offset: Int) -> Bool {
   any pin in headers.pins {
     pin.is_stuck
       and @shown.get(pin.section) is some(section)
-      and row < offset + pin.top + section.header
+      and position < offset + pin.top + section.header
   }
 }
 

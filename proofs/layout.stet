@@ -164,8 +164,8 @@ proof fn priorities_match(
   }
 }
 
-// A stack that's at rest for a row is as tall, as far as that row, as some of the headers around
-// it.
+// A stack that's whole, ongoing and clear of a position is as tall, as far as that position, as
+// some of the headers around it.
 proof fn whole_stack_is_a_candidate(
   outline: Outline,
   stack: Stack,
@@ -177,24 +177,29 @@ proof fn whole_stack_is_a_candidate(
   require are_nested(edge.bands), is_sound(pile, edge), is_stacked(pile, edge)
   require is_complete(pile, edge), is_ranked(pile), is_chain(pile)
   require is_near(edge, outline.headers.bands, cap), pile.reserved <= cap
-  claim every row in edge.position..=pile.line {
-    if are_whole_and_ongoing(stack, row, outline.shown)
-        and not outline.is_behind(row, stack, edge.position) {
-      outline.is_candidate_height(row, row - edge.position, cap)
+  claim every position in edge.position..=pile.line {
+    if are_whole_and_ongoing(stack, position, outline.shown)
+        and not outline.is_behind(position, stack, edge.position) {
+      outline.is_candidate_height(position, position - edge.position, cap)
     }
   } by {
-    if are_whole_and_ongoing(stack, row, outline.shown)
-        and not outline.is_behind(row, stack, edge.position) {
-      whole_pile_adds_up(row, pile, edge)
-      same_height_over(row, edge.bands, those_that_fit(outline.headers.bands, cap), pile.lowest)
+    if are_whole_and_ongoing(stack, position, outline.shown)
+        and not outline.is_behind(position, stack, edge.position) {
+      whole_pile_adds_up(position, pile, edge)
+      same_height_over(
+        position,
+        edge.bands,
+        those_that_fit(outline.headers.bands, cap),
+        pile.lowest,
+      )
     }
   }
 }
 
-// The height is that of the headers around row that could fit, down to some rank.
-spec fn Outline.is_candidate_height(self, row: Int, height: Int, cap: Size) -> Bool {
+// The height is that of the headers around position that could fit, down to some rank.
+spec fn Outline.is_candidate_height(self, position: Int, height: Int, cap: Size) -> Bool {
   any lowest: Band? {
-    height == height_over(row, those_that_fit(@headers.bands, cap), lowest)
+    height == height_over(position, those_that_fit(@headers.bands, cap), lowest)
   }
 }
 

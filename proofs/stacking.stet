@@ -10,11 +10,11 @@ spec fn is_let_in(band: Band, lowest: Band?) -> Bool {
   lowest is some(last) and band.rank >= last.rank
 }
 
-// Adds up the bands that are let in, and aren't over at row.
-spec fn height_past(row: Int, bands: [Band], lowest: Band?) -> Int {
+// Adds up the bands that are let in, and aren't over at position.
+spec fn height_past(position: Int, bands: [Band], lowest: Band?) -> Int {
   claim result >= 0
 
-  bands.sum(band => if is_let_in(band, lowest) and row < band.limit { band.height } else { 0 })
+  bands.sum(band => if is_let_in(band, lowest) and position < band.limit { band.height } else { 0 })
 }
 
 // Adds up the bands that are let in around the one at `at`.
@@ -97,30 +97,35 @@ proof fn two_are_spaced(first: Int, second: Int, bands: [Band], lowest: Band?) {
   fit_between(if a.limit <= b.start { a.limit } else { a.start }, first, second, bands, lowest)
 }
 
-// The bands from first on that are around the one at second don't overlap, and start at row or
+// The bands from first on that are around the one at second don't overlap, and start at position or
 // later.
-proof fn fit_between(row: Int, first: Int, second: Int, bands: [Band], lowest: Band?) {
-  require are_nested(bands), 0 <= first <= second < bands.size, row <= bands[second].start
+proof fn fit_between(position: Int, first: Int, second: Int, bands: [Band], lowest: Band?) {
+  require are_nested(bands), 0 <= first <= second < bands.size, position <= bands[second].start
   require every i in first..second {
-    bands[i].limit <= bands[second].start or row <= bands[i].start
+    bands[i].limit <= bands[second].start or position <= bands[i].start
   }
 
   decreases second - first
   claim height_past(bands[second].start, bands[..second], lowest)
-    <= height_past(bands[second].start, bands[..first], lowest) + bands[second].start - row
+    <= height_past(bands[second].start, bands[..first], lowest) + bands[second].start - position
 
   if first < second {
     band = bands[first]
-    next_row = if band.limit > bands[second].start { band.start + band.height } else { row }
-    fit_between(next_row, first + 1, second, bands, lowest)
+    next_position = if band.limit > bands[second].start {
+      band.start + band.height
+    } else {
+      position
+    }
+
+    fit_between(next_position, first + 1, second, bands, lowest)
   }
 }
 
-proof fn fewer_are_past(row: Int, later: Int, bands: [Band], lowest: Band?) {
-  require row <= later
-  claim height_past(later, bands, lowest) <= height_past(row, bands, lowest)
-  claim if every band in bands { not (row < band.limit <= later) } {
-    height_past(later, bands, lowest) == height_past(row, bands, lowest)
+proof fn fewer_are_past(position: Int, later: Int, bands: [Band], lowest: Band?) {
+  require position <= later
+  claim height_past(later, bands, lowest) <= height_past(position, bands, lowest)
+  claim if every band in bands { not (position < band.limit <= later) } {
+    height_past(later, bands, lowest) == height_past(position, bands, lowest)
   }
 }
 
@@ -206,102 +211,106 @@ proof fn only_an_arrival_blocks(at: Int, next: Band, pile: Pile, edge: Edge, roo
   is_known_already(at, next, pile, edge)
 }
 
-// As far as row, a pile that has nothing sliding is as tall as the bands around row that are let
-// in. It may go on past row, with bands that are still at their own places.
-pub proof fn whole_pile_adds_up(row: Int, pile: Pile, edge: Edge) {
+// As far as position, a pile that has nothing sliding is as tall as the bands around position that
+// are let in. It may go on past position, with bands that are still at their own places.
+pub proof fn whole_pile_adds_up(position: Int, pile: Pile, edge: Edge) {
   require are_nested(edge.bands), is_sound(pile, edge), is_stacked(pile, edge)
   require is_complete(pile, edge), is_ranked(pile), is_chain(pile)
-  require edge.position <= row <= pile.line
-  require every it in pile.placed { is_whole_and_clear_of(row, it) }
-  claim row - edge.position == height_over(row, edge.bands, pile.lowest)
+  require edge.position <= position <= pile.line
+  require every it in pile.placed { is_whole_and_clear_of(position, it) }
+  claim position - edge.position == height_over(position, edge.bands, pile.lowest)
 
   bands = pile.placed.map(it => it.band)
-  stack_up(row, pile.placed.size, pile, edge)
+  stack_up(position, pile.placed.size, pile, edge)
 
-  // If the pile goes on past row, then row is in a placed band, and whatever is around it is too.
+  // If the pile goes on past position, then position is in a placed band, and whatever is around it
+  // is too.
   prove every band in edge.bands {
-    if band.start < row < band.limit { pile.line < band.limit }
+    if band.start < position < band.limit { pile.line < band.limit }
   } by {
-    if row < pile.line {
+    if position < pile.line {
       last = pile.placed[pile.placed.size - 1]
       prove last.band.start < pile.line < last.band.limit
       prove every it in pile.placed { pile.line < it.band.limit }
     }
   }
 
-  same_height_over(row, bands, edge.bands, pile.lowest)
-  prove height_over(row, bands, pile.lowest) == bands.sum(band => max(part_above(row, band), 0))
+  same_height_over(position, bands, edge.bands, pile.lowest)
+  prove height_over(position, bands, pile.lowest)
+    == bands.sum(band => max(part_above(position, band), 0))
 }
 
-// The band shows in full, isn't over at row, and doesn't cover it.
-spec fn is_whole_and_clear_of(row: Int, placed: Placed) -> Bool {
+// The band shows in full, isn't over at position, and doesn't cover it.
+spec fn is_whole_and_clear_of(position: Int, placed: Placed) -> Bool {
   placed.visible == placed.band.height
-    and row < placed.band.limit
-    and (placed.position == placed.band.start or placed.position + placed.band.height <= row)
+    and position < placed.band.limit
+    and (placed.position == placed.band.start or placed.position + placed.band.height <= position)
 }
 
-proof fn stack_up(row: Int, count: Int, pile: Pile, edge: Edge) {
-  require is_stacked(pile, edge), 0 <= count <= pile.placed.size, edge.position <= row
+proof fn stack_up(position: Int, count: Int, pile: Pile, edge: Edge) {
+  require is_stacked(pile, edge), 0 <= count <= pile.placed.size, edge.position <= position
   require every it in pile.placed {
-    is_whole_and_clear_of(row, it) and it.band.start <= it.position
+    is_whole_and_clear_of(position, it) and it.band.start <= it.position
   }
 
-  claim min(row, line_after(count, pile, edge))
-    == edge.position + pile.placed[..count].sum(it => max(part_above(row, it.band), 0))
-  claim if row < line_after(count, pile, edge) {
-    any it in pile.placed { it.band.start <= row < it.band.start + it.band.height }
+  claim min(position, line_after(count, pile, edge))
+    == edge.position + pile.placed[..count].sum(it => max(part_above(position, it.band), 0))
+  claim if position < line_after(count, pile, edge) {
+    any it in pile.placed { it.band.start <= position < it.band.start + it.band.height }
   }
 
   claim every j in 0..count {
     every i in 0..j { pile.placed[i].band.start < pile.placed[j].band.start }
   }
 
-  if count > 0 { stack_up(row, count - 1, pile, edge) }
+  if count > 0 { stack_up(position, count - 1, pile, edge) }
 }
 
-// Two lists in order of start give the same height if they agree on which bands are over row.
-pub proof fn same_height_over(row: Int, a: [Band], b: [Band], lowest: Band?) {
+// Two lists in order of start give the same height if they agree on which bands are over position.
+pub proof fn same_height_over(position: Int, a: [Band], b: [Band], lowest: Band?) {
   require every j in 0..a.size {
     every i in 0..j { a[i].start < a[j].start }
   }
 
   require are_nested(b)
   require every band in a { b.has(band) }
-  require every band in b { not is_over(band, row, lowest) or a.has(band) }
-  claim height_over(row, a, lowest) == height_over(row, b, lowest)
+  require every band in b { not is_over(band, position, lowest) or a.has(band) }
+  claim height_over(position, a, lowest) == height_over(position, b, lowest)
 
   same_members_sorted(
-    a.filter(band => is_over(band, row, lowest)),
-    b.filter(band => is_over(band, row, lowest)),
+    a.filter(band => is_over(band, position, lowest)),
+    b.filter(band => is_over(band, position, lowest)),
     (one, other) => one.start < other.start,
   )
 }
 
 // In a list that's in order of rank, the bands that are let in are the last few.
-proof fn last_few_are_over(row: Int, bands: [Band], around: [Band], lowest: Band?) {
-  require is_permutation(around, bands.filter(band => band.start < row < band.limit))
+proof fn last_few_are_over(position: Int, bands: [Band], around: [Band], lowest: Band?) {
+  require is_permutation(around, bands.filter(band => band.start < position < band.limit))
   require every j in 0..around.size {
     every i in 0..j { around[i].rank <= around[j].rank }
   }
 
   claim any first in 0..=around.size {
-    height_over(row, bands, lowest) == around[first..].sum(band => part_above(row, band))
+    height_over(position, bands, lowest) == around[first..].sum(band => part_above(position, band))
   }
 
   first = around.find_where(band => is_let_in(band, lowest)) else around.size
-  prove height_over(row, bands, lowest) == height_over(row, around, lowest)
-  prove height_over(row, around[..first], lowest) == 0
-  prove height_over(row, around[first..], lowest)
-    == around[first..].sum(band => part_above(row, band))
-  prove height_over(row, around, lowest) == around[first..].sum(band => part_above(row, band))
+  prove height_over(position, bands, lowest) == height_over(position, around, lowest)
+  prove height_over(position, around[..first], lowest) == 0
+  prove height_over(position, around[first..], lowest)
+    == around[first..].sum(band => part_above(position, band))
+  prove height_over(position, around, lowest)
+    == around[first..].sum(band => part_above(position, band))
 }
 
-proof fn more_are_taller(row: Int, around: [Band], at: Int) {
-  require 0 <= at <= around.size, every band in around { band.start < row }
+proof fn more_are_taller(position: Int, around: [Band], at: Int) {
+  require 0 <= at <= around.size, every band in around { band.start < position }
   decreases at
   claim every first in 0..=at {
-    around[first..].sum(it => part_above(row, it)) >= around[at..].sum(it => part_above(row, it))
+    around[first..].sum(it => part_above(position, it))
+      >= around[at..].sum(it => part_above(position, it))
   }
 
-  if at > 0 { more_are_taller(row, around, at - 1) }
+  if at > 0 { more_are_taller(position, around, at - 1) }
 }

@@ -42,15 +42,15 @@ test "pins stay in their sections, and under the cap" (
 
 fn expect_enclosing_sections(view: View) {
   View { sections, offset, stack, opposite: _ } = view
-  row = offset + stack.height
+  position = offset + stack.height
   listed = pinned(stack) + stack.yielded
   for id, section in sections {
     if section.header == 0 or not has_body(section) {
       expect not listed.has(id)
-    } else if section.start < row < section.end - section.footer {
+    } else if section.start < position < section.end - section.footer {
       expect listed.count(it => it == id) == 1
     } else if listed.has(id) {
-      expect row == section.start or row == section.end - section.footer
+      expect position == section.start or position == section.end - section.footer
     }
   }
 

@@ -30,11 +30,11 @@ fn expect_smooth(before: View, after: View) {
 
 // A header returns only when the section that it yielded to is over, and has slid all the way out.
 fn expect_room_was_freed(before: View, after: View, returned: Size) {
-  row = before.offset + before.stack.height
+  position = before.offset + before.stack.height
   leaving = before.stack.pins.filter(pin => pin.visible == 1).map(pin => pin.section)
   expect (leaving + before.stack.yielded).any(id => {
     section = before.sections[id]
-    section.end - section.footer <= row + 1
+    section.end - section.footer <= position + 1
       and section.priority >= before.sections[returned].priority
       and not after.lists(id)
   })
@@ -42,13 +42,13 @@ fn expect_room_was_freed(before: View, after: View, returned: Size) {
 
 // A header shows in full, even if it has only just returned, unless something is pushing it.
 fn expect_whole_or_pushed(view: View) {
-  row = view.offset + view.stack.height
+  position = view.offset + view.stack.height
   for pin in view.stack.pins {
     section = view.sections[pin.section]
     expect pin.visible == section.header
       or view.offset + pin.top + section.header == section.end - section.footer
       or view.sections.any(
-        it => it.start == row and it.header > 0 and it.priority > section.priority
+        it => it.start == position and it.header > 0 and it.priority > section.priority
       )
   }
 }
