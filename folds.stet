@@ -5,7 +5,7 @@
 part proofs/folds
 
 import ./index { Index }
-import ./sections { Section, comes_first, do_nest, encloses, nesting_order }
+import ./sections { Section, comes_first, do_nest, encloses, has_body, max_size, nesting_order }
 import ./stacking { Band }
 
 // Which sections are folded. The rest is worked out from that alone, so the order in which they
@@ -99,7 +99,7 @@ fn cuts_of(ids: [Size], sections: [Section]) -> List<Cut> {
 // A hidden row has the position where the outermost folded section that hides it starts.
 pub fn Folds.position_of(self, row: Int) -> Int {
   claim is_position_of(result, row, @sections, @folded)
-  claim min(row, 0) <= result <= row and result >= row - (1 << 56)
+  claim min(row, 0) <= result <= row and result >= row - max_size
 
   cut = @last_cut_from(row) else return row
   proof header_shows(self, cut)
@@ -184,7 +184,7 @@ fn Folds.showing_before(self, row: Size) -> Size {
 fn Folds.last_cut_from(self, row: Int) -> Cut? {
   claim tells_of(result, row, @sections, @folded)
   claim if result is some(cut) { @cuts.has(cut) and cut.section.body_start() <= row }
-  claim if row >= 1 << 56 { result == @cuts.last() }
+  claim if row >= max_size { result == @cuts.last() }
 
   count = @cuts.partition_point(cut => cut.section.body_start() <= row)
   proof cuts_count_rows(@cuts, count, row, @sections, @folded)

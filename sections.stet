@@ -1,5 +1,8 @@
 // The sections that a user describes, and how they nest.
 
+// No section or viewport is larger than this, since their sizes are of type Size.
+pub const max_size = 1 << 56
+
 // A section covers the document from start up to, but not including, end. Its header is the first
 // part of that, its footer is the last, and its body is what lies between them.
 pub data Section {
@@ -137,6 +140,10 @@ spec fn are_ranked(outer: Int, inner: Int, sections: [Section], depths: [Size]) 
 
 spec fn has_room(section: Section) -> Bool {
   section.header + section.footer <= section.end - section.start
+}
+
+pub spec fn has_body(section: Section) -> Bool {
+  section.header + section.footer < section.end - section.start
 }
 
 spec fn are_compatible(a: Section, b: Section) -> Bool {

@@ -5,10 +5,10 @@
 
 part proofs/stacking
 
-import ./sections { Section }
+import ./sections { Section, max_size }
 
 // The range has room for an edge of the largest viewport, at any offset that shows a section.
-pub type Position = Int where -(1 << 57) <= it <= 1 << 57
+pub type Position = Int where -2 * max_size <= it <= 2 * max_size
 
 pub type Side = top | bottom
 
@@ -17,7 +17,7 @@ pub type Rank = (Int, Int)
 
 // A header or footer, and the stretch of the document that it may be moved along.
 pub data Band { section: Size, start: Position, limit: Position, height: Size, rank: Rank }
-  where 0 < height and height < limit - start <= 1 << 56
+  where 0 < height and height < limit - start <= max_size
 
 // A band in a pile. It's drawn at position, and only its last `visible` units show.
 pub data Placed { band: Band, position: Int, visible: Size }
@@ -182,12 +182,17 @@ fn push_on(next: Band, pile: Pile, edge: Edge, room: Size) -> Size {
 fn heights_around(bands: [Band], lowest: Band) -> List<Int> {
   proved require are_nested(bands)
   claim result.size == bands.size
-  claim every at, height in result { height == above(at, bands, lowest) and height <= 1 << 58 }
+  claim every at, height in result {
+    height == above(at, bands, lowest) and height <= 4 * max_size
+  }
 
   var heights = List<Int>(), open = List<Band>(), total = 0
   for at, band in bands {
-    invariant heights.size == at and total == open.sum(it => it.height) and total <= 1 << 59
-    invariant every i, height in heights { height == above(i, bands, lowest) and height <= 1 << 58 }
+    invariant heights.size == at and total == open.sum(it => it.height) and total <= 8 * max_size
+    invariant every i, height in heights {
+      height == above(i, bands, lowest) and height <= 4 * max_size
+    }
+
     invariant every it in open { bands[..at].has(it) and is_let_in(it, lowest) }
     invariant every j in 0..open.size {
       every i in 0..j { open[j].limit <= open[i].limit }
@@ -198,7 +203,7 @@ fn heights_around(bands: [Band], lowest: Band) -> List<Int> {
     }
 
     while open.last() is some(last) and last.limit <= band.start {
-      invariant total == open.sum(it => it.height) and total <= 1 << 59
+      invariant total == open.sum(it => it.height) and total <= 8 * max_size
       invariant every it in open { bands[..at].has(it) and is_let_in(it, lowest) }
       invariant every j in 0..open.size {
         every i in 0..j { open[j].limit <= open[i].limit }
@@ -217,7 +222,7 @@ fn heights_around(bands: [Band], lowest: Band) -> List<Int> {
     prove total == above(at, bands, lowest)
 
     // Nested bands don't overlap, so they can't add up to more than the document.
-    proof fit_between(-(1 << 57), 0, at, bands, lowest)
+    proof fit_between(-2 * max_size, 0, at, bands, lowest)
     heights.push(total)
     if band.rank >= lowest.rank {
       open.push(band)

@@ -22,16 +22,15 @@ must only panic explicitly
 
 import ./folds { Folds, hides, is_cut_out, is_hidden, is_position_of, rows_before, rows_between }
 import ./index { Index }
-import ./sections { are_depths, depths_of, do_clash, do_nest, encloses, is_too_short }
+import ./sections {
+  are_depths, depths_of, do_clash, do_nest, encloses, has_body, is_too_short, max_size,
+}
 import ./stacking {
   Band, Edge, Pile, Position, Side, all_yielded, are_nested, arrange, band_of, can_nest,
   height_over, heights_above, is_chain, is_complete, is_passed_over, is_ranked, is_sound,
   is_stacked, is_whole_or_pushed, whole_pile_adds_up, same_height_over, those_that_fit,
   turning_points,
 }
-
-// No section or viewport is larger than this, since their sizes are of type Size.
-const max_size = 1 << 56
 
 pub type Section = sections.Section
 pub type Problem = sections.Problem

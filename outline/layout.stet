@@ -197,10 +197,6 @@ spec fn has_header(section: Section) -> Bool { section.header > 0 and has_body(s
 
 spec fn has_footer(section: Section) -> Bool { section.footer > 0 and has_body(section) }
 
-spec fn has_body(section: Section) -> Bool {
-  section.header + section.footer < section.end - section.start
-}
-
 spec fn header_fits(id: Int, sections: [Section], viewport: Viewport) -> Bool {
   sections.get(id) is some(section) and section.header <= viewport.cap
 }

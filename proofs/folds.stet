@@ -2,10 +2,6 @@
 
 part of folds
 
-spec fn has_body(section: Section) -> Bool {
-  section.start + section.header < section.end - section.footer
-}
-
 spec fn are_outermost_first(ids: [Size], sections: [Section]) -> Bool {
   every j in 0..ids.size {
     every i in 0..j {
