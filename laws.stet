@@ -68,6 +68,6 @@ pub proof fn exact_jumps_ignore_the_step(
   max_offset: Int?,
 ) {
   spec position = outline.position_of(max(row, 0))
-  claim outline.exact_offset_for(position, viewport, max_offset else max_size)
+  claim outline.exact_offset_for(position, viewport, max_offset)
     == outline.offset_for(row, Viewport { ..viewport, step: 1 }, max_offset)
 }

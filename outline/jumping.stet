@@ -21,20 +21,19 @@ pub fn Outline.offset_for(self, row: Row, viewport: Viewport, max_offset: Int? =
   claim terminates
 
   spec position = @position_of(max(row, 0))
-  spec limit = max_offset else max_size
 
   // The view can stop there, and the row isn't above it or behind a header that has left its place.
-  claim 0 <= result <= max(limit, 0) and is_stop(result, viewport, max_offset)
+  claim is_allowed(result, max_offset) and is_stop(result, viewport, max_offset)
   claim @is_in_sight(position, result, viewport)
 
   // It's the exact offset, or no further back than it has to be.
-  spec wanted = @exact_offset_for(position, viewport, limit)
+  spec wanted = @exact_offset_for(position, viewport, max_offset)
   claim if is_stop(wanted, viewport, max_offset) { result == wanted }
   claim @is_last_stop(result, position, wanted, viewport, max_offset)
 
   // If any offset that's allowed is at rest for the row, the exact one is the least of those.
-  claim every offset in 0..=max(limit, 0) {
-    if @is_at_rest(position, offset, viewport) {
+  claim every offset: Int {
+    if is_allowed(offset, max_offset) and @is_at_rest(position, offset, viewport) {
       wanted <= offset and @is_at_rest(position, wanted, viewport)
     }
   }
@@ -43,19 +42,19 @@ pub fn Outline.offset_for(self, row: Row, viewport: Viewport, max_offset: Int? =
   // short.
   claim @is_above_footers(position, result, viewport)
     or viewport.step > viewport.height - 2 * viewport.cap
-    or result == max(limit, 0)
+    or is_greatest_allowed(result, max_offset)
 
   target: Size = @position_of(max(row, 0))
-  exact = @exact_offset_for(target, viewport, max_offset else max_size)
+  exact = @exact_offset_for(target, viewport, max_offset)
   @back_to_stop(target, exact, viewport, max_offset)
 }
 
 // Returns the offset of a jump to a position, for a view that can stop anywhere.
-fn Outline.exact_offset_for(self, target: Size, viewport: Viewport, max_offset: Int) -> Int {
+fn Outline.exact_offset_for(self, target: Size, viewport: Viewport, max_offset: Int?) -> Int {
   spec stack = @layout(result, viewport).headers
 
   // Target isn't above the viewport, or behind a header that has left its own place.
-  claim 0 <= result <= target and result <= max(max_offset, 0)
+  claim is_allowed(result, max_offset) and result <= target
   claim every pin in stack.pins {
     section = @shown[pin.section]
     result + pin.top == section.start or result + pin.top + section.header <= target
@@ -63,12 +62,12 @@ fn Outline.exact_offset_for(self, target: Size, viewport: Viewport, max_offset: 
 
   // There's no gap above target, unless scrolling any further is ruled out or would cover it.
   claim target <= result + stack.height
-    or result == max(max_offset, 0)
+    or is_greatest_allowed(result, max_offset)
     or @is_behind(target, @layout(result + 1, viewport).headers, result + 1)
 
   // Nor is there a gap if a stack at rest ends just at target, at any offset that's allowed.
-  claim every offset in 0..=max_offset {
-    if @layout(offset, viewport) returns other {
+  claim every offset: Int {
+    if is_allowed(offset, max_offset) and @layout(offset, viewport) returns other {
       if offset + other.headers.height == target
           and are_whole_and_ongoing(other.headers, target, @shown) {
         target <= result + stack.height
@@ -77,8 +76,8 @@ fn Outline.exact_offset_for(self, target: Size, viewport: Viewport, max_offset: 
   }
 
   // If any of them is at rest, it's the least of those.
-  claim every offset in 0..=max(max_offset, 0) {
-    if @is_at_rest(target, offset, viewport) {
+  claim every offset: Int {
+    if is_allowed(offset, max_offset) and @is_at_rest(target, offset, viewport) {
       result <= offset and @is_at_rest(target, result, viewport)
     }
   }
@@ -87,9 +86,10 @@ fn Outline.exact_offset_for(self, target: Size, viewport: Viewport, max_offset: 
   // short.
   claim target < result + viewport.height - @layout(result, viewport).footers.height
     or 2 * viewport.cap >= viewport.height
-    or result == max(max_offset, 0)
+    or is_greatest_allowed(result, max_offset)
 
-  last: Size = max_offset.clamp(0, target)  // Any further, and target would be above the viewport.
+  // Any further, and target would be above the viewport.
+  last: Size = nearest_allowed(target, max_offset)
 
   // The stack's height depends on the offset, so try each that it could have. The tallest comes
   // first, since it shows the most.

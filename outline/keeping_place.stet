@@ -37,20 +37,20 @@ pub fn Outline.offset_keeping(self, place: Place, max_offset: Int? = none) -> In
 
   spec kept = @anchor_of(place)
   spec target = @position_of(kept.row)
-  spec limit = max_offset else Int.max_value()
 
   // The anchor, or the folded section that stands for it, is never left out of sight at the top.
-  claim 0 <= result <= max(limit, 0) and is_stop(result, place.viewport, max_offset)
+  claim is_allowed(result, max_offset) and is_stop(result, place.viewport, max_offset)
   claim @is_in_sight(target, result, place.viewport)
 
   // Nor is it behind a footer, unless the step is large for the viewport, or the view is at its
   // end.
   claim @is_above_footers(target, result, place.viewport)
     or place.viewport.step > place.viewport.height - 2 * place.viewport.cap
-    or result == max(limit, 0)
+    or is_greatest_allowed(result, max_offset)
 
   // It keeps its height if it can, as nearly as the stops allow, and otherwise it's jumped to.
-  spec steady = max(min(target - kept.top, limit), 0)
+  spec unmoved = target - kept.top
+  spec steady = max(if max_offset is some(last) { min(unmoved, last) } else { unmoved }, 0)
   claim if @shows_row(kept.row) and @is_in_sight(target, steady, place.viewport) {
     @is_last_stop(result, target, steady, place.viewport, max_offset)
       and (result == steady or not is_stop(steady, place.viewport, max_offset))
@@ -61,7 +61,7 @@ pub fn Outline.offset_keeping(self, place: Place, max_offset: Int? = none) -> In
   anchor = @anchor_of(place)
   position = @position_of(anchor.row)
   proof sections_end_by(self, anchor.row)
-  offset = (position - anchor.top).clamp(0, max(max_offset else Int.max_value(), 0))
+  offset = nearest_allowed(position - anchor.top, max_offset)
   is_lost = @folds.is_hidden(anchor.row)
     or position < offset
     or @covers(position, @layout(offset, place.viewport).headers, offset)

@@ -1,7 +1,19 @@
 // What a jump and a kept place share: where the view can stop, and whether a position is in sight
 // there.
+//
+// A view with no greatest offset has a max_offset of none, all the way down. No number could stand
+// for that, since a greatest offset is a stop, however large it is.
 
 part of sticky
+
+// Returns the offset from 0 to max_offset that's nearest to the one that's wanted. A negative
+// max_offset counts as 0.
+fn nearest_allowed(wanted: Int, max_offset: Int?) -> Int {
+  claim is_allowed(result, max_offset)
+  claim result == max(wanted, 0) or (result < wanted and is_greatest_allowed(result, max_offset))
+
+  max(min(wanted, max_offset else wanted), 0)
+}
 
 // Returns offset if it's a stop, or else the last stop before it at which target is in sight. That
 // needn't be the nearest, since a header that has yielded at offset may be pinned just before it.
@@ -12,7 +24,7 @@ fn Outline.back_to_stop(
   viewport: Viewport,
   max_offset: Int?,
 ) -> Int {
-  proved require @is_in_sight(target, offset, viewport) and offset <= max(max_offset else offset, 0)
+  proved require @is_in_sight(target, offset, viewport) and is_allowed(offset, max_offset)
   claim is_stop(result, viewport, max_offset) and @is_in_sight(target, result, viewport)
   claim if is_stop(offset, viewport, max_offset) { result == offset }
   claim @is_last_stop(result, target, offset, viewport, max_offset)
@@ -69,6 +81,14 @@ spec fn Outline.is_in_sight(self, position: Int, offset: Int, viewport: Viewport
 spec fn Outline.is_above_footers(self, position: Int, offset: Int, viewport: Viewport) -> Bool {
   Int.min_value() <= offset <= Int.max_value()
     and position < offset + viewport.height - @layout(offset, viewport).footers.height
+}
+
+spec fn is_allowed(offset: Int, max_offset: Int?) -> Bool {
+  offset >= 0 and if max_offset is some(last) { offset <= max(last, 0) }
+}
+
+spec fn is_greatest_allowed(offset: Int, max_offset: Int?) -> Bool {
+  max_offset is some(last) and offset == max(last, 0)
 }
 
 spec fn is_stop(offset: Int, viewport: Viewport, max_offset: Int?) -> Bool {
