@@ -65,17 +65,7 @@ fn Outline.exact_offset_for(self, target: Size, viewport: Viewport, max_offset: 
     or is_greatest_allowed(result, max_offset)
     or @is_behind(target, @layout(result + 1, viewport).headers, result + 1)
 
-  // Nor is there a gap if a stack at rest ends just at target, at any offset that's allowed.
-  claim every offset: Int {
-    if is_allowed(offset, max_offset) and @layout(offset, viewport) returns other {
-      if offset + other.headers.height == target
-          and are_whole_and_ongoing(other.headers, target, @shown) {
-        target <= result + stack.height
-      }
-    }
-  }
-
-  // If any of them is at rest, it's the least of those.
+  // If any offset that's allowed is at rest, it's the least of those.
   claim every offset: Int {
     if is_allowed(offset, max_offset) and @is_at_rest(target, offset, viewport) {
       result <= offset and @is_at_rest(target, result, viewport)
