@@ -49,7 +49,15 @@ pub fn Outline.offset_for(self, row: Row, viewport: Viewport, max_offset: Int? =
   @back_to_stop(target, exact, viewport, max_offset)
 }
 
-// Returns the offset of a jump to a position, for a view that can stop anywhere.
+// Returns the offset of a jump to a position, for a view that can stop anywhere. An offset lands if
+// the headers come down to target without covering it. Three searches look for one, in turn:
+//
+// 1. By height. This settles nearly every target, and each one for which an offset is at rest.
+// 2. By halving, for the targets that are left: those that max_offset stops the view short of,
+//    those that a returning header covers at once, and those that land only under a header that's
+//    sliding or about to. It always has an answer, which is the one to give if nothing lands.
+// 3. While sliding, for a target in a header or at the end of a body. A sliding header may come
+//    down to that at just a few offsets, such as between two footers, and halving can miss them.
 fn Outline.exact_offset_for(self, target: Size, viewport: Viewport, max_offset: Int?) -> Int {
   spec stack = @layout(result, viewport).headers
 
@@ -80,9 +88,24 @@ fn Outline.exact_offset_for(self, target: Size, viewport: Viewport, max_offset: 
 
   // Any further, and target would be above the viewport.
   last: Size = nearest_allowed(target, max_offset)
+  if @offset_by_height(target, viewport, last) is some(offset) { return offset }
 
-  // The stack's height depends on the offset, so try each that it could have. The tallest comes
-  // first, since it shows the most.
+  clear = @offset_by_halving(target, viewport, last)
+  if @lands(target, clear, viewport) { return clear }
+  @offset_while_sliding(target, viewport, last) else clear
+}
+
+// The stack's height depends on the offset, so this tries each height that a stack at rest could
+// have. The tallest comes first, since it shows the most. If no offset is at rest, it returns the
+// first that landed, under a header that's sliding or whose section is over.
+fn Outline.offset_by_height(self, target: Size, viewport: Viewport, last: Size) -> Int? {
+  claim if result is some(found) { found <= last and @lands(target, found, viewport) }
+  claim every offset in 0..=last {
+    if @is_at_rest(target, offset, viewport) {
+      result is some(found) and found <= offset and @is_at_rest(target, found, viewport)
+    }
+  }
+
   around = @headers.fitting(target, target, viewport.cap)
   heights = heights_above(target, around, viewport.cap)
   prove every height in 0..=viewport.cap {
@@ -100,7 +123,6 @@ fn Outline.exact_offset_for(self, target: Size, viewport: Viewport, max_offset: 
     if @is_at_rest(target, offset, viewport) { heights.has(target - offset) }
   }
 
-  // One that lands under a header that's sliding or over will do only if none is at rest.
   var first_landing: Int? = none
   for at, height in heights {
     invariant every offset in 0..=last {
@@ -114,14 +136,21 @@ fn Outline.exact_offset_for(self, target: Size, viewport: Viewport, max_offset: 
     offset = target - height
     if offset > last { continue }
 
-    headers = @layout(offset, viewport).headers
-    if offset + headers.height < target or @covers(target, headers, offset) { continue }
+    headers = @landing(target, offset, viewport) else continue
     if not @is_any_sliding_or_ended(headers, target) { return offset }
     if first_landing is none { first_landing = offset }
   }
 
   prove every offset in 0..=last { not @is_at_rest(target, offset, viewport) }
-  if first_landing is some(offset) { return offset }
+  first_landing
+}
+
+// Returns an offset at which target isn't covered, and from which one more unit would cover it or
+// pass last. There may be several, since headers come and go, and this finds any one of them.
+fn Outline.offset_by_halving(self, target: Size, viewport: Viewport, last: Size) -> Int {
+  claim min(target - viewport.cap, last) <= result <= last
+  claim not @is_behind(target, @layout(result, viewport).headers, result)
+  claim result == last or @is_behind(target, @layout(result + 1, viewport).headers, result + 1)
 
   // No stack is tall enough to cover target at low. At high it's covered, or can't be scrolled to.
   var low = min(target - viewport.cap, last), high = last + 1
@@ -136,8 +165,7 @@ fn Outline.exact_offset_for(self, target: Size, viewport: Viewport, max_offset: 
     if is_covered { high = middle } else { low = middle }
   }
 
-  if @lands(target, low, viewport) { return low }
-  @offset_while_sliding(target, viewport, last) else low
+  low
 }
 
 // Looks for an offset that brings target up to a stack in which a header is sliding away. A footer
@@ -148,13 +176,21 @@ fn Outline.offset_while_sliding(self, target: Size, viewport: Viewport, last: Si
 
   cap = viewport.cap
 
-  // A header is pushed only by the end of its section's body, or by another header.
+  // A header is pushed only by the end of its section's body, or by another header. Starting at
+  // target - 1 takes in the bodies that end just at target.
   near = @headers.fitting(target - 1, target, cap)
   if not near.any(band => target == band.limit or target < band.start + band.height) { return none }
 
-  bottom = -(target + viewport.height)
+  // No stack is taller than the cap, so only the offsets from target - cap to target can land. A
+  // pile reaches at most the cap beyond its edge, so the headers that matter run to target + cap.
   at_top =
     turning_points(@headers.fitting(target - cap, target + cap, cap), cap).map(point => point - 1)
+
+  // Positions at the bottom are negated, so at those offsets that edge is from bottom to bottom +
+  // cap, and its pile reaches another cap beyond. A footer whose limit is at bottom counts too, as
+  // it can arrive just after the last of them. And since these positions fall as the offset rises,
+  // a turning point here is already the last offset before its change.
+  bottom = -(target + viewport.height)
   at_bottom = turning_points(@footers.fitting(bottom - 1, bottom + 2 * cap, cap), cap)
     .map(point => -point - viewport.height)
 
@@ -168,10 +204,15 @@ fn Outline.offset_while_sliding(self, target: Size, viewport: Viewport, last: Si
   none
 }
 
-// Whether the headers come down to target at this offset, without covering it.
-fn Outline.lands(self, target: Int, offset: Int, viewport: Viewport) -> Bool {
+// Returns the headers at this offset, if they come down to target without covering it.
+fn Outline.landing(self, target: Int, offset: Int, viewport: Viewport) -> Stack? {
   headers = @layout(offset, viewport).headers
-  target <= offset + headers.height and not @covers(target, headers, offset)
+  if offset + headers.height < target or @covers(target, headers, offset) { return none }
+  headers
+}
+
+fn Outline.lands(self, target: Int, offset: Int, viewport: Viewport) -> Bool {
+  @landing(target, offset, viewport) is not none
 }
 
 // Whether any of the headers is sliding, or has a section whose body has ended by target.
