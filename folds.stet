@@ -4,9 +4,8 @@
 
 part proofs/folds
 
-import ./index { Index }
+import ./index { Extent, Index }
 import ./sections { Section, comes_first, do_nest, encloses, has_body, max_size, nesting_order }
-import ./stacking { Band }
 
 // Which sections are folded. The rest is worked out from that alone, so the order in which they
 // were folded can't matter.
@@ -14,14 +13,22 @@ pub type Folds {
   pub readonly sections: ProofOnly<List<Section>>,
   pub readonly folded: List<Bool>,
   cuts: List<Cut>,
-  bodies: Index,
+  bodies: Index<Body>,
 }
   claim @folded.size == @sections.size and do_nest(@sections)
   claim are_in_order(@cuts) and are_cuts_of(@cuts, @sections, @folded)
-  claim are_bodies_of(@bodies.bands, @sections, @folded)
+  claim are_bodies_of(@bodies.items, @sections, @folded)
 
 // A folded section that no other hides, and the position of whatever follows its header.
 data Cut { section: Section, position: Size }
+
+// The rows that a folded section hides.
+data Body { section: Size, start: Int, end: Int }
+
+Body is Extent {
+  fn start(self) -> Int { @start }
+  fn limit(self) -> Int { @end }
+}
 
 pub fn Folds.all_open(sections: [Section]) -> Folds {
   proved require do_nest(sections)
@@ -39,7 +46,10 @@ pub fn Folds.new(sections: [Section], take folded: List<Bool>) -> Folds {
 
   ids = hiders_in_order(sections, folded)
   cuts = cuts_of(ids, sections)
-  bodies = Index(ids.map(id => body_of(id, sections[id])))
+  bodies = Index(ids.map(id => {
+    Body { section: id, start: sections[id].body_start(), end: sections[id].body_end() }
+  }))
+
   Folds { sections: proof_only(sections), folded, cuts, bodies }
 }
 
@@ -138,20 +148,7 @@ pub fn Folds.hiding(self, row: Int, sections: [Section]) -> List<Size> {
     }
   }
 
-  bands = @bodies.touching(row, row)
-  prove every id in 0..sections.size {
-    if hides(id, row, sections, @folded) {
-      any band in bands { band.section == id }
-    }
-  }
-
-  var ids = bands.map(band => band.section)
-  prove every band in bands { ids.has(band.section) }
-  ids.retain(id => row < sections[id].body_end())
-  prove every id in 0..sections.size {
-    if hides(id, row, sections, @folded) { ids.has(id) }
-  }
-
+  var ids = @bodies.touching(row, row).map(body => body.section)
   ids.sort_by(id => nesting_order(sections[id]))
   proof hiders_enclose(ids, row, sections, @folded)
   ids
@@ -193,15 +190,6 @@ fn Folds.last_cut_from(self, row: Int) -> Cut? {
 
 // How many rows this cut and those before it take out.
 fn Cut.total(self) -> Int { @section.body_end() - @position }
-
-// Lets an index find a section by its body. A band is at least two rows long, so it may reach a
-// row beyond that.
-fn body_of(id: Size, section: Section) -> Band {
-  require section.body_start() < section.body_end()
-
-  start = section.body_start()
-  Band { section: id, start, limit: max(section.body_end(), start + 2), height: 1, rank: (0, 0) }
-}
 
 // Section number id is folded, and has row in its body.
 pub spec fn hides(id: Int, row: Int, sections: [Section], folded: [Bool]) -> Bool {

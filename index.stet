@@ -1,64 +1,48 @@
-// Finds the bands near a position without looking at the rest of the document.
+// Finds the items near a point without looking at the rest of the document.
 
-import ./stacking { Band, are_nested, can_nest, precedes }
+// Something that runs from its start up to, but not including, its limit.
+pub trait Extent: Plain + Equal {
+  start(self) -> Int uses nothing
+  limit(self) -> Int uses nothing
+}
 
-// The bands are in order of start. For each one, outlasting holds the nearest one before it that
+// The items are in order of start. For each one, outlasting holds the nearest one before it that
 // has a later limit, or -1 if there's none.
-pub type Index { pub readonly bands: List<Band>, outlasting: List<Int> }
-  claim every at in 0..@bands.size {
-    every before in 0..at { @bands[before].start <= @bands[at].start }
+pub type Index<T: Extent> { pub readonly items: List<T>, outlasting: List<Int> }
+  claim every at in 0..@items.size {
+    every before in 0..at { @items[before].start() <= @items[at].start() }
   }
-  claim @outlasting.size == @bands.size
-    and every at, link in @outlasting { can_skip(@bands, at, link) }
+  claim @outlasting.size == @items.size
+    and every at, link in @outlasting { can_skip(@items, at, link) }
 
-pub fn Index.new(take bands: List<Band>) -> Index {
-  claim is_permutation(result.bands, old bands)
-  claim if can_nest(old bands) { are_nested(result.bands) }
+pub fn Index.new(take items: List<T>) -> Index<T> {
+  claim is_permutation(result.items, old items)
 
-  bands.sort_by_int(band => band.start)
+  items.sort_by_int(item => item.start())
   var outlasting = List<Int>()
-  for at, band in bands {
-    invariant outlasting.size == at and every i, link in outlasting { can_skip(bands, i, link) }
+  for at, item in items {
+    invariant outlasting.size == at and every i, link in outlasting { can_skip(items, i, link) }
 
     var before = at - 1
-    while before >= 0 and bands[before].limit <= band.limit { before = outlasting[before] }
+    while before >= 0 and items[before].limit() <= item.limit() { before = outlasting[before] }
 
     outlasting.push(before)
   }
 
-  Index { bands, outlasting }
+  Index { items, outlasting }
 }
 
-// Returns the bands that cover some position in first..=last, in order of start.
-pub fn Index.touching(self, first: Int, last: Int) -> List<Band> {
-  claim every band in result {
-    @bands.has(band) and band.start <= last and first < band.limit
-  }
+// Returns the items that take in some point in first..=last, in order of start.
+pub fn Index.touching(self, first: Int, last: Int) -> List<T> {
+  claim result == @items.filter(item => touches(item, first, last))
 
-  claim every band in @bands {
-    if band.start <= last and first < band.limit { result.has(band) }
-  }
-
-  claim if are_nested(@bands) { are_nested(result) }
-
-  var found = List<Band>(), at = @bands.partition_point(band => band.start <= last) - 1
+  var found = List<T>(), at = @items.partition_point(item => item.start() <= last) - 1
   while at >= 0 {
     // Nothing that has been passed or skipped was missed.
-    invariant every i, band in @bands {
-      if i > at and band.start <= last and first < band.limit { found.has(band) }
-    }
+    invariant found.reversed() == @items[at + 1..].filter(item => touches(item, first, last))
 
-    invariant if are_nested(@bands) {
-      (every j in 0..found.size {
-        every i in 0..j { precedes(found[j], found[i]) }
-      })
-        and every band in found {
-          every i in 0..=at { precedes(@bands[i], band) }
-        }
-    }
-
-    if @bands[at].limit > first {
-      found.push(@bands[at])
+    if @items[at].limit() > first {
+      found.push(@items[at])
       at -= 1
     } else {
       at = @outlasting[at]  // Those in between end no later, so they're over too.
@@ -69,21 +53,11 @@ pub fn Index.touching(self, first: Int, last: Int) -> List<Band> {
   found
 }
 
-// Returns those of them that could be pinned under this cap.
-pub fn Index.fitting(self, first: Int, last: Int, cap: Size) -> List<Band> {
-  claim every band in result { @bands.has(band) and band.height <= cap }
-  claim every band in @bands {
-    if band.start <= last and first < band.limit and band.height <= cap { result.has(band) }
-  }
-
-  claim if are_nested(@bands) { are_nested(result) }
-
-  var bands = @touching(first, last)
-  bands.retain(band => not band.is_too_tall(cap))
-  bands
+spec fn touches<T: Extent>(item: T, first: Int, last: Int) -> Bool {
+  item.start() <= last and first < item.limit()
 }
 
-// No band between link and at has a later limit than the one at `at`.
-spec fn can_skip(bands: [Band], at: Int, link: Int) -> Bool {
-  -1 <= link < at < bands.size and every i in link + 1..at { bands[i].limit <= bands[at].limit }
+// No item between link and at has a later limit than the one at `at`.
+spec fn can_skip<T: Extent>(items: [T], at: Int, link: Int) -> Bool {
+  -1 <= link < at < items.size and every i in link + 1..at { items[i].limit() <= items[at].limit() }
 }

@@ -5,6 +5,7 @@
 
 part proofs/stacking
 
+import ./index { Extent }
 import ./sections { Section, max_size }
 
 // The range has room for an edge of the largest viewport, at any offset that shows a section.
@@ -18,6 +19,11 @@ pub type Rank = (Int, Int)
 // A header or footer, and the stretch of the document that it may be moved along.
 pub data Band { section: Size, start: Position, limit: Position, height: Size, rank: Rank }
   where 0 < height and height < limit - start <= max_size
+
+pub Band is Extent {
+  fn start(self) -> Int { @start }
+  fn limit(self) -> Int { @limit }
+}
 
 // A band in a pile. It's drawn at position, and only its last `visible` units show.
 pub data Placed { band: Band, position: Int, visible: Size }

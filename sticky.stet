@@ -100,19 +100,19 @@ pub type Outline {
 
   // The sections with the folded bodies cut out. The indexes are built from these.
   shown: ProofOnly<List<Section>>,
-  headers: Index,
-  footers: Index,
+  headers: Index<Band>,
+  footers: Index<Band>,
 }
-  claim every band in @headers.bands { is_from(band, :top, @shown) }
-  claim every band in @footers.bands { is_from(band, :bottom, @shown) }
+  claim every band in @headers.items { is_from(band, :top, @shown) }
+  claim every band in @footers.items { is_from(band, :bottom, @shown) }
   claim do_nest(@sections) and do_nest(@shown)
   claim @folds.sections == @sections and is_cut_out(@shown, @sections, @folds.folded)
   claim every id, section in @shown {
     section.start == section.end or section.header == @sections[id].header
   }
-  claim has_every_band(@headers.bands, :top, @shown)
-  claim has_every_band(@footers.bands, :bottom, @shown)
-  claim are_nested(@headers.bands) and are_nested(@footers.bands)
+  claim has_every_band(@headers.items, :top, @shown)
+  claim has_every_band(@footers.items, :bottom, @shown)
+  claim are_nested(@headers.items) and are_nested(@footers.items)
   claim indexes_of(@shown) == (@headers, @footers)
 
 // The sections may be in any order, since their extents say how they nest.
@@ -133,7 +133,7 @@ pub fn Outline.new(take sections: List<Section>) -> Outline fails Problem {
 }
 
 // Returns the index of the headers, and that of the footers.
-fn indexes_of(sections: [Section]) -> (Index, Index) fails Problem {
+fn indexes_of(sections: [Section]) -> (Index<Band>, Index<Band>) fails Problem {
   claim succeeds == do_nest(sections)
   claim if fails :too_short(id) { is_too_short(id, sections) }
   claim if fails :overlap(a, b) { do_clash(a, b, sections) }

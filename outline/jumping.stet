@@ -106,16 +106,16 @@ fn Outline.offset_by_height(self, target: Size, viewport: Viewport, last: Size) 
     }
   }
 
-  around = @headers.fitting(target, target, viewport.cap)
+  around = fitting(@headers, target, target, viewport.cap)
   heights = heights_above(target, around, viewport.cap)
   prove every height in 0..=viewport.cap {
     if @is_candidate_height(target, height, viewport.cap) { heights.has(height) }
   } by {
-    fitting = those_that_fit(@headers.bands, viewport.cap)
+    all = those_that_fit(@headers.items, viewport.cap)
     prove every lowest: Band? {
-      height_over(target, around, lowest) == height_over(target, fitting, lowest)
+      height_over(target, around, lowest) == height_over(target, all, lowest)
     } by {
-      same_height_over(target, around, fitting, lowest)
+      same_height_over(target, around, all, lowest)
     }
   }
 
@@ -178,20 +178,20 @@ fn Outline.offset_while_sliding(self, target: Size, viewport: Viewport, last: Si
 
   // A header is pushed only by the end of its section's body, or by another header. Starting at
   // target - 1 takes in the bodies that end just at target.
-  near = @headers.fitting(target - 1, target, cap)
+  near = fitting(@headers, target - 1, target, cap)
   if not near.any(band => target == band.limit or target < band.start + band.height) { return none }
 
   // No stack is taller than the cap, so only the offsets from target - cap to target can land. A
   // pile reaches at most the cap beyond its edge, so the headers that matter run to target + cap.
   at_top =
-    turning_points(@headers.fitting(target - cap, target + cap, cap), cap).map(point => point - 1)
+    turning_points(fitting(@headers, target - cap, target + cap, cap), cap).map(point => point - 1)
 
   // Positions at the bottom are negated, so at those offsets that edge is from bottom to bottom +
   // cap, and its pile reaches another cap beyond. A footer whose limit is at bottom counts too, as
   // it can arrive just after the last of them. And since these positions fall as the offset rises,
   // a turning point here is already the last offset before its change.
   bottom = -(target + viewport.height)
-  at_bottom = turning_points(@footers.fitting(bottom - 1, bottom + 2 * cap, cap), cap)
+  at_bottom = turning_points(fitting(@footers, bottom - 1, bottom + 2 * cap, cap), cap)
     .map(point => -point - viewport.height)
 
   var offsets = (at_top + at_bottom + [last]).filter(it => target - cap <= it <= last)
@@ -235,6 +235,20 @@ fn Outline.is_any_sliding_or_ended(self, headers: Stack, target: Size) -> Bool {
     section = @sections[pin.section]
     pin.visible != section.header or section.body_end() <= row
   })
+}
+
+// Returns the bands that touch first..=last and could be pinned under this cap.
+fn fitting(index: Index<Band>, first: Int, last: Int, cap: Size) -> List<Band> {
+  claim every band in result { index.items.has(band) and band.height <= cap }
+  claim every band in index.items {
+    if band.start <= last and first < band.limit and band.height <= cap { result.has(band) }
+  }
+
+  claim if are_nested(index.items) { are_nested(result) }
+
+  var bands = index.touching(first, last)
+  bands.retain(band => not band.is_too_tall(cap))
+  bands
 }
 
 // The offset is at rest for the position: the headers come down to it without covering it, they all

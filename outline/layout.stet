@@ -118,7 +118,7 @@ pub fn Outline.layout(self, offset: Int, viewport: Viewport) -> Layout {
     }
   }
 
-  prove height_over(offset, those_that_fit(@headers.bands, viewport.cap), none) == 0
+  prove height_over(offset, those_that_fit(@headers.items, viewport.cap), none) == 0
   if offset < -max_size or offset > max_size { return Layout {} }  // No section is in view.
 
   top = edge_at(offset, @headers, viewport.cap)
@@ -134,13 +134,13 @@ pub fn Outline.layout(self, offset: Int, viewport: Viewport) -> Layout {
   proof none_does_both(layout.headers, headers, top, :top, offset, @shown, viewport.cap)
   proof none_does_both(layout.footers, footers, bottom, :bottom, offset, @shown, viewport.cap)
   proof whole_stack_is_a_candidate(self, layout.headers, headers, top, viewport.cap)
-  proof none_is_missed(layout.headers, headers, top, :top, offset, @headers.bands, viewport.cap)
+  proof none_is_missed(layout.headers, headers, top, :top, offset, @headers.items, viewport.cap)
   proof none_is_missed(
-    layout.footers, footers, bottom, :bottom, offset, @footers.bands, viewport.cap,
+    layout.footers, footers, bottom, :bottom, offset, @footers.items, viewport.cap,
   )
-  proof none_is_extra(layout.headers, headers, top, :top, offset, @headers.bands, viewport.cap)
+  proof none_is_extra(layout.headers, headers, top, :top, offset, @headers.items, viewport.cap)
   proof none_is_extra(
-    layout.footers, footers, bottom, :bottom, offset, @footers.bands, viewport.cap,
+    layout.footers, footers, bottom, :bottom, offset, @footers.items, viewport.cap,
   )
   proof headers_are_stacked(layout.headers, headers, top, @shown)
   proof footers_are_stacked(layout.footers, footers, bottom, @shown, viewport)
@@ -152,12 +152,13 @@ pub fn Outline.layout(self, offset: Int, viewport: Viewport) -> Layout {
 
 // A pile is no taller than the cap, so it can't reach a band that starts beyond that. It's
 // inline because handing back two lists shows in the time of a shallow layout.
-inline fn edge_at(position: Position, index: Index, cap: Size) -> Edge {
-  claim result.position == position and is_near(result, index.bands, cap)
-  claim if are_nested(index.bands) { are_nested(result.bands) }
+inline fn edge_at(position: Position, index: Index<Band>, cap: Size) -> Edge {
+  claim result.position == position and is_near(result, index.items, cap)
+  claim if are_nested(index.items) { are_nested(result.bands) }
   claim result.bands.size + result.too_tall.size <= 1 << 48
 
   bands = index.touching(position, position + cap)
+  prove if are_nested(index.items) { are_nested(bands) }
   if not bands.any(band => band.is_too_tall(cap)) { return Edge { position, bands } }
 
   proof permutation_partition(bands, it => it.height <= cap, it => it.height > cap)

@@ -37,16 +37,16 @@ spec fn are_cuts_of(cuts: [Cut], sections: [Section], folded: [Bool]) -> Bool {
     }
 }
 
-spec fn are_bodies_of(bands: [Band], sections: [Section], folded: [Bool]) -> Bool {
-  (every band in bands {
-    folded.get(band.section) == true
-      and sections.get(band.section) is some(section)
-      and band.start == section.body_start()
-      and band.limit >= section.body_end()
+spec fn are_bodies_of(bodies: [Body], sections: [Section], folded: [Bool]) -> Bool {
+  (every body in bodies {
+    folded.get(body.section) == true
+      and sections.get(body.section) is some(section)
+      and body.start == section.body_start()
+      and body.end == section.body_end()
   })
     and every id, section in sections {
       if folded.get(id) == true and has_body(section) {
-        any band in bands { band.section == id }
+        any body in bodies { body.section == id }
       }
     }
 }

@@ -176,7 +176,7 @@ proof fn whole_stack_is_a_candidate(
   require shows(stack, pile, edge, :top, edge.position), are_from(edge.bands, :top, outline.shown)
   require are_nested(edge.bands), is_sound(pile, edge), is_stacked(pile, edge)
   require is_complete(pile, edge), is_ranked(pile), is_chain(pile)
-  require is_near(edge, outline.headers.bands, cap), pile.reserved <= cap
+  require is_near(edge, outline.headers.items, cap), pile.reserved <= cap
   claim every position in edge.position..=pile.line {
     if are_whole_and_ongoing(stack, position, outline.shown)
         and not outline.is_behind(position, stack, edge.position) {
@@ -189,7 +189,7 @@ proof fn whole_stack_is_a_candidate(
       same_height_over(
         position,
         edge.bands,
-        those_that_fit(outline.headers.bands, cap),
+        those_that_fit(outline.headers.items, cap),
         pile.lowest,
       )
     }
@@ -199,7 +199,7 @@ proof fn whole_stack_is_a_candidate(
 // The height is that of the headers around position that could fit, down to some rank.
 spec fn Outline.is_candidate_height(self, position: Int, height: Int, cap: Size) -> Bool {
   any lowest: Band? {
-    height == height_over(position, those_that_fit(@headers.bands, cap), lowest)
+    height == height_over(position, those_that_fit(@headers.items, cap), lowest)
   }
 }
 

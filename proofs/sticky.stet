@@ -2,10 +2,10 @@
 
 part of sticky
 
-spec fn is_index_of(index: Index, side: Side, sections: [Section]) -> Bool {
-  are_from(index.bands, side, sections)
-    and has_every_band(index.bands, side, sections)
-    and are_nested(index.bands)
+spec fn is_index_of(index: Index<Band>, side: Side, sections: [Section]) -> Bool {
+  are_from(index.items, side, sections)
+    and has_every_band(index.items, side, sections)
+    and are_nested(index.items)
 }
 
 spec fn has_every_band(bands: [Band], side: Side, sections: [Section]) -> Bool {
