@@ -83,15 +83,19 @@ pub type Place {
   pub readonly viewport: Viewport,
   pub readonly headers: Stack,
   pub readonly row: Int,
-  pub readonly section_count: Size,  // Of the outline that it was noted in.
+
+  // How many sections the outline had. This is only for callers to read. Nothing here depends on
+  // it, since any outline takes any place.
+  pub readonly section_count: Size,
 
   // Each pin's section, since its number may mean another in an outline that has been rebuilt.
   pub readonly pinned: List<Section>,
 }
-  claim @row >= 0 and @headers.height <= @viewport.cap and every pin in @headers.pins {
-    pin.section < @section_count and -max_size <= pin.top <= @viewport.cap
-  }
+  claim @row >= 0
+    and @headers.height <= @viewport.cap
+    and every pin in @headers.pins { -max_size <= pin.top <= @viewport.cap }
   claim @pinned.size == @headers.pins.size
+  claim every pin in @headers.pins { pin.section < @section_count }  // For callers only.
 
 // A document's sections, checked and ready for any viewport and offset.
 pub type Outline {
