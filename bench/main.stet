@@ -103,16 +103,18 @@ fn measure_crowded(depth: Size) {
 
 // Sections end a unit apart, and all yield to a header that can't fit beside the outermost. No
 // stack ends at that one's last row, so a jump there tries every offset at which a sliding header
-// might.
-fn measure_sliding(depth: Size) {
-  end = 20 * depth + 1000
+// might. With more units to a pixel, there are more of those.
+fn measure_sliding(depth: Size, units_per_pixel: Size) {
+  header = 20 * units_per_pixel
+  view = Viewport(1080 * units_per_pixel, 40)
+  end = header * (depth + 50)
   var sections = List<Section>.filled_by(depth, id => {
-    Section { start: 20 * id, end: end + depth - id, header: 20 }
+    Section { start: header * id, end: end + depth - id, header }
   })
 
   sections[0].priority = 2
-  sections.push(Section { start: 20 * depth, end, header: viewport.cap, priority: 1 })
-  measure_jump("sliding, {depth} deep", sections, end, viewport)
+  sections.push(Section { start: header * depth, end, header: view.cap, priority: 1 })
+  measure_jump("sliding, {depth} deep, {units_per_pixel} to a pixel", sections, end, view)
 }
 
 // Inner sections come first, so no offset is at rest for the row after the innermost. The first
@@ -181,7 +183,8 @@ fn main() {
   measure("very deep", chain(100_000), calls: 20)
   measure_crowded(100)
   measure_crowded(1000)
-  measure_sliding(1000)
+  measure_sliding(1000, units_per_pixel: 1)
+  measure_sliding(1000, units_per_pixel: 64)
   measure_restless(1000, viewport)
   measure_restless(1000, Viewport(10_000, 100))
   measure_going_back(500)
