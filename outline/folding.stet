@@ -3,8 +3,9 @@
 
 part of sticky
 
-// Folds and unfolds sections by number. One that's in both lists ends up folded. This takes about
-// as long as building the outline, however many there are, so make one change and not many.
+// Folds and unfolds sections by number. One that's in both lists ends up folded. This takes up to
+// about three times as long as building the outline, however few there are, so make one change and
+// not many.
 pub fn Outline.change(edit self, fold: [Int] = [], unfold: [Int] = []) fails UnknownSection {
   // The lists are of Ints, since a caller's list of Sizes wouldn't pass for one of SectionNumbers.
   require every id in fold { id <= max_size }
