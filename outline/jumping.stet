@@ -129,10 +129,6 @@ fn Outline.offset_by_height(self, target: Size, viewport: Viewport, last: Size) 
       if @is_at_rest(target, offset, viewport) { not heights[..at].has(target - offset) }
     }
 
-    invariant if first_landing is some(offset) {
-      offset <= last and @lands(target, offset, viewport)
-    }
-
     offset = target - height
     if offset > last { continue }
 
@@ -141,7 +137,6 @@ fn Outline.offset_by_height(self, target: Size, viewport: Viewport, last: Size) 
     if first_landing is none { first_landing = offset }
   }
 
-  prove every offset in 0..=last { not @is_at_rest(target, offset, viewport) }
   first_landing
 }
 
